@@ -1,0 +1,63 @@
+// A kind of turbine, as its maker describes it.
+
+import ./problem { BadField, Field, Problem }
+
+pub type Watts = Int where 0 <= it <= 1_000_000_000
+
+// What a turbine does when it faces a steady wind.
+pub data CurvePoint {
+  speed: F64,   // In m/s.
+  power: F64,   // In watts.
+  thrust: F64,  // The thrust coefficient.
+}
+
+// A kind of turbine. Any number of sites can share one.
+pub data Model {
+  rotor_diameter: F64,  // In meters.
+  hub_height: F64,      // In meters.
+  // The points are joined by straight lines. Below the first, the turbine is idle, and above the
+  // last, it keeps that point's values.
+  curve: List<CurvePoint>,
+}
+
+// Fails if the model can't be simulated. `index` is its position in the caller's list.
+pub fn Model.validate(self, index: Size) fails Problem {
+  if @bad_field() is some(field) { fail :bad_model(BadField { index, field }) }
+  if @curve.size < 2 { fail :bad_curve(index) }
+  for at in 1..@curve.size {
+    if @curve[at - 1].speed >= @curve[at].speed { fail :bad_curve(index) }
+  }
+}
+
+fn Model.bad_field(self) -> Field? {
+  if not Field.rotor_diameter.allows(@rotor_diameter) { return :rotor_diameter }
+  if not Field.hub_height.allows(@hub_height) { return :hub_height }
+  for point in @curve {
+    if not Field.curve_speed.allows(point.speed) { return :curve_speed }
+    if not Field.curve_power.allows(point.power) { return :curve_power }
+    if not Field.curve_thrust.allows(point.thrust) { return :curve_thrust }
+  }
+
+  none
+}
+
+// Returns the power in a steady wind, to the nearest watt.
+pub fn Model.power(self, speed: F64) -> Watts {
+  @point_at(speed).power.round().to_int(0, 1_000_000_000) else panic("the curve was validated")
+}
+
+// Returns the thrust coefficient in a steady wind.
+pub fn Model.thrust(self, speed: F64) -> F64 { @point_at(speed).thrust }
+
+fn Model.point_at(self, speed: F64) -> CurvePoint {
+  passed = @curve.partition_point(point => point.speed <= speed)
+  if passed == 0 { return CurvePoint { speed, power: 0.0, thrust: 0.0 } }
+  below = @curve[passed - 1]
+  above = @curve.get(passed) else return below
+  fraction = (speed - below.speed) / (above.speed - below.speed)
+  CurvePoint {
+    speed,
+    power: below.power + fraction * (above.power - below.power),
+    thrust: below.thrust + fraction * (above.thrust - below.thrust),
+  }
+}

@@ -1,0 +1,35 @@
+import ./samples { five_megawatts }
+
+test "a curve is read at its points, and in a straight line between them" {
+  model = five_megawatts()
+  expect model.power(3.0) == 50_000 and model.power(8.0) == 1_700_000
+  expect model.power(9.0) == 2_500_000
+  expect model.thrust(11.0).is_near(0.65, 1e-12)
+}
+
+test "a turbine idles below its curve, and keeps the last point's values above it" {
+  model = five_megawatts()
+  expect model.power(2.999) == 0 and model.thrust(2.999) == 0.0
+  expect model.power(40.0) == 3_000_000 and model.thrust(40.0) == 0.05
+}
+
+test "a curve needs two points, and speeds that rise" {
+  var model = five_megawatts()
+  expect model.validate(4) succeeds
+  model.curve[1].speed = each(3.0, 2.0)
+  expect model.validate(4) fails :bad_curve(4)
+  model.curve.truncate(each(0, 1))
+  expect model.validate(4) fails :bad_curve(4)
+}
+
+test "a number that's out of range is named" {
+  bad = each(-1.0, 2e9, F64.nan(), F64.infinity())
+  good = five_megawatts()
+  expect Model { ..good, rotor_diameter: bad }.bad_field() == :rotor_diameter
+  expect Model { ..good, hub_height: bad }.bad_field() == :hub_height
+
+  point = good.curve[0]
+  expect Model { ..good, curve: [CurvePoint { ..point, speed: bad }] }.bad_field() == :curve_speed
+  expect Model { ..good, curve: [CurvePoint { ..point, power: bad }] }.bad_field() == :curve_power
+  expect Model { ..good, curve: [CurvePoint { ..point, thrust: bad }] }.bad_field() == :curve_thrust
+}

@@ -1,0 +1,21 @@
+// Inputs that the tests share.
+
+import ./model { CurvePoint, Model }
+
+// A 5 MW turbine with round numbers, which eases off above 20 m/s.
+pub fn five_megawatts() -> Model {
+  Model {
+    rotor_diameter: 120.0,
+    hub_height: 90.0,
+    curve: [
+      CurvePoint { speed: 3.0, power: 50e3, thrust: 1.1 },
+      CurvePoint { speed: 5.0, power: 400e3, thrust: 0.8 },
+      CurvePoint { speed: 6.5, power: 900e3, thrust: 0.8 },
+      CurvePoint { speed: 8.0, power: 1700e3, thrust: 0.8 },
+      CurvePoint { speed: 10.0, power: 3300e3, thrust: 0.8 },
+      CurvePoint { speed: 12.0, power: 5000e3, thrust: 0.5 },
+      CurvePoint { speed: 20.0, power: 5000e3, thrust: 0.1 },
+      CurvePoint { speed: 25.0, power: 3000e3, thrust: 0.05 },
+    ],
+  }
+}
