@@ -9,6 +9,11 @@ pub table Field  | low: F64 | high: F64 {
   curve_speed    | 0.0      | 150.0
   curve_power    | 0.0      | 1e9
   curve_thrust   | 0.0      | 2.0
+  east           | -1e8     | 1e8
+  north          | -1e8     | 1e8
+  wind_speed     | 0.0      | 150.0
+  wind_direction | -360.0   | 360.0
+  turbulence     | 0.0      | 1.0
 }
 
 pub fn Field.allows(self, value: F64) -> Bool { @low <= value <= @high }
@@ -16,17 +21,37 @@ pub fn Field.allows(self, value: F64) -> Bool { @low <= value <= @high }
 // A number that's out of range, and the position of the model or site that has it.
 pub data BadField { index: Size, field: Field }
 
+// The positions of two sites in the caller's list.
+pub data Neighbors { first: Size, second: Size }
+
+// Memory and time grow with the square of the number of turbines, and running out of memory would
+// end the caller's process. This is several times the size of the largest farms.
+export const max_turbines = 2000
+
 pub type Problem =
   | bad_model(BadField)
   | bad_curve(Size)  // This model's curve has under two points, or its speeds don't rise.
+  | bad_site(BadField)
+  | unknown_model(Size)   // This site names a model that isn't in the list.
+  | too_close(Neighbors)  // These two sites' rotors could strike each other.
+  | too_many_sites
+  | bad_argument(Field)
 
 pub Problem is Shown {
   fn text(self) -> Text {
     match self {
       :bad_model(bad) => "model {bad.index}: {bad.field.rule()}"
       :bad_curve(model) => "model {model}: the curve needs two or more points, with rising speeds"
+      :bad_site(bad) => "site {bad.index}: {bad.field.rule()}"
+      :unknown_model(site) => "site {site}: there's no such model"
+      :too_close(sites) => "sites {sites.first} and {sites.second} are too close for their rotors"
+      :too_many_sites => "a farm can have at most {max_turbines} sites"
+      :bad_argument(field) => field.rule()
     }
   }
 }
+
+// Returns a line of English for a log. The caller frees it.
+export fn Problem.message(self) -> Text { @text() }
 
 fn Field.rule(self) -> Text { "{@name} must be from {@low} to {@high}" }

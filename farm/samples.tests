@@ -1,6 +1,8 @@
 // Inputs that the tests share.
 
+import ./layout { Site }
 import ./model { CurvePoint, Model }
+import ./wind { Wind }
 
 // A 5 MW turbine with round numbers, which eases off above 20 m/s.
 pub fn five_megawatts() -> Model {
@@ -19,3 +21,7 @@ pub fn five_megawatts() -> Model {
     ],
   }
 }
+
+pub fn site_at(east: F64, north: F64) -> Site { Site { east, north, model: 0 } }
+
+pub fn westerly(speed: F64) -> Wind { Wind { speed, direction: 270.0, turbulence: 0.06 } }

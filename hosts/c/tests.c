@@ -1,0 +1,61 @@
+// Tests the built library through its C header.
+#include <math.h>
+#include <string.h>
+#include "sample.h"
+
+#define EXPECT(condition) \
+  do { \
+    if (!(condition)) { \
+      fprintf(stderr, "%s:%d: failed: %s\n", __FILE__, __LINE__, #condition); \
+      exit(1); \
+    } \
+  } while (0)
+
+static const wakes_Wind westerly = {.speed = 8, .direction = 270, .turbulence = 0.06};
+static const wakes_Site row[] = {{.east = 0}, {.east = 804}, {.east = 1608}};
+
+static wakes_Reading reading_of(const wakes_Farm *farm, size_t turbine) {
+  wakes_ReadingList readings = wakes_Farm_readings(farm);
+  EXPECT(turbine < readings.size);
+  wakes_Reading reading = readings.data[turbine];
+  wakes_drop_ReadingList(&readings);
+  return reading;
+}
+
+static bool says(wakes_Problem problem, const char *expected) {
+  wakes_Text message = wakes_Problem_message(&problem);
+  bool is_same = message.size == strlen(expected) && !memcmp(message.data, expected, message.size);
+  wakes_drop_Text(&message);
+  return is_same;
+}
+
+static void a_turbine_follows_its_curve(void) {
+  wakes_Farm farm = sample_farm(row, 1);
+  must(wakes_Farm_step(&farm, &westerly));
+  EXPECT(reading_of(&farm, 0).power == 1650000);
+  wakes_drop_Farm(&farm);
+}
+
+static void a_bad_layout_is_refused(void) {
+  wakes_Site sites[] = {{.east = 0}, {.east = 100}};
+  wakes_FarmOrProblem made =
+    wakes_Farm_new((wakes_ModelSlice){&sample_model, 1}, (wakes_SiteSlice){sites, 2});
+  EXPECT(made.kind == wakes_FarmOrProblem_failed && made.failed.kind == wakes_Problem_too_close);
+  EXPECT(says(made.failed, "sites 0 and 1 are too close for their rotors"));
+}
+
+static void a_broken_anemometer_does_not_end_the_process(void) {
+  wakes_Farm farm = sample_farm(row, 1);
+  wakes_NothingOrProblem result = wakes_Farm_step(&farm, &(wakes_Wind){.speed = NAN});
+  EXPECT(result.kind == wakes_NothingOrProblem_failed);
+  EXPECT(says(result.failed, "wind_speed must be from 0 to 150"));
+  must(wakes_Farm_step(&farm, &westerly));
+  wakes_drop_Farm(&farm);
+}
+
+int main(void) {
+  a_turbine_follows_its_curve();
+  a_bad_layout_is_refused();
+  a_broken_anemometer_does_not_end_the_process();
+  puts("The C tests passed.");
+}
