@@ -2,7 +2,8 @@
 
 import ./farm/layout { Site }
 import ./farm/model { Model }
-import ./farm/problem { Problem }
+import ./farm/problem { Field, Problem }
+import ./farm/settings { Settings }
 import ./farm/turbine { Reading, Turbine }
 import ./farm/wind { Wind }
 
@@ -10,15 +11,24 @@ import ./farm/wind { Wind }
 pub type Farm { turbines: List<Turbine> }
 
 // Makes a farm with a turbine at each site. It keeps its own copy of what it's given.
-export fn Farm.new(models: [Model], sites: [Site]) -> Farm fails Problem {
+export fn Farm.new(models: [Model], sites: [Site], settings: Settings) -> Farm fails Problem {
+  settings.validate()
   layout.validate(models, sites)
-  Farm { turbines: sites.map(site => Turbine.new(models[site.model])) }
+  Farm { turbines: sites.map(site => Turbine.new(models[site.model], site, settings.step_seconds)) }
+}
+
+// Tells a turbine to face `offset` degrees clockwise from the wind, until it's told otherwise. It
+// turns there at its yaw rate during later steps, and follows the wind as that changes.
+export fn Farm.steer(edit self, turbine: Int, offset: F64) fails Problem {
+  edit steered = @turbines.get(turbine) else fail :unknown_turbine(turbine)
+  if not Field.offset.allows(offset) { fail :bad_argument(:offset) }
+  steered.steer(offset)
 }
 
 // Runs the farm for one step, during which the free wind is `wind`.
 export fn Farm.step(edit self, wind: Wind) fails Problem {
   wind.validate()
-  for edit turbine in @turbines { turbine.step(wind.speed) }
+  for edit turbine in @turbines { turbine.step(wind) }
 }
 
 // Returns what each turbine did during the latest step, in the order of the sites. The caller frees

@@ -7,7 +7,8 @@ import ./problem { BadField, Field, Neighbors, Problem, max_turbines }
 pub data Site {
   east: F64,  // In meters from any origin, such as that of a UTM zone.
   north: F64,
-  model: Int,  // A position in the list of models.
+  model: Int,    // A position in the list of models.
+  heading: F64,  // Where the rotor faces at the start, in degrees clockwise from north.
 }
 
 // Fails if a model or a site can't be simulated.
@@ -30,6 +31,7 @@ pub fn validate(models: [Model], sites: [Site]) fails Problem {
 fn Site.bad_field(self) -> Field? {
   if not Field.east.allows(@east) { return :east }
   if not Field.north.allows(@north) { return :north }
+  if not Field.heading.allows(@heading) { return :heading }
   none
 }
 

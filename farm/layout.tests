@@ -20,6 +20,7 @@ test "a site needs a real place and a known model" {
   })
 
   expect validate(models, [site_at(0.0, 1e9)]) fails :bad_site(BadField { index: 0, field: :north })
+  expect Site { ..good, heading: 361.0 }.bad_field() == :heading
   expect validate(models, [Site { ..good, model: each(-1, 1) }]) fails :unknown_model(0)
 }
 

@@ -15,6 +15,10 @@ pub data CurvePoint {
 pub data Model {
   rotor_diameter: F64,  // In meters.
   hub_height: F64,      // In meters.
+  yaw_rate: F64,        // The fastest that it turns, in degrees a second, to the nearest 0.001.
+  // Below rated power, a misaligned rotor's power falls about as the cosine to this power. Measured
+  // values are near 2.
+  yaw_exponent: F64,
   // The points are joined by straight lines. Below the first, the turbine is idle, and above the
   // last, it keeps that point's values.
   curve: List<CurvePoint>,
@@ -32,6 +36,8 @@ pub fn Model.validate(self, index: Size) fails Problem {
 fn Model.bad_field(self) -> Field? {
   if not Field.rotor_diameter.allows(@rotor_diameter) { return :rotor_diameter }
   if not Field.hub_height.allows(@hub_height) { return :hub_height }
+  if not Field.yaw_rate.allows(@yaw_rate) { return :yaw_rate }
+  if not Field.yaw_exponent.allows(@yaw_exponent) { return :yaw_exponent }
   for point in @curve {
     if not Field.curve_speed.allows(point.speed) { return :curve_speed }
     if not Field.curve_power.allows(point.power) { return :curve_power }
@@ -48,6 +54,14 @@ pub fn Model.power(self, speed: F64) -> Watts {
 
 // Returns the thrust coefficient in a steady wind.
 pub fn Model.thrust(self, speed: F64) -> F64 { @point_at(speed).thrust }
+
+// Returns the fraction of the wind's speed that a rotor can use when it's misaligned by this many
+// degrees. It's the speed that's scaled and not the power, so that turning aside costs nothing in a
+// wind that's strong enough for rated power anyway.
+pub fn Model.usable_wind(self, misalignment: F64) -> F64 {
+  if misalignment.abs() >= 90.0 { return 0.0 }
+  misalignment.to_radians().cos().pow(@yaw_exponent / 3.0)
+}
 
 fn Model.point_at(self, speed: F64) -> CurvePoint {
   passed = @curve.partition_point(point => point.speed <= speed)

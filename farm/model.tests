@@ -27,9 +27,18 @@ test "a number that's out of range is named" {
   good = five_megawatts()
   expect Model { ..good, rotor_diameter: bad }.bad_field() == :rotor_diameter
   expect Model { ..good, hub_height: bad }.bad_field() == :hub_height
+  expect Model { ..good, yaw_rate: bad }.bad_field() == :yaw_rate
+  expect Model { ..good, yaw_exponent: bad }.bad_field() == :yaw_exponent
 
   point = good.curve[0]
   expect Model { ..good, curve: [CurvePoint { ..point, speed: bad }] }.bad_field() == :curve_speed
   expect Model { ..good, curve: [CurvePoint { ..point, power: bad }] }.bad_field() == :curve_power
   expect Model { ..good, curve: [CurvePoint { ..point, thrust: bad }] }.bad_field() == :curve_thrust
+}
+
+test "the power in the wind that a misaligned rotor can use falls as the cosine squared" {
+  model = five_megawatts()
+  expect model.usable_wind(0.0) == 1.0
+  expect model.usable_wind(each(60.0, -60.0)).powi(3).is_near(0.25, 1e-12)
+  expect model.usable_wind(each(90.0, -90.0, 180.0)) == 0.0
 }

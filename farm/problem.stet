@@ -4,13 +4,18 @@
 // Each number that a caller gives, and its range. The ranges are far wider than any real farm
 // needs. They keep out NaN, values in the wrong unit, and anything that could overflow.
 pub table Field  | low: F64 | high: F64 {
+  step_seconds   | 1.0      | 3600.0
   rotor_diameter | 1.0      | 1000.0
   hub_height     | 1.0      | 1000.0
+  yaw_rate       | 0.001    | 180.0
+  yaw_exponent   | 0.0      | 10.0
   curve_speed    | 0.0      | 150.0
   curve_power    | 0.0      | 1e9
   curve_thrust   | 0.0      | 2.0
   east           | -1e8     | 1e8
   north          | -1e8     | 1e8
+  heading        | -360.0   | 360.0
+  offset         | -90.0    | 90.0
   wind_speed     | 0.0      | 150.0
   wind_direction | -360.0   | 360.0
   turbulence     | 0.0      | 1.0
@@ -36,6 +41,7 @@ pub type Problem =
   | too_close(Neighbors)  // These two sites' rotors could strike each other.
   | too_many_sites
   | bad_argument(Field)
+  | unknown_turbine(Int)
 
 pub Problem is Shown {
   fn text(self) -> Text {
@@ -47,6 +53,7 @@ pub Problem is Shown {
       :too_close(sites) => "sites {sites.first} and {sites.second} are too close for their rotors"
       :too_many_sites => "a farm can have at most {max_turbines} sites"
       :bad_argument(field) => field.rule()
+      :unknown_turbine(turbine) => "there's no turbine {turbine}"
     }
   }
 }

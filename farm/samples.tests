@@ -2,6 +2,7 @@
 
 import ./layout { Site }
 import ./model { CurvePoint, Model }
+import ./settings { Settings }
 import ./wind { Wind }
 
 // A 5 MW turbine with round numbers, which eases off above 20 m/s.
@@ -9,6 +10,8 @@ pub fn five_megawatts() -> Model {
   Model {
     rotor_diameter: 120.0,
     hub_height: 90.0,
+    yaw_rate: 0.5,
+    yaw_exponent: 2.0,
     curve: [
       CurvePoint { speed: 3.0, power: 50e3, thrust: 1.1 },
       CurvePoint { speed: 5.0, power: 400e3, thrust: 0.8 },
@@ -22,6 +25,8 @@ pub fn five_megawatts() -> Model {
   }
 }
 
-pub fn site_at(east: F64, north: F64) -> Site { Site { east, north, model: 0 } }
+pub fn site_at(east: F64, north: F64) -> Site { Site { east, north, model: 0, heading: 270.0 } }
 
 pub fn westerly(speed: F64) -> Wind { Wind { speed, direction: 270.0, turbulence: 0.06 } }
+
+pub fn steps_of(step_seconds: Int) -> Settings { Settings { step_seconds } }

@@ -17,8 +17,12 @@ static wakes_CurvePoint sample_curve[] = {
 static const wakes_Model sample_model = {
   .rotor_diameter = 120,
   .hub_height = 90,
+  .yaw_rate = 0.3,
+  .yaw_exponent = 1.88,
   .curve = {.data = sample_curve, .size = COUNT(sample_curve)},  // Leave `capacity` 0.
 };
+
+static const wakes_Settings sample_settings = {.step_seconds = 1};
 
 static inline void stop_at(wakes_Problem problem) {
   wakes_Text message = wakes_Problem_message(&problem);
@@ -32,8 +36,8 @@ static inline void must(wakes_NothingOrProblem result) {
 }
 
 static inline wakes_Farm sample_farm(const wakes_Site *sites, size_t count) {
-  wakes_FarmOrProblem made =
-    wakes_Farm_new((wakes_ModelSlice){&sample_model, 1}, (wakes_SiteSlice){sites, count});
+  wakes_FarmOrProblem made = wakes_Farm_new(
+    (wakes_ModelSlice){&sample_model, 1}, (wakes_SiteSlice){sites, count}, &sample_settings);
   if (made.kind == wakes_FarmOrProblem_failed) stop_at(made.failed);
   return made.ok;
 }

@@ -12,7 +12,9 @@
   } while (0)
 
 static const wakes_Wind westerly = {.speed = 8, .direction = 270, .turbulence = 0.06};
-static const wakes_Site row[] = {{.east = 0}, {.east = 804}, {.east = 1608}};
+static const wakes_Site row[] = {
+  {.east = 0, .heading = 270}, {.east = 804, .heading = 270}, {.east = 1608, .heading = 270},
+};
 
 static wakes_Reading reading_of(const wakes_Farm *farm, size_t turbine) {
   wakes_ReadingList readings = wakes_Farm_readings(farm);
@@ -38,8 +40,8 @@ static void a_turbine_follows_its_curve(void) {
 
 static void a_bad_layout_is_refused(void) {
   wakes_Site sites[] = {{.east = 0}, {.east = 100}};
-  wakes_FarmOrProblem made =
-    wakes_Farm_new((wakes_ModelSlice){&sample_model, 1}, (wakes_SiteSlice){sites, 2});
+  wakes_FarmOrProblem made = wakes_Farm_new(
+    (wakes_ModelSlice){&sample_model, 1}, (wakes_SiteSlice){sites, 2}, &sample_settings);
   EXPECT(made.kind == wakes_FarmOrProblem_failed && made.failed.kind == wakes_Problem_too_close);
   EXPECT(says(made.failed, "sites 0 and 1 are too close for their rotors"));
 }

@@ -1,0 +1,37 @@
+// Turns a nacelle at a limited speed. Angles are whole thousandths of a degree, so that a turn ends
+// exactly on its target, however long it took.
+
+const half_turn = 180_000
+const full_turn = 360_000
+
+// A compass direction, clockwise from north.
+pub type Bearing = Int where 0 <= it < full_turn
+
+// Returns the nearest whole number of thousandths, for an angle that has been validated.
+pub fn millidegrees(degrees: F64) -> Int {
+  (degrees * 1000.0).round().to_int() else panic("the angle was validated")
+}
+
+pub fn degrees(angle: Int) -> F64 { F64(angle) / 1000.0 }
+
+pub fn bearing(angle: Int) -> Bearing { angle.floor_mod(full_turn) }
+
+// Returns the shorter turn from one bearing to another. Clockwise is positive, and wins a tie.
+pub fn turn_between(from: Bearing, to: Bearing) -> Int {
+  clockwise = bearing(to - from)
+  if clockwise <= half_turn { clockwise } else { clockwise - full_turn }
+}
+
+// The angle between two bearings, the short way around.
+pub spec fn separation(a: Int, b: Int) -> Int { min((a - b).abs(), 360_000 - (a - b).abs()) }
+
+// Returns the heading after turning toward `target` by no more than `limit`.
+pub fn turned(heading: Bearing, target: Bearing, limit: Size) -> Bearing {
+  // It never turns too fast.
+  claim separation(heading, result) <= limit
+
+  // It turns the short way at full speed, and stops on the target.
+  claim separation(result, target) == max(separation(heading, target) - limit, 0)
+
+  bearing(heading + turn_between(heading, target).clamp(-limit, limit))
+}
