@@ -20,6 +20,9 @@ export fn Farm.new(models: [Model], sites: [Site], settings: Settings) -> Farm f
 // Tells a turbine to face `offset` degrees clockwise from the wind, until it's told otherwise. It
 // turns there at its yaw rate during later steps, and follows the wind as that changes.
 export fn Farm.steer(edit self, turbine: Int, offset: F64) fails Problem {
+  claim succeeds == (0 <= turbine < @turbines.size and -90.0 <= offset <= 90.0)
+  claim if fails { identical(self, old self) }
+
   edit steered = @turbines.get(turbine) else fail :unknown_turbine(turbine)
   if not Field.offset.allows(offset) { fail :bad_argument(:offset) }
   steered.steer(offset)
@@ -27,6 +30,12 @@ export fn Farm.steer(edit self, turbine: Int, offset: F64) fails Problem {
 
 // Runs the farm for one step, during which the free wind is `wind`.
 export fn Farm.step(edit self, wind: Wind) fails Problem {
+  claim succeeds
+    == (0.0 <= wind.speed <= 150.0
+      and -360.0 <= wind.direction <= 360.0
+      and 0.0 <= wind.turbulence <= 1.0)
+  claim if fails { identical(self, old self) }
+
   wind.validate()
   for edit turbine in @turbines { turbine.step(wind) }
 }

@@ -6,6 +6,17 @@ fn Farm.run(edit self, wind: Wind, steps: Int) {
   for _ in 0..steps { @step(wind) }
 }
 
+// Whether two farms give the same readings, now and for some minutes to come.
+fn behave_alike(take first: Farm, take second: Farm) -> Bool {
+  for _ in 0..200 {
+    if first.readings() != second.readings() { return false }
+    first.step(westerly(9.0))
+    second.step(westerly(9.0))
+  }
+
+  true
+}
+
 test "a lone turbine follows its power curve" {
   var farm = farm_of([site_at(0.0, 0.0)])
   expect farm.readings()[0].power == 0
@@ -28,7 +39,7 @@ test "a bad wind is refused, and changes nothing" {
   expect farm.step(Wind { ..good, speed: bad }) fails :bad_argument(:wind_speed)
   expect farm.step(Wind { ..good, direction: bad }) fails :bad_argument(:wind_direction)
   expect farm.step(Wind { ..good, turbulence: bad }) fails :bad_argument(:turbulence)
-  expect farm == before
+  expect behave_alike(farm, before)
 }
 
 test "a steered turbine turns at its yaw rate, stops at its offset, and makes less power" {
@@ -64,9 +75,20 @@ test "a bad command is refused, and changes nothing" {
   expect farm.steer(1, 0.0) fails :unknown_turbine(1)
   expect farm.steer(-1, 0.0) fails :unknown_turbine(-1)
   expect farm.steer(0, each(90.1, -90.1, F64.nan())) fails :bad_argument(:offset)
-  expect farm == before
+  expect behave_alike(farm, before)
 }
 
 test "bad settings are refused" {
   expect Farm.new([], [], steps_of(each(0, -1, 3601))) fails :bad_argument(:step_seconds)
+}
+
+test "a storm stops a turbine, which makes nothing until it has been calm for a minute" {
+  var farm = farm_of([site_at(0.0, 0.0)])
+  farm.step(westerly(26.0))
+  expect farm.readings()[0].is_stopped and farm.readings()[0].power == 0
+  farm.run(westerly(22.0), 100)
+  farm.run(westerly(15.0), 60)
+  expect farm.readings()[0].is_stopped and farm.readings()[0].power == 0
+  farm.step(westerly(15.0))
+  expect not farm.readings()[0].is_stopped and farm.readings()[0].power == 5_000_000
 }

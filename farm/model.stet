@@ -1,6 +1,7 @@
 // A kind of turbine, as its maker describes it.
 
 import ./problem { BadField, Field, Problem }
+import ./storm { StormLimits }
 
 pub type Watts = Int where 0 <= it <= 1_000_000_000
 
@@ -19,6 +20,7 @@ pub data Model {
   // Below rated power, a misaligned rotor's power falls about as the cosine to this power. Measured
   // values are near 2.
   yaw_exponent: F64,
+  storm: StormLimits,
   // The points are joined by straight lines. Below the first, the turbine is idle, and above the
   // last, it keeps that point's values.
   curve: List<CurvePoint>,
@@ -27,6 +29,7 @@ pub data Model {
 // Fails if the model can't be simulated. `index` is its position in the caller's list.
 pub fn Model.validate(self, index: Size) fails Problem {
   if @bad_field() is some(field) { fail :bad_model(BadField { index, field }) }
+  if @storm.restart_speed > @storm.stop_speed { fail :restart_above_stop(index) }
   if @curve.size < 2 { fail :bad_curve(index) }
   for at in 1..@curve.size {
     if @curve[at - 1].speed >= @curve[at].speed { fail :bad_curve(index) }
@@ -38,6 +41,9 @@ fn Model.bad_field(self) -> Field? {
   if not Field.hub_height.allows(@hub_height) { return :hub_height }
   if not Field.yaw_rate.allows(@yaw_rate) { return :yaw_rate }
   if not Field.yaw_exponent.allows(@yaw_exponent) { return :yaw_exponent }
+  if not Field.stop_speed.allows(@storm.stop_speed) { return :stop_speed }
+  if not Field.restart_speed.allows(@storm.restart_speed) { return :restart_speed }
+  if not Field.calm_seconds.allows(F64(@storm.calm_seconds)) { return :calm_seconds }
   for point in @curve {
     if not Field.curve_speed.allows(point.speed) { return :curve_speed }
     if not Field.curve_power.allows(point.power) { return :curve_power }

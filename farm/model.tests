@@ -42,3 +42,17 @@ test "the power in the wind that a misaligned rotor can use falls as the cosine 
   expect model.usable_wind(each(60.0, -60.0)).powi(3).is_near(0.25, 1e-12)
   expect model.usable_wind(each(90.0, -90.0, 180.0)) == 0.0
 }
+
+test "storm limits have to make sense" {
+  good = five_megawatts()
+  nan = F64.nan()
+  expect Model { ..good, storm: StormLimits { ..good.storm, stop_speed: nan } }.bad_field()
+    == :stop_speed
+  expect Model { ..good, storm: StormLimits { ..good.storm, restart_speed: nan } }.bad_field()
+    == :restart_speed
+  expect Model { ..good, storm: StormLimits { ..good.storm, calm_seconds: -1 } }.bad_field()
+    == :calm_seconds
+  expect Model { ..good, storm: StormLimits { ..good.storm, restart_speed: 25.1 } }.validate(
+    2
+  ) fails :restart_above_stop(2)
+}

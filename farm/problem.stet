@@ -9,6 +9,9 @@ pub table Field  | low: F64 | high: F64 {
   hub_height     | 1.0      | 1000.0
   yaw_rate       | 0.001    | 180.0
   yaw_exponent   | 0.0      | 10.0
+  stop_speed     | 0.0      | 150.0
+  restart_speed  | 0.0      | 150.0
+  calm_seconds   | 0.0      | 1e9
   curve_speed    | 0.0      | 150.0
   curve_power    | 0.0      | 1e9
   curve_thrust   | 0.0      | 2.0
@@ -35,7 +38,8 @@ export const max_turbines = 2000
 
 pub type Problem =
   | bad_model(BadField)
-  | bad_curve(Size)  // This model's curve has under two points, or its speeds don't rise.
+  | bad_curve(Size)           // This model's curve has under two points, or its speeds don't rise.
+  | restart_above_stop(Size)  // This model's restart speed is above its stop speed.
   | bad_site(BadField)
   | unknown_model(Size)   // This site names a model that isn't in the list.
   | too_close(Neighbors)  // These two sites' rotors could strike each other.
@@ -48,6 +52,7 @@ pub Problem is Shown {
     match self {
       :bad_model(bad) => "model {bad.index}: {bad.field.rule()}"
       :bad_curve(model) => "model {model}: the curve needs two or more points, with rising speeds"
+      :restart_above_stop(model) => "model {model}: restart_speed can't be above stop_speed"
       :bad_site(bad) => "site {bad.index}: {bad.field.rule()}"
       :unknown_model(site) => "site {site}: there's no such model"
       :too_close(sites) => "sites {sites.first} and {sites.second} are too close for their rotors"

@@ -3,6 +3,7 @@
 import ./layout { Site }
 import ./model { CurvePoint, Model }
 import ./settings { Settings }
+import ./storm { StormLimits }
 import ./wind { Wind }
 
 // A 5 MW turbine with round numbers, which eases off above 20 m/s.
@@ -12,6 +13,7 @@ pub fn five_megawatts() -> Model {
     hub_height: 90.0,
     yaw_rate: 0.5,
     yaw_exponent: 2.0,
+    storm: StormLimits { stop_speed: 25.0, restart_speed: 20.0, calm_seconds: 60 },
     curve: [
       CurvePoint { speed: 3.0, power: 50e3, thrust: 1.1 },
       CurvePoint { speed: 5.0, power: 400e3, thrust: 0.8 },

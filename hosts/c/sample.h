@@ -19,6 +19,7 @@ static const wakes_Model sample_model = {
   .hub_height = 90,
   .yaw_rate = 0.3,
   .yaw_exponent = 1.88,
+  .storm = {.stop_speed = 25, .restart_speed = 22, .calm_seconds = 600},
   .curve = {.data = sample_curve, .size = COUNT(sample_curve)},  // Leave `capacity` 0.
 };
 
