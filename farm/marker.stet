@@ -1,0 +1,87 @@
+// A wake marker: one slice of slowed air, which widens and fades as it travels.
+//
+// Its shape is the Gaussian wake of Bastankhah and Porté-Agel (2014), and it grows at the rate that
+// Niayifar and Porté-Agel (2016) fitted. The angle at which it leaves a misaligned rotor is from
+// Jiménez and others (2010), and the turbulence that it adds is from Frandsen (2007).
+
+// Momentum theory breaks down as the thrust coefficient nears 1, which real curves pass in light
+// winds. So a wake is never stronger than this coefficient would make it.
+const max_thrust = 0.9
+
+// A wake ends this many standard deviations from its center, where it has 0.03% of its depth.
+const edge = 4.0
+
+// All that a marker knows of its turbine is fixed when it's released. That's why a later change
+// can't reach a neighbor before a later marker does.
+pub type Marker {
+  diameter: F64,
+  thrust: F64,  // The thrust coefficient along the wind.
+  skew: F64,    // How many meters it starts to move left for each meter downwind.
+  start_width: F64,
+  growth: F64,  // How many meters it widens for each meter that it travels.
+}
+
+// A wake's cross-section, after it has traveled some way.
+pub data Section {
+  shift: F64,  // How far steering has moved it to the left, looking downwind, in meters.
+  width: F64,  // Its standard deviation, in meters.
+  depth: F64,  // The fraction of the wind's speed that's missing at its center.
+}
+
+// What one wake does to one rotor.
+pub data Effect {
+  deficit: F64,     // The fraction of the wind's speed that's missing, averaged over the rotor.
+  turbulence: F64,  // The turbulence intensity that it adds.
+}
+
+// `thrust` is the coefficient from the turbine's curve, `misalignment` is in degrees clockwise from
+// the wind, and `turbulence` is the intensity at its rotor.
+pub fn Marker.new(diameter: F64, thrust: F64, misalignment: F64, turbulence: F64) -> Marker {
+  angle = misalignment.to_radians()
+  facing = if misalignment.abs() < 90.0 { angle.cos() } else { 0.0 }
+  along_wind = min(thrust, max_thrust) * facing * facing
+  slowed = (1.0 - along_wind).sqrt()
+  Marker {
+    diameter,
+    thrust: along_wind,
+    skew: 0.5 * along_wind * angle.sin(),
+    start_width: 0.2 * diameter * ((1.0 + slowed) / (2.0 * slowed)).sqrt(),
+    growth: 0.3837 * turbulence + 0.003678,
+  }
+}
+
+// Returns the wake's cross-section after the marker has traveled this many meters.
+pub fn Marker.section(self, traveled: F64) -> Section {
+  width = @start_width + @growth * traveled
+
+  // Just behind the rotor, the formula would slow the air more than the rotor itself can.
+  spread = max(8.0 * width * width / (@diameter * @diameter), 1.0)
+
+  // Its sideways momentum is spread over its growing area, so its angle falls as 1 / width^2. This
+  // shift is the integral of that angle.
+  shift = @skew * traveled * @start_width / width
+  Section { shift, width, depth: 1.0 - (1.0 - @thrust / spread).sqrt() }
+}
+
+// Returns the marker's effect on a rotor of this diameter, or none if it passes by. The rotor's hub
+// is `left` and `above` where the marker would be without steering, in meters.
+pub fn Marker.effect(self, traveled: F64, left: F64, above: F64, diameter: F64) -> Effect? {
+  if @thrust == 0.0 { return none }
+  Section { shift, width, depth } = @section(traveled)
+
+  variance = width * width + blur(width, diameter / 2.0)
+  squared_miss = (left - shift) * (left - shift) + above * above
+  if squared_miss > edge * edge * variance { return none }
+  overlap = (-0.5 * squared_miss / variance).exp()
+  Effect {
+    deficit: overlap * depth * width * width / variance,
+    turbulence: overlap / (1.5 + 0.8 * traveled / (@diameter * @thrust.sqrt())),
+  }
+}
+
+// Averaging a Gaussian over a disc gives nearly a wider Gaussian. This is the variance to add,
+// which is exact at the center both for a wake far wider than the disc and for one far narrower.
+fn blur(width: F64, radius: F64) -> F64 {
+  squared = radius * radius
+  0.25 * squared * (1.0 + squared / (squared + 12.0 * width * width))
+}

@@ -1,0 +1,73 @@
+import math { pi }
+
+fn typical(misalignment: F64) -> Marker { Marker.new(120.0, 0.8, misalignment, 0.06) }
+
+// Worked by hand from the published formulas, for 7 diameters downwind.
+test "a straight wake has the published width and depth" {
+  section = typical(0.0).section(840.0)
+  expect section.shift == 0.0
+  expect section.width.is_near(52.96, 0.01) and section.depth.is_near(0.3025, 0.0001)
+}
+
+test "a wake widens and fades, and does both sooner in turbulent air" (start: u16, more: u8) {
+  traveled = 500.0 + F64(start)
+  near = typical(0.0).section(traveled)
+  far = typical(0.0).section(traveled + 1.0 + F64(more))
+  rough = Marker.new(120.0, 0.8, 0.0, 0.12).section(traveled)
+  expect far.width > near.width and 0.0 < far.depth < near.depth
+  expect rough.width > near.width and rough.depth < near.depth
+}
+
+test "the momentum that's missing from a far wake is the rotor's thrust" {
+  Section { width, depth, .. } = typical(0.0).section(each(600.0, 2000.0, 9000.0))
+  var missing = 0.0
+  for ring in 0..4000 {
+    radius = F64(ring) + 0.5
+    deficit = depth * (-0.5 * (radius / width).powi(2)).exp()
+    missing += deficit * (1.0 - deficit) * 2.0 * pi * radius
+  }
+
+  expect (missing / (0.5 * pi * 60.0 * 60.0)).is_near(0.8, 0.001)
+}
+
+test "turning clockwise sends the wake left, by about half a diameter at 7 diameters" {
+  shift = typical(25.0).section(840.0).shift
+  expect 48.0 < shift < 72.0
+  expect typical(-25.0).section(840.0).shift == -shift
+}
+
+test "a rotor's deficit is within 1% of the wind of the true average over its disc" {
+  traveled = each(600.0, 840.0, 3000.0)
+  (left, above) = each((0.0, 0.0), (60.0, 0.0), (-100.0, 30.0))
+  marker = typical(20.0)
+  Section { shift, width, depth } = marker.section(traveled)
+  var total = 0.0, count = 0.0
+  for y in -60..=60 {
+    for z in -60..=60 {
+      if y * y + z * z > 3600 { continue }
+      miss = (left + F64(y) - shift).hypot(above + F64(z))
+      total += depth * (-0.5 * (miss / width).powi(2)).exp()
+      count += 1.0
+    }
+  }
+
+  effect = marker.effect(traveled, left, above, 120.0) else panic("it's in the wake")
+  expect effect.deficit.is_near(total / count, 0.01)
+}
+
+test "a wake adds Frandsen's turbulence at its center" {
+  effect = typical(0.0).effect(840.0, 0.0, 0.0, 120.0) else panic("it's in the wake")
+  expect effect.turbulence.is_near(0.1288, 0.0001)
+}
+
+test "there's no effect beside a wake, or from a rotor that's idle or facing away" {
+  expect typical(0.0).effect(840.0, 250.0, 0.0, 120.0) is none
+  expect Marker.new(120.0, 0.0, 0.0, 0.06).effect(840.0, 0.0, 0.0, 120.0) is none
+  expect typical(each(90.0, -135.0, 180.0)).effect(840.0, 0.0, 0.0, 120.0) is none
+}
+
+test "even the most extreme wake slows the air by a real fraction" {
+  marker = Marker.new(each(1.0, 1000.0), each(1e-300, 1.0, 2.0), 0.0, each(0.0, 1.0))
+  effect = marker.effect(each(1.0, 1e6), 0.0, 0.0, each(1.0, 1000.0)) else panic("it's in the wake")
+  expect 0.0 <= effect.deficit < 0.7 and 0.0 <= effect.turbulence < 0.7
+}
