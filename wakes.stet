@@ -1,20 +1,27 @@
 // Simulates the wakes in a wind farm, step by step, for a control program written in C.
 
-import ./farm/layout { Site }
+import ./farm/layout { Layout, Site }
+import ./farm/marker { Marker }
 import ./farm/model { Model }
 import ./farm/problem { Field, Problem }
 import ./farm/settings { Settings }
+import ./farm/trail { Trail }
 import ./farm/turbine { Reading, Turbine }
 import ./farm/wind { Wind }
 
 // A wind farm at one moment. C gets a handle, which it frees with wakes_drop_Farm.
-pub type Farm { turbines: List<Turbine> }
+pub type Farm { layout: Layout, turbines: List<Turbine>, trail: Trail }
 
-// Makes a farm with a turbine at each site. It keeps its own copy of what it's given.
+// Makes a farm with a turbine at each site, and no wakes in the air yet. It keeps its own copy of
+// what it's given.
 export fn Farm.new(models: [Model], sites: [Site], settings: Settings) -> Farm fails Problem {
   settings.validate()
-  layout.validate(models, sites)
-  Farm { turbines: sites.map(site => Turbine.new(models[site.model], site, settings.step_seconds)) }
+  layout = Layout.new(models, sites)
+  Farm {
+    layout,
+    turbines: sites.map(site => Turbine.new(models[site.model], site, settings.step_seconds)),
+    trail: Trail.new(settings),
+  }
 }
 
 // Tells a turbine to face `offset` degrees clockwise from the wind, until it's told otherwise. It
@@ -37,7 +44,10 @@ export fn Farm.step(edit self, wind: Wind) fails Problem {
   claim if fails { identical(self, old self) }
 
   wind.validate()
-  for edit turbine in @turbines { turbine.step(wind) }
+  hits = @trail.hits(@layout)
+  var markers = List<Marker>()
+  for index, edit turbine in @turbines { markers.push(turbine.step(wind, hits[index])) }
+  @trail.advance(markers, wind)
 }
 
 // Returns what each turbine did during the latest step, in the order of the sites. The caller frees

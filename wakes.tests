@@ -1,4 +1,5 @@
 import ./farm/samples { five_megawatts, site_at, steps_of, westerly }
+import ./farm/storm { StormLimits }
 
 fn farm_of(sites: [Site]) -> Farm { Farm.new([five_megawatts()], sites, steps_of(1)) }
 
@@ -80,6 +81,10 @@ test "a bad command is refused, and changes nothing" {
 
 test "bad settings are refused" {
   expect Farm.new([], [], steps_of(each(0, -1, 3601))) fails :bad_argument(:step_seconds)
+  good = steps_of(10)
+  expect Farm.new([], [], Settings { ..good, wake_seconds: 0 }) fails :bad_argument(:wake_seconds)
+  expect Farm.new([], [], Settings { ..good, drift_ratio: 0.0 }) fails :bad_argument(:drift_ratio)
+  expect Farm.new([], [], Settings { ..good, wake_seconds: 9 }) fails :step_outlasts_wakes
 }
 
 test "a storm stops a turbine, which makes nothing until it has been calm for a minute" {
@@ -91,4 +96,87 @@ test "a storm stops a turbine, which makes nothing until it has been calm for a 
   expect farm.readings()[0].is_stopped and farm.readings()[0].power == 0
   farm.step(westerly(15.0))
   expect not farm.readings()[0].is_stopped and farm.readings()[0].power == 5_000_000
+}
+
+// Two turbines in line with a west wind, which takes 100.5 seconds between them at 8 m/s.
+fn pair_of_sites() -> List<Site> { [site_at(0.0, 0.0), site_at(804.0, 0.0)] }
+
+// Returns how many steps pass before the second turbine's wind changes, or none if it never does.
+fn Farm.steps_to_change(edit self, wind: Wind, from_speed: F64) -> Int? {
+  for steps in 0..400 {
+    @step(wind)
+    if @readings()[1].wind_speed != from_speed { return steps }
+  }
+
+  none
+}
+
+test "a wake arrives in the first step that starts after it has drifted there" {
+  (step_seconds, drift_ratio, expected) = each((1, 1.0, 101), (10, 1.0, 11), (1, 0.5, 201))
+  settings = Settings { ..steps_of(step_seconds), drift_ratio }
+  var farm = Farm.new([five_megawatts()], pair_of_sites(), settings)
+  expect farm.steps_to_change(westerly(8.0), 8.0) == expected
+}
+
+test "a steady wake is the same whatever the step, and only slows the turbine behind" {
+  var farm = Farm.new([five_megawatts()], pair_of_sites(), steps_of(each(1, 7, 60)))
+  farm.run(westerly(8.0), 120)
+  [front, back] = farm.readings() else panic("there are two")
+  expect front.power == 1_700_000 and front.wake_loss == 0
+  expect back.wind_speed.is_near(6.1474, 0.0001) and back.turbulence.is_near(0.146, 0.001)
+  expect back.power + back.wake_loss == 1_700_000
+}
+
+test "steering is felt behind only once its wake arrives, and then it helps" {
+  var farm = farm_of(pair_of_sites())
+  farm.run(westerly(8.0), 120)
+  before = farm.readings()
+  farm.steer(0, 20.0)
+  expect farm.steps_to_change(westerly(8.0), before[1].wind_speed) == 101
+  farm.run(westerly(8.0), 40)
+  expect farm.readings().sum(reading => reading.power) > before.sum(reading => reading.power)
+}
+
+test "steering a wake toward a neighbor that's off to one side hurts it" {
+  var toward = farm_of([site_at(0.0, 0.0), site_at(804.0, 60.0)]), away = copy toward
+  toward.steer(0, 20.0)
+  away.steer(0, -20.0)
+  toward.run(westerly(8.0), 150)
+  away.run(westerly(8.0), 150)
+  expect toward.readings()[1].wake_loss > 2 * away.readings()[1].wake_loss
+}
+
+test "a wake that's on its way waits out a dead calm, unless it gets too old" {
+  (calm_steps, expected) = each((1000, 51), (1800, 101))
+  var farm = farm_of(pair_of_sites())
+  farm.run(westerly(8.0), 50)
+  farm.run(westerly(0.0), calm_steps)
+  expect farm.steps_to_change(westerly(8.0), 8.0) == expected
+}
+
+test "after the wind turns, old wakes drift off sideways and new ones reach other turbines" {
+  var farm = farm_of(pair_of_sites() + [site_at(0.0, -804.0)])
+  farm.run(westerly(8.0), 200)
+  northerly = Wind { ..westerly(8.0), direction: 0.0 }
+  farm.run(northerly, 5)
+  expect farm.readings()[1].wind_speed < 7.0
+  farm.run(northerly, 55)  // The old wake now lies between the two, and the new one is on its way.
+  expect farm.readings().all(reading => reading.wind_speed == 8.0)
+  farm.run(northerly, 200)
+  expect farm.readings()[1].wind_speed == 8.0 and farm.readings()[2].wind_speed < 7.0
+}
+
+test "a stopped turbine leaves no new wake, but its old one still arrives" {
+  timid = Model {
+    ..five_megawatts(),
+    storm: StormLimits { stop_speed: 9.0, restart_speed: 7.0, calm_seconds: 60 },
+  }
+
+  sites = [Site { ..site_at(0.0, 0.0), model: 1 }, site_at(804.0, 0.0)]
+  var farm = Farm.new([five_megawatts(), timid], sites, steps_of(1))
+  farm.run(westerly(8.0), 200)
+  farm.run(westerly(10.0), 81)
+  expect farm.readings()[0].is_stopped and farm.readings()[1].wake_loss > 0
+  farm.step(westerly(10.0))
+  expect farm.readings()[1].wind_speed == 10.0
 }

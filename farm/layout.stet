@@ -11,20 +11,45 @@ pub data Site {
   heading: F64,  // Where the rotor faces at the start, in degrees clockwise from north.
 }
 
+pub data Rotor { diameter: F64, hub_height: F64 }
+
+// Two turbines, and the way from the first to the second, in meters.
+pub data Pair { first: Size, second: Size, east: F64, north: F64, distance: F64 }
+
+pub type Layout {
+  pub readonly rotors: List<Rotor>,
+  pub readonly pairs: List<Pair>,  // Each two turbines once, with the nearest first.
+}
+
+pub fn Layout.new(models: [Model], sites: [Site]) -> Layout fails Problem {
+  validate(models, sites)
+  rotors = sites.map(site => {
+    model = models[site.model]
+    Rotor { diameter: model.rotor_diameter, hub_height: model.hub_height }
+  })
+
+  var pairs = List<Pair>()
+  for second, to in sites {
+    for first, from in sites[..second] {
+      (east, north) = (to.east - from.east, to.north - from.north)
+      distance = east.hypot(north)
+      radii = (rotors[first].diameter + rotors[second].diameter) / 2.0
+      if distance < radii { fail :too_close(Neighbors { first, second }) }
+      pairs.push(Pair { first, second, east, north, distance })
+    }
+  }
+
+  pairs.sort_by(pair => pair.distance)
+  Layout { rotors, pairs }
+}
+
 // Fails if a model or a site can't be simulated.
-pub fn validate(models: [Model], sites: [Site]) fails Problem {
+fn validate(models: [Model], sites: [Site]) fails Problem {
   if sites.size > max_turbines { fail :too_many_sites }
   for index, model in models { model.validate(index) }
   for index, site in sites {
     if site.bad_field() is some(field) { fail :bad_site(BadField { index, field }) }
     if not 0 <= site.model < models.size { fail :unknown_model(index) }
-  }
-
-  for second, site in sites {
-    for first, other in sites[..second] {
-      radii = (models[site.model].rotor_diameter + models[other.model].rotor_diameter) / 2.0
-      if site.distance_to(other) < radii { fail :too_close(Neighbors { first, second }) }
-    }
   }
 }
 
@@ -34,5 +59,3 @@ fn Site.bad_field(self) -> Field? {
   if not Field.heading.allows(@heading) { return :heading }
   none
 }
-
-fn Site.distance_to(self, other: Site) -> F64 { (other.east - @east).hypot(other.north - @north) }

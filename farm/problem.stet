@@ -5,6 +5,8 @@
 // needs. They keep out NaN, values in the wrong unit, and anything that could overflow.
 pub table Field  | low: F64 | high: F64 {
   step_seconds   | 1.0      | 3600.0
+  wake_seconds   | 1.0      | 86400.0
+  drift_ratio    | 0.1      | 1.0
   rotor_diameter | 1.0      | 1000.0
   hub_height     | 1.0      | 1000.0
   yaw_rate       | 0.001    | 180.0
@@ -44,6 +46,7 @@ pub type Problem =
   | unknown_model(Size)   // This site names a model that isn't in the list.
   | too_close(Neighbors)  // These two sites' rotors could strike each other.
   | too_many_sites
+  | step_outlasts_wakes  // step_seconds is more than wake_seconds, so no wake would ever arrive.
   | bad_argument(Field)
   | unknown_turbine(Int)
 
@@ -57,6 +60,7 @@ pub Problem is Shown {
       :unknown_model(site) => "site {site}: there's no such model"
       :too_close(sites) => "sites {sites.first} and {sites.second} are too close for their rotors"
       :too_many_sites => "a farm can have at most {max_turbines} sites"
+      :step_outlasts_wakes => "step_seconds can't be more than wake_seconds"
       :bad_argument(field) => field.rule()
       :unknown_turbine(turbine) => "there's no turbine {turbine}"
     }

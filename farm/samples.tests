@@ -31,4 +31,6 @@ pub fn site_at(east: F64, north: F64) -> Site { Site { east, north, model: 0, he
 
 pub fn westerly(speed: F64) -> Wind { Wind { speed, direction: 270.0, turbulence: 0.06 } }
 
-pub fn steps_of(step_seconds: Int) -> Settings { Settings { step_seconds } }
+pub fn steps_of(step_seconds: Int) -> Settings {
+  Settings { step_seconds, wake_seconds: 1800, drift_ratio: 1.0 }
+}

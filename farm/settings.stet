@@ -8,8 +8,16 @@ pub type StepSeconds = Int where 1 <= it <= 3600
 pub data Settings {
   // How long each step lasts. A wake can arrive up to one step late, but never early.
   step_seconds: Int,
+  // A marker is forgotten once it's older than this. Allow enough for a light wind to cross the
+  // farm, such as 1800. Each turbine has wake_seconds / step_seconds markers, of 40 bytes each.
+  wake_seconds: Int,
+  // The markers' speed, as a fraction of the free wind's. Measured wakes travel at about 0.85.
+  drift_ratio: F64,
 }
 
 pub fn Settings.validate(self) fails Problem {
   if not Field.step_seconds.allows(F64(@step_seconds)) { fail :bad_argument(:step_seconds) }
+  if not Field.wake_seconds.allows(F64(@wake_seconds)) { fail :bad_argument(:wake_seconds) }
+  if not Field.drift_ratio.allows(@drift_ratio) { fail :bad_argument(:drift_ratio) }
+  if @step_seconds > @wake_seconds { fail :step_outlasts_wakes }
 }

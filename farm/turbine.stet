@@ -1,6 +1,8 @@
 // One turbine, and how it responds to the wind at its rotor.
 
+import ./inflow { Hit }
 import ./layout { Site }
+import ./marker { Marker }
 import ./model { Model, Watts }
 import ./settings { StepSeconds }
 import ./storm { StormWatch }
@@ -10,10 +12,12 @@ import ./yaw { Bearing }
 // What a turbine did during the latest step.
 pub data Reading {
   wind_speed: F64 = 0.0,     // Averaged over the rotor, in m/s.
+  turbulence: F64 = 0.0,     // The intensity at the rotor, with what wakes add.
   heading: F64,              // Where the rotor faces, in degrees clockwise from north.
   misalignment: F64 = 0.0,   // How far that is clockwise from the wind, in degrees.
   is_stopped: Bool = false,  // Whether it's stopped by a storm, or waiting for the calm after one.
   power: Int = 0,            // In watts.
+  wake_loss: Int = 0,        // How many more watts it would make in the free wind.
 }
 
 pub type Turbine {
@@ -34,21 +38,33 @@ pub fn Turbine.new(take model: Model, site: Site, step_seconds: StepSeconds) -> 
 
 pub fn Turbine.steer(edit self, offset: F64) { @offset = yaw.millidegrees(offset) }
 
-// Turns toward the commanded heading, and then runs for one step.
-pub fn Turbine.step(edit self, wind: Wind) {
-  upwind = yaw.bearing(yaw.millidegrees(wind.direction))
+// Turns toward the commanded heading, and then runs for one step in the wakes that reach it.
+// Returns the marker that it releases.
+pub fn Turbine.step(edit self, free: Wind, hits: [Hit]) -> Marker {
+  upwind = yaw.bearing(yaw.millidegrees(free.direction))
   @heading = yaw.turned(@heading, yaw.bearing(upwind + @offset), @yaw_limit)
   misalignment = yaw.degrees(yaw.turn_between(upwind, @heading))
+
+  wind = inflow.waked(free, hits)
   @watch.observe(wind.speed)
+
+  var power: Watts = 0, unwaked_power: Watts = 0, thrust = 0.0
+  if not @watch.is_stopped {
+    usable = @model.usable_wind(misalignment)
+    power = @model.power(wind.speed * usable)
+    unwaked_power = if hits.is_empty() { power } else { @model.power(free.speed * usable) }
+    thrust = @model.thrust(wind.speed)
+  }
+
   @reading = Reading {
     wind_speed: wind.speed,
+    turbulence: wind.turbulence,
     heading: yaw.degrees(@heading),
     misalignment,
     is_stopped: @watch.is_stopped,
-    power: if @watch.is_stopped {
-      0
-    } else {
-      @model.power(wind.speed * @model.usable_wind(misalignment))
-    },
+    power,
+    wake_loss: unwaked_power - power,
   }
+
+  Marker.new(@model.rotor_diameter, thrust, misalignment, wind.turbulence)
 }

@@ -23,7 +23,11 @@ static const wakes_Model sample_model = {
   .curve = {.data = sample_curve, .size = COUNT(sample_curve)},  // Leave `capacity` 0.
 };
 
-static const wakes_Settings sample_settings = {.step_seconds = 1};
+static const wakes_Settings sample_settings = {
+  .step_seconds = 1,
+  .wake_seconds = 1800,
+  .drift_ratio = 0.85,
+};
 
 static inline void stop_at(wakes_Problem problem) {
   wakes_Text message = wakes_Problem_message(&problem);

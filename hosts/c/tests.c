@@ -38,6 +38,16 @@ static void a_turbine_follows_its_curve(void) {
   wakes_drop_Farm(&farm);
 }
 
+static void a_wake_takes_time_to_arrive(void) {
+  wakes_Farm farm = sample_farm(row, 2);
+  // It has 804 m to go at 6.8 m/s, which takes 118.2 s.
+  for (int second = 0; second < 200; second++) {
+    must(wakes_Farm_step(&farm, &westerly));
+    EXPECT((reading_of(&farm, 1).wake_loss > 0) == (second >= 119));
+  }
+  wakes_drop_Farm(&farm);
+}
+
 static void a_bad_layout_is_refused(void) {
   wakes_Site sites[] = {{.east = 0}, {.east = 100}};
   wakes_FarmOrProblem made = wakes_Farm_new(
@@ -57,6 +67,7 @@ static void a_broken_anemometer_does_not_end_the_process(void) {
 
 int main(void) {
   a_turbine_follows_its_curve();
+  a_wake_takes_time_to_arrive();
   a_bad_layout_is_refused();
   a_broken_anemometer_does_not_end_the_process();
   puts("The C tests passed.");
