@@ -123,7 +123,7 @@ test "a steady wake is the same whatever the step, and only slows the turbine be
   farm.run(westerly(8.0), 120)
   [front, back] = farm.readings() else panic("there are two")
   expect front.power == 1_700_000 and front.wake_loss == 0
-  expect back.wind_speed.is_near(6.1474, 0.0001) and back.turbulence.is_near(0.146, 0.001)
+  expect back.wind_speed.is_near(6.1474, 0.0001) and back.turbulence.is_near(0.115, 0.001)
   expect back.power + back.wake_loss == 1_700_000
 }
 

@@ -31,7 +31,7 @@ pub data Section {
 // What one wake does to one rotor.
 pub data Effect {
   deficit: F64,     // The fraction of the wind's speed that's missing, averaged over the rotor.
-  turbulence: F64,  // The turbulence intensity that it adds.
+  turbulence: F64,  // The turbulence intensity that it adds, averaged in the same way.
 }
 
 // `thrust` is the coefficient from the turbine's curve, `misalignment` is in degrees clockwise from
@@ -72,9 +72,9 @@ pub fn Marker.effect(self, traveled: F64, left: F64, above: F64, diameter: F64) 
   variance = width * width + blur(width, diameter / 2.0)
   squared_miss = (left - shift) * (left - shift) + above * above
   if squared_miss > edge * edge * variance { return none }
-  overlap = (-0.5 * squared_miss / variance).exp()
+  overlap = (-0.5 * squared_miss / variance).exp() * width * width / variance
   Effect {
-    deficit: overlap * depth * width * width / variance,
+    deficit: overlap * depth,
     turbulence: overlap / (1.5 + 0.8 * traveled / (@diameter * @thrust.sqrt())),
   }
 }

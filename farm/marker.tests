@@ -55,9 +55,11 @@ test "a rotor's deficit is within 1% of the wind of the true average over its di
   expect effect.deficit.is_near(total / count, 0.01)
 }
 
-test "a wake adds Frandsen's turbulence at its center" {
-  effect = typical(0.0).effect(840.0, 0.0, 0.0, 120.0) else panic("it's in the wake")
-  expect effect.turbulence.is_near(0.1288, 0.0001)
+test "a wake adds Frandsen's turbulence at its center, and less over a whole rotor" {
+  center = typical(0.0).effect(840.0, 0.0, 0.0, 1.0) else panic("it's in the wake")
+  rotor = typical(0.0).effect(840.0, 0.0, 0.0, 120.0) else panic("it's in the wake")
+  expect center.turbulence.is_near(0.1288, 0.0001)
+  expect (rotor.turbulence / center.turbulence).is_near(rotor.deficit / center.deficit, 1e-12)
 }
 
 test "there's no effect beside a wake, or from a rotor that's idle or facing away" {
