@@ -1,5 +1,6 @@
 // Simulates the wakes in a wind farm, step by step, for a control program written in C.
 
+import ./farm/account { Statement }
 import ./farm/layout { Layout, Site }
 import ./farm/marker { Marker }
 import ./farm/model { Model }
@@ -19,7 +20,9 @@ export fn Farm.new(models: [Model], sites: [Site], settings: Settings) -> Farm f
   layout = Layout.new(models, sites)
   Farm {
     layout,
-    turbines: sites.map(site => Turbine.new(models[site.model], site, settings.step_seconds)),
+    turbines: sites.map(
+      site => Turbine.new(models[site.model], site, sites.size, settings.step_seconds)
+    ),
     trail: Trail.new(settings),
   }
 }
@@ -53,3 +56,19 @@ export fn Farm.step(edit self, wind: Wind) fails Problem {
 // Returns what each turbine did during the latest step, in the order of the sites. The caller frees
 // the list.
 export fn Farm.readings(self) -> List<Reading> { @turbines.map(turbine => turbine.reading) }
+
+// Returns a turbine's energy so far, with its wake loss attributed to the turbines that caused it.
+// The caller frees it.
+export fn Farm.statement(self, turbine: Int) -> Statement fails Problem {
+  claim succeeds == (0 <= turbine < @turbines.size)
+  claim if succeeds {
+    result.shares.sum(share => share.watt_hours) == result.wake_loss
+  }
+
+  (@turbines.get(turbine) else fail :unknown_turbine(turbine)).account.statement()
+}
+
+// Starts every turbine's statement again from zero. The wakes in the air stay as they are.
+export fn Farm.reset_accounts(edit self) {
+  for edit turbine in @turbines { turbine.reset_account() }
+}

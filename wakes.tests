@@ -180,3 +180,37 @@ test "a stopped turbine leaves no new wake, but its old one still arrives" {
   farm.step(westerly(10.0))
   expect farm.readings()[1].wind_speed == 10.0
 }
+
+test "in a row, the last turbine blames both of those ahead, and the nearer one more" {
+  var farm = farm_of(pair_of_sites() + [site_at(1608.0, 0.0), site_at(0.0, 2000.0)])
+  farm.run(westerly(8.0), 400)
+  farm.reset_accounts()
+  farm.run(westerly(8.0), 3600)
+  expect farm.statement(0) == Statement { produced: 1_700_000, wake_loss: 0, shares: [] }
+
+  last = farm.statement(2)
+  expect last.produced == farm.readings()[2].power
+  expect last.produced + last.wake_loss == 1_700_000
+  [far, near] = last.shares else panic("two turbines are ahead")
+  expect far.source == 0 and near.source == 1 and near.watt_hours > far.watt_hours
+  expect far.watt_hours + near.watt_hours == last.wake_loss
+  expect farm.statement(4) fails :unknown_turbine(4)
+}
+
+test "where the power curve falls, a wake is a gain, and it's credited" {
+  var farm = farm_of(pair_of_sites())
+  farm.run(westerly(23.0), 100)
+  statement = farm.statement(1)
+  expect statement.wake_loss < 0
+  expect statement.shares.map(share => (share.source, share.watt_hours))
+    == [(0, statement.wake_loss)]
+}
+
+test "what a turbine loses by stopping isn't blamed on a wake" {
+  var farm = farm_of(pair_of_sites())
+  farm.run(westerly(8.0), 200)
+  farm.reset_accounts()
+  farm.run(westerly(40.0), 10)
+  expect farm.readings()[1].wind_speed < 40.0
+  expect farm.statement(1) == Statement { produced: 0, wake_loss: 0, shares: [] }
+}

@@ -1,5 +1,6 @@
 // One turbine, and how it responds to the wind at its rotor.
 
+import ./account { Account }
 import ./inflow { Hit }
 import ./layout { Site }
 import ./marker { Marker }
@@ -27,16 +28,31 @@ pub type Turbine {
   offset: Int = 0,  // The misalignment that it's been told to hold, in thousandths of a degree.
   watch: StormWatch,
   pub readonly reading: Reading,
+  pub readonly account: Account,
 }
 
-pub fn Turbine.new(take model: Model, site: Site, step_seconds: StepSeconds) -> Turbine {
+pub fn Turbine.new(
+  take model: Model,
+  site: Site,
+  turbines: Size,
+  step_seconds: StepSeconds,
+) -> Turbine {
   heading = yaw.bearing(yaw.millidegrees(site.heading))
   yaw_limit = yaw.millidegrees(model.yaw_rate) * step_seconds
   watch = StormWatch.new(model.storm, step_seconds)
-  Turbine { model, yaw_limit, heading, watch, reading: Reading { heading: yaw.degrees(heading) } }
+  Turbine {
+    model,
+    yaw_limit,
+    heading,
+    watch,
+    reading: Reading { heading: yaw.degrees(heading) },
+    account: Account.new(turbines),
+  }
 }
 
 pub fn Turbine.steer(edit self, offset: F64) { @offset = yaw.millidegrees(offset) }
+
+pub fn Turbine.reset_account(edit self) { @account = Account.new(@account.lost_to.size) }
 
 // Turns toward the commanded heading, and then runs for one step in the wakes that reach it.
 // Returns the marker that it releases.
@@ -66,5 +82,6 @@ pub fn Turbine.step(edit self, free: Wind, hits: [Hit]) -> Marker {
     wake_loss: unwaked_power - power,
   }
 
+  @account.record(power, @reading.wake_loss, hits, @watch.step_seconds)
   Marker.new(@model.rotor_diameter, thrust, misalignment, wind.turbulence)
 }

@@ -48,6 +48,21 @@ static void a_wake_takes_time_to_arrive(void) {
   wakes_drop_Farm(&farm);
 }
 
+static void shares_add_up_to_the_wake_loss(void) {
+  wakes_Farm farm = sample_farm(row, 3);
+  for (int second = 0; second < 1000; second++) must(wakes_Farm_step(&farm, &westerly));
+
+  wakes_StatementOrProblem last = wakes_Farm_statement(&farm, 2);
+  EXPECT(last.kind == wakes_StatementOrProblem_ok && last.ok.shares.size == 2);
+  const wakes_Share *shares = last.ok.shares.data;
+  EXPECT(shares[0].source == 0 && shares[1].source == 1 && last.ok.wake_loss > 0);
+  EXPECT(shares[0].watt_hours + shares[1].watt_hours == last.ok.wake_loss);
+  wakes_drop_Statement(&last.ok);
+
+  EXPECT(says(wakes_Farm_statement(&farm, 3).failed, "there's no turbine 3"));
+  wakes_drop_Farm(&farm);
+}
+
 static void a_bad_layout_is_refused(void) {
   wakes_Site sites[] = {{.east = 0}, {.east = 100}};
   wakes_FarmOrProblem made = wakes_Farm_new(
@@ -68,6 +83,7 @@ static void a_broken_anemometer_does_not_end_the_process(void) {
 int main(void) {
   a_turbine_follows_its_curve();
   a_wake_takes_time_to_arrive();
+  shares_add_up_to_the_wake_loss();
   a_bad_layout_is_refused();
   a_broken_anemometer_does_not_end_the_process();
   puts("The C tests passed.");

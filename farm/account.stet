@@ -1,0 +1,83 @@
+// Adds up one turbine's energy, and attributes its wake loss to the turbines that caused it.
+//
+// A watt for a second is a joule, so the sums are exact in joules. They're only rounded to
+// watt-hours in a statement, and so rounding never builds up, however long the farm runs.
+
+import ./inflow { Hit }
+import ./settings { StepSeconds }
+import ./shares
+
+const joules_per_watt_hour = 3600
+
+// The part of a turbine's wake loss that one other turbine caused.
+pub data Share { source: Int, watt_hours: Int }
+
+// A turbine's energy since the farm was made, or since its accounts were last reset.
+pub data Statement {
+  produced: Int,        // In watt-hours.
+  wake_loss: Int,       // In watt-hours.
+  shares: List<Share>,  // In the order of the sites, without zeros. They add up to wake_loss.
+}
+
+// All three are in joules.
+pub type Account {
+  pub readonly produced: Int = 0,
+  pub readonly lost: Int = 0,
+  pub readonly lost_to: List<Int>,  // By the turbine that caused it.
+}
+  claim @lost_to.sum() == @lost
+
+pub fn Account.new(turbines: Size) -> Account { Account { lost_to: List.filled(turbines, 0) } }
+
+// Records one step's power and wake loss, in watts. The loss is split as the wakes were combined,
+// by the squares of their deficits.
+pub fn Account.record(edit self, power: Int, loss: Int, hits: [Hit], seconds: StepSeconds) {
+  proved require loss == 0 or not hits.is_empty()
+
+  claim @produced == old @produced + power * seconds and @lost == old @lost + loss * seconds
+  claim @lost_to.size == old @lost_to.size
+
+  // Only a turbine whose wake is here is blamed.
+  claim every source in 0..@lost_to.size {
+    @lost_to[source] == (old @lost_to)[source] or hits.any(hit => hit.source == source)
+  }
+
+  @produced += power * seconds
+  if loss == 0 { return }
+
+  @lost += loss * seconds
+  parts = shares.split(loss, hits.map(hit => Int(hit.weight)))
+  for at, part in parts {
+    invariant @lost_to.sum() == old @lost + parts[..at].sum() * seconds
+
+    @lost_to[hits[at].source] += part * seconds
+  }
+}
+
+pub fn Account.statement(self) -> Statement {
+  claim result.shares.sum(share => share.watt_hours) == result.wake_loss
+
+  // The totals are right to the nearest watt-hour, and each share to within one.
+  claim (result.produced * 3600 - @produced).abs() <= 1800
+  claim (result.wake_loss * 3600 - @lost).abs() <= 1800
+  claim every share in result.shares {
+    0 <= share.source < @lost_to.size
+      and @lost_to[share.source] != 0
+      and (share.watt_hours * 3600 - @lost_to[share.source]).abs() < 3600
+  }
+
+  var listed = List<Share>()
+  for source, watt_hours in shares.rounded(@lost_to, joules_per_watt_hour) {
+    if watt_hours != 0 { listed.push(Share { source, watt_hours }) }
+  }
+
+  Statement {
+    produced: nearest_watt_hours(@produced),
+    wake_loss: nearest_watt_hours(@lost),
+    shares: listed,
+  }
+}
+
+fn nearest_watt_hours(joules: Int) -> Int {
+  (joules + joules_per_watt_hour / 2).floor_div(joules_per_watt_hour)
+}

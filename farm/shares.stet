@@ -1,0 +1,37 @@
+// Rounds shares to whole numbers without changing their total.
+
+// Divides each amount by `divisor`. What's lost in rounding one is carried to the next, so the
+// results add up to the amounts' own total, divided and rounded to the nearest.
+pub fn rounded(amounts: [Int], divisor: Int) -> List<Int> {
+  require divisor > 0
+
+  claim result.size == amounts.size
+  claim result.sum() == (amounts.sum() + divisor / 2).floor_div(divisor)
+
+  // Each is less than 1 from its exact value, so 0 stays 0 and no sign is reversed.
+  claim every at, amount in amounts { (result[at] * divisor - amount).abs() < divisor }
+
+  var shares = List<Int>(), carry = divisor / 2
+  for at, amount in amounts {
+    invariant 0 <= carry < divisor
+    invariant shares.sum() * divisor + carry == amounts[..at].sum() + divisor / 2
+
+    due = amount + carry
+    shares.push(due.floor_div(divisor))
+    carry = due.floor_mod(divisor)
+  }
+
+  shares
+}
+
+// Splits `total` in proportion to the weights.
+pub fn split(total: Int, weights: [Int]) -> List<Int> {
+  require not weights.is_empty(), weights.all(weight => weight > 0)
+
+  claim result.size == weights.size and result.sum() == total
+  claim every at, weight in weights {
+    (result[at] * weights.sum() - total * weight).abs() < weights.sum()
+  }
+
+  rounded(weights.map(weight => total * weight), weights.sum())
+}
