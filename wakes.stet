@@ -27,6 +27,14 @@ export fn Farm.new(models: [Model], sites: [Site], settings: Settings) -> Farm f
   }
 }
 
+// Makes a separate copy of the farm, with its wakes and its accounts, on which to try a command.
+// The two share nothing, so they can run on different threads.
+export fn Farm.fork(self) -> Farm {
+  claim identical(result, self)
+
+  copy self
+}
+
 // Tells a turbine to face `offset` degrees clockwise from the wind, until it's told otherwise. It
 // turns there at its yaw rate during later steps, and follows the wind as that changes.
 export fn Farm.steer(edit self, turbine: Int, offset: F64) fails Problem {

@@ -214,3 +214,16 @@ test "what a turbine loses by stopping isn't blamed on a wake" {
   expect farm.readings()[1].wind_speed < 40.0
   expect farm.statement(1) == Statement { produced: 0, wake_loss: 0, shares: [] }
 }
+
+test "a fork carries on as its original would, and a trial on it leaves the original alone" {
+  var farm = farm_of(pair_of_sites()), twin = farm_of(pair_of_sites())
+  farm.run(westerly(8.0), 50)
+  twin.run(westerly(8.0), 50)
+  expect behave_alike(farm.fork(), twin)
+
+  var trial = farm.fork()
+  trial.steer(0, 25.0)
+  trial.run(westerly(30.0), 50)
+  trial.reset_accounts()
+  expect farm.statement(0) == twin.statement(0) and behave_alike(farm, twin)
+}

@@ -10,3 +10,7 @@ compile() {
 
 compile tests
 dist/tests
+
+compile demo
+dist/demo | grep "^Steering helps"
+dist/demo 60 | grep "^Steering doesn't help"

@@ -1,5 +1,6 @@
 // Tests the built library through its C header.
 #include <math.h>
+#include <pthread.h>
 #include <string.h>
 #include "sample.h"
 
@@ -63,6 +64,43 @@ static void shares_add_up_to_the_wake_loss(void) {
   wakes_drop_Farm(&farm);
 }
 
+typedef struct { const wakes_Farm *original; double offset; int64_t power; } Trial;
+
+static void *run_trial(void *argument) {
+  Trial *trial = argument;
+  wakes_Farm fork;
+  wakes_Farm_fork(trial->original, &fork);
+  must(wakes_Farm_steer(&fork, 0, trial->offset));
+  for (int second = 0; second < 5000; second++) must(wakes_Farm_step(&fork, &westerly));
+  trial->power = reading_of(&fork, 1).power;
+  wakes_drop_Farm(&fork);
+  return NULL;
+}
+
+static void threads_can_try_commands_at_the_same_time(void) {
+  wakes_Farm farm = sample_farm(row, 3);
+  for (int second = 0; second < 300; second++) must(wakes_Farm_step(&farm, &westerly));
+  int64_t unsteered = reading_of(&farm, 1).power;
+
+  Trial trials[4];
+  pthread_t threads[4];
+  for (int i = 0; i < 4; i++) {
+    trials[i] = (Trial){.original = &farm, .offset = 8 * i};
+    EXPECT(pthread_create(&threads[i], NULL, run_trial, &trials[i]) == 0);
+  }
+  for (int i = 0; i < 4; i++) {
+    EXPECT(pthread_join(threads[i], NULL) == 0);
+    Trial alone = trials[i];
+    run_trial(&alone);
+    EXPECT(trials[i].power == alone.power);
+    EXPECT(i == 0 ? alone.power == unsteered : alone.power > trials[i - 1].power);
+  }
+
+  must(wakes_Farm_step(&farm, &westerly));
+  EXPECT(reading_of(&farm, 1).power == unsteered && reading_of(&farm, 0).heading == 270);
+  wakes_drop_Farm(&farm);
+}
+
 static void a_bad_layout_is_refused(void) {
   wakes_Site sites[] = {{.east = 0}, {.east = 100}};
   wakes_FarmOrProblem made = wakes_Farm_new(
@@ -84,6 +122,7 @@ int main(void) {
   a_turbine_follows_its_curve();
   a_wake_takes_time_to_arrive();
   shares_add_up_to_the_wake_loss();
+  threads_can_try_commands_at_the_same_time();
   a_bad_layout_is_refused();
   a_broken_anemometer_does_not_end_the_process();
   puts("The C tests passed.");
