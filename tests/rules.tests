@@ -1,0 +1,89 @@
+// The rules in NOTES.md, tried from outside on random farms.
+
+import ./scenario { Input, Scenario }
+import /wakes { Farm }
+
+fn Scenario.farm(self) -> Farm { Farm.new(@models, @sites, @settings) }
+
+fn Scenario.distance(self, a: Int, b: Int) -> F64 {
+  (@sites[a].east - @sites[b].east).hypot(@sites[a].north - @sites[b].north)
+}
+
+// How far the markers drift in a step.
+fn Scenario.drift(self, input: Input) -> F64 {
+  input.wind.speed * @settings.drift_ratio * F64(@settings.step_seconds)
+}
+
+fn apply(edit farm: Farm, input: Input) {
+  if input.command is some(command) { farm.steer(command.turbine, command.offset) }
+  farm.step(input.wind)
+}
+
+test "a command changes nothing elsewhere until the air has had time to get there" (seed: Int) {
+  scenario = Scenario(seed)
+  steered = seed.floor_mod(scenario.sites.size)
+  var farm = scenario.farm()
+  for input in scenario.inputs[..50] { apply(edit farm, input) }
+
+  var trial = farm.fork(), drifted = 0.0
+  trial.steer(steered, 70.0)
+  for input in scenario.inputs[50..] {
+    apply(edit farm, input)
+    apply(edit trial, input)
+    for other in 0..scenario.sites.size {
+      if drifted >= scenario.distance(steered, other) { continue }
+      expect trial.readings()[other] == farm.readings()[other]
+      expect trial.statement(other) == farm.statement(other)
+    }
+
+    drifted += scenario.drift(input)
+  }
+}
+
+test "statements agree with the readings, and blame only turbines within reach" (seed: Int) {
+  scenario = Scenario(seed)
+  count = scenario.sites.size
+  var farm = scenario.farm(), drifted = 0.0
+  var produced = List.filled(count, 0), lost = List.filled(count, 0)
+  for input in scenario.inputs {
+    apply(edit farm, input)
+    for turbine, reading in farm.readings() {
+      produced[turbine] += reading.power * scenario.settings.step_seconds
+      lost[turbine] += reading.wake_loss * scenario.settings.step_seconds
+
+      statement = farm.statement(turbine)
+      expect (statement.produced * 3600 - produced[turbine]).abs() <= 1800
+      expect (statement.wake_loss * 3600 - lost[turbine]).abs() <= 1800
+      expect statement.shares.sum(share => share.watt_hours) == statement.wake_loss
+      expect statement.shares.all(
+        share => 0.0 < scenario.distance(share.source, turbine) <= drifted
+      )
+    }
+
+    drifted += scenario.drift(input)
+  }
+}
+
+test "no turbine turns too fast, runs in a storm, or restarts early" (seed: Int) {
+  scenario = Scenario(seed)
+  seconds = scenario.settings.step_seconds
+  var farm = scenario.farm(), last_rough_end = List.filled(scenario.sites.size, 0)
+  for step, input in scenario.inputs {
+    before = farm.readings()
+    apply(edit farm, input)
+    for turbine, reading in farm.readings() {
+      model = scenario.models[scenario.sites[turbine].model]
+      turn = (reading.heading - before[turbine].heading).abs()
+      expect min(turn, 360.0 - turn) <= model.yaw_rate * F64(seconds) + 1e-9
+
+      if reading.wind_speed > model.storm.restart_speed {
+        last_rough_end[turbine] = (step + 1) * seconds
+      }
+
+      is_waiting = before[turbine].is_stopped
+        and step * seconds - last_rough_end[turbine] < model.storm.calm_seconds
+      expect reading.is_stopped == (reading.wind_speed > model.storm.stop_speed or is_waiting)
+      expect not reading.is_stopped or reading.power == 0
+    }
+  }
+}

@@ -1,0 +1,76 @@
+// Random farms and weather, with veering, sudden turns, dead calms and storms.
+
+import random { Rng }
+import /farm/layout { Site }
+import /farm/model { Model }
+import /farm/samples { five_megawatts }
+import /farm/settings { Settings }
+import /farm/storm { StormLimits }
+import /farm/wind { Wind }
+
+pub data Command { turbine: Int, offset: F64 }
+
+// What the controller gives the farm in one step.
+pub data Input { command: Command?, wind: Wind }
+
+pub data Scenario {
+  models: List<Model>,
+  sites: List<Site>,
+  settings: Settings,
+  inputs: List<Input>,
+}
+
+pub fn Scenario.new(seed: Int) -> Scenario {
+  var rng = random.new(seed)
+  small = Model {
+    ..five_megawatts(),
+    rotor_diameter: 80.0,
+    hub_height: 60.0,
+    yaw_rate: 2.0,
+    storm: StormLimits { stop_speed: 18.0, restart_speed: 14.0, calm_seconds: 45 },
+  }
+
+  var sites = List<Site>()
+  for cell in 0..6 {
+    sites.push(Site {
+      east: 450e3 + 400.0 * F64(cell % 3) + between(edit rng, 0.0, 250.0),
+      north: 6500e3 + 400.0 * F64(cell / 3) + between(edit rng, 0.0, 250.0),
+      model: rng.below(2),
+      heading: F64(240 + rng.below(60)),
+    })
+  }
+
+  settings = Settings {
+    step_seconds: 3 + rng.below(10),
+    wake_seconds: 100 + rng.below(400),
+    drift_ratio: between(edit rng, 0.7, 1.0),
+  }
+
+  Scenario {
+    models: [five_megawatts(), small],
+    sites,
+    settings,
+    inputs: inputs(edit rng, sites.size),
+  }
+}
+
+fn inputs(edit rng: Rng, turbines: Size) -> List<Input> {
+  var all = List<Input>(), wind = Wind { speed: 9.0, direction: 270.0, turbulence: 0.06 }
+  for _ in 0..120 {
+    match rng.below(50) {
+      0 => wind.speed = 0.0
+      1 => wind.speed = between(edit rng, 15.0, 30.0)
+      2..=5 => wind.speed = between(edit rng, 2.0, 15.0)
+      6 => wind.direction = F64(rng.below(360))
+      7 => wind.turbulence = between(edit rng, 0.0, 0.3)
+      else => wind.direction = (wind.direction + F64(rng.below(7) - 3)).floor_mod(360.0)
+    }
+
+    command = Command { turbine: rng.below(turbines), offset: F64(rng.below(81) - 40) }
+    all.push(Input { command: if rng.below(8) == 0 { command } else { none }, wind })
+  }
+
+  all
+}
+
+fn between(edit rng: Rng, low: F64, high: F64) -> F64 { low + (high - low) * rng.float() }
