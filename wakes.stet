@@ -57,6 +57,7 @@ export fn Farm.step(edit self, wind: Wind) fails Problem {
   wind.validate()
   hits = @trail.hits(@layout)
   var markers = List<Marker>()
+  markers.reserve(@turbines.size)  // The trail keeps thousands of these lists, so leave no slack.
   for index, edit turbine in @turbines { markers.push(turbine.step(wind, hits[index])) }
   @trail.advance(markers, wind)
 }

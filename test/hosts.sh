@@ -14,3 +14,7 @@ dist/tests
 compile demo
 dist/demo | grep "^Steering helps"
 dist/demo 60 | grep "^Steering doesn't help"
+
+compile load
+dist/load 100 20000
+dist/load 2000 600

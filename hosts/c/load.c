@@ -1,0 +1,65 @@
+// Times a square farm in a wind that keeps turning, and checks that its statements add up.
+//
+//     load TURBINES STEPS [WAKE_SECONDS]
+#include <inttypes.h>
+#include <math.h>
+#include <time.h>
+#include "sample.h"
+
+static double seconds_now(void) {
+  struct timespec now;
+  clock_gettime(CLOCK_MONOTONIC, &now);
+  return (double)now.tv_sec + (double)now.tv_nsec / 1e9;
+}
+
+int main(int argc, char **argv) {
+  int count = argc > 2 ? atoi(argv[1]) : 0, steps = argc > 2 ? atoi(argv[2]) : 0;
+  if (count < 1 || steps < 1) {
+    fprintf(stderr, "usage: load TURBINES STEPS [WAKE_SECONDS]\n");
+    return 2;
+  }
+
+  int side = (int)ceil(sqrt(count));
+  wakes_Site *sites = calloc((size_t)count, sizeof *sites);
+  if (!sites) return 1;
+  for (int i = 0; i < count; i++) {
+    sites[i] = (wakes_Site){.east = 840.0 * (i % side), .north = 840.0 * (i / side), .heading = 270};
+  }
+  wakes_Settings settings = sample_settings;
+  if (argc > 3) settings.wake_seconds = atoi(argv[3]);
+  wakes_FarmOrProblem made = wakes_Farm_new(
+    (wakes_ModelSlice){&sample_model, 1}, (wakes_SiteSlice){sites, (size_t)count}, &settings);
+  free(sites);
+  if (made.kind == wakes_FarmOrProblem_failed) stop_at(made.failed);
+
+  double start = seconds_now();
+  for (int step = 0; step < steps; step++) {
+    wakes_Wind wind = {9 + 3 * sin(step / 900.0), 270 + 40 * sin(step / 3000.0), 0.06};
+    must(wakes_Farm_steer(&made.ok, step % count, 20 * sin(step)));
+    must(wakes_Farm_step(&made.ok, &wind));
+  }
+  double stepped = seconds_now();
+  wakes_Farm fork;
+  wakes_Farm_fork(&made.ok, &fork);
+  double forked = seconds_now();
+
+  int64_t produced = 0, lost = 0;
+  for (int i = 0; i < count; i++) {
+    wakes_StatementOrProblem result = wakes_Farm_statement(&fork, i);
+    if (result.kind == wakes_StatementOrProblem_failed) stop_at(result.failed);
+    int64_t attributed = 0;
+    for (size_t k = 0; k < result.ok.shares.size; k++) attributed += result.ok.shares.data[k].watt_hours;
+    if (attributed != result.ok.wake_loss) {
+      fprintf(stderr, "Turbine %d's shares don't add up.\n", i);
+      return 1;
+    }
+    produced += result.ok.produced;
+    lost += result.ok.wake_loss;
+    wakes_drop_Statement(&result.ok);
+  }
+
+  printf("%d turbines made %" PRId64 " Wh and lost %" PRId64 " Wh. A step took %.1f us, and a fork %.1f ms.\n",
+         count, produced, lost, 1e6 * (stepped - start) / steps, 1e3 * (forked - stepped));
+  wakes_drop_Farm(&fork);
+  wakes_drop_Farm(&made.ok);
+}
