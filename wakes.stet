@@ -5,13 +5,19 @@ import ./farm/layout { Layout, Site }
 import ./farm/marker { Marker }
 import ./farm/model { Model }
 import ./farm/problem { Field, Problem }
-import ./farm/settings { Settings }
+import ./farm/settings { Settings, StepSeconds }
 import ./farm/trail { Trail }
 import ./farm/turbine { Reading, Turbine }
 import ./farm/wind { Wind }
 
 // A wind farm at one moment. C gets a handle, which it frees with wakes_drop_Farm.
-pub type Farm { layout: Layout, turbines: List<Turbine>, trail: Trail }
+pub type Farm {
+  layout: Layout,
+  turbines: List<Turbine>,
+  trail: Trail,
+  step_seconds: StepSeconds,
+  accounted_seconds: Size = 0,  // Since the accounts were last reset.
+}
 
 // Makes a farm with a turbine at each site, and no wakes in the air yet. It keeps its own copy of
 // what it's given.
@@ -24,6 +30,7 @@ export fn Farm.new(models: [Model], sites: [Site], settings: Settings) -> Farm f
       site => Turbine.new(models[site.model], site, sites.size, settings.step_seconds)
     ),
     trail: Trail.new(settings),
+    step_seconds: settings.step_seconds,
   }
 }
 
@@ -51,10 +58,14 @@ export fn Farm.step(edit self, wind: Wind) fails Problem {
   claim succeeds
     == (0.0 <= wind.speed <= 150.0
       and -360.0 <= wind.direction <= 360.0
-      and 0.0 <= wind.turbulence <= 1.0)
+      and 0.0 <= wind.turbulence <= 1.0
+      and old (@accounted_seconds + @step_seconds) <= account.max_seconds)
   claim if fails { identical(self, old self) }
 
   wind.validate()
+  if @accounted_seconds + @step_seconds > account.max_seconds { fail :accounts_full }
+  @accounted_seconds += @step_seconds
+
   hits = @trail.hits(@layout)
   var markers = List<Marker>()
   markers.reserve(@turbines.size)  // The trail keeps thousands of these lists, so leave no slack.
@@ -79,5 +90,6 @@ export fn Farm.statement(self, turbine: Int) -> Statement fails Problem {
 
 // Starts every turbine's statement again from zero. The wakes in the air stay as they are.
 export fn Farm.reset_accounts(edit self) {
+  @accounted_seconds = 0
   for edit turbine in @turbines { turbine.reset_account() }
 }

@@ -227,3 +227,22 @@ test "a fork carries on as its original would, and a trial on it leaves the orig
   trial.reset_accounts()
   expect farm.statement(0) == twin.statement(0) and behave_alike(farm, twin)
 }
+
+test "full accounts refuse a step until they're reset" {
+  var farm = farm_of(pair_of_sites())
+  farm.accounted_seconds = account.max_seconds - 1
+  farm.step(westerly(8.0))
+  expect farm.step(westerly(8.0)) fails :accounts_full
+  farm.reset_accounts()
+  expect farm.step(westerly(8.0)) succeeds
+}
+
+test "a bad model is refused, with a message that says where and why" {
+  models = [five_megawatts(), Model { ..five_megawatts(), yaw_rate: 0.0 }]
+  _ = Farm.new(models, [], steps_of(1)) catch problem {
+    expect problem.message() == "model 1: yaw_rate must be from 0.001 to 180"
+    return
+  }
+
+  panic("it was accepted")
+}

@@ -9,6 +9,9 @@ import ./shares
 
 const joules_per_watt_hour = 3600
 
+// A century. At the highest power that a curve may have, an Int holds 292 years of joules.
+pub const max_seconds = 36_525 * 24 * 3600
+
 // The part of a turbine's wake loss that one other turbine caused.
 pub data Share { source: Int, watt_hours: Int }
 

@@ -2,10 +2,11 @@
 // plain numbers, test them against the ranges here, and fail with a Problem.
 
 // Each number that a caller gives, and its range. The ranges are far wider than any real farm
-// needs. They keep out NaN, values in the wrong unit, and anything that could overflow.
+// needs. They keep out NaN, values in the wrong unit, and anything that could overflow or
+// take gigabytes of memory.
 pub table Field  | low: F64 | high: F64 {
   step_seconds   | 1.0      | 3600.0
-  wake_seconds   | 1.0      | 86400.0
+  wake_seconds   | 1.0      | 14400.0
   drift_ratio    | 0.1      | 1.0
   rotor_diameter | 1.0      | 1000.0
   hub_height     | 1.0      | 1000.0
@@ -49,6 +50,7 @@ pub type Problem =
   | step_outlasts_wakes  // step_seconds is more than wake_seconds, so no wake would ever arrive.
   | bad_argument(Field)
   | unknown_turbine(Int)
+  | accounts_full  // The accounts can't hold another step until they're reset.
 
 pub Problem is Shown {
   fn text(self) -> Text {
@@ -63,6 +65,7 @@ pub Problem is Shown {
       :step_outlasts_wakes => "step_seconds can't be more than wake_seconds"
       :bad_argument(field) => field.rule()
       :unknown_turbine(turbine) => "there's no turbine {turbine}"
+      :accounts_full => "the accounts hold a century of energy, and have to be reset"
     }
   }
 }

@@ -101,6 +101,26 @@ static void threads_can_try_commands_at_the_same_time(void) {
   wakes_drop_Farm(&farm);
 }
 
+static void a_century_at_the_highest_power_fits_and_no_more_is_taken(void) {
+  wakes_CurvePoint cliff[] = {{0, 0, 0.8}, {7.9, 0, 0.8}, {8, 1e9, 0.8}};
+  wakes_Model giant = sample_model;
+  giant.curve = (wakes_CurvePointList){.data = cliff, .size = COUNT(cliff)};
+  wakes_Settings hourly = {.step_seconds = 3600, .wake_seconds = 3600, .drift_ratio = 1};
+  wakes_FarmOrProblem made =
+    wakes_Farm_new((wakes_ModelSlice){&giant, 1}, (wakes_SiteSlice){row, 2}, &hourly);
+  EXPECT(made.kind == wakes_FarmOrProblem_ok);
+
+  const int64_t hours = 36525 * 24;
+  for (int64_t hour = 0; hour < hours; hour++) must(wakes_Farm_step(&made.ok, &westerly));
+  wakes_NothingOrProblem result = wakes_Farm_step(&made.ok, &westerly);
+  EXPECT(result.kind == wakes_NothingOrProblem_failed && result.failed.kind == wakes_Problem_accounts_full);
+
+  wakes_StatementOrProblem behind = wakes_Farm_statement(&made.ok, 1);
+  EXPECT(behind.kind == wakes_StatementOrProblem_ok && behind.ok.wake_loss == (hours - 1) * 1000000000);
+  wakes_drop_Statement(&behind.ok);
+  wakes_drop_Farm(&made.ok);
+}
+
 static void a_bad_layout_is_refused(void) {
   wakes_Site sites[] = {{.east = 0}, {.east = 100}};
   wakes_FarmOrProblem made = wakes_Farm_new(
@@ -123,6 +143,7 @@ int main(void) {
   a_wake_takes_time_to_arrive();
   shares_add_up_to_the_wake_loss();
   threads_can_try_commands_at_the_same_time();
+  a_century_at_the_highest_power_fits_and_no_more_is_taken();
   a_bad_layout_is_refused();
   a_broken_anemometer_does_not_end_the_process();
   puts("The C tests passed.");

@@ -1,0 +1,81 @@
+// A panic would abort the control program, so these are the strangest inputs that aren't refused.
+
+import random { Rng }
+import /farm/layout { Site }
+import /farm/model { CurvePoint, Model }
+import /farm/problem { Field }
+import /farm/settings { Settings }
+import /farm/storm { StormLimits }
+import /farm/wind { Wind }
+import /wakes { Farm }
+
+// Returns an end of the field's range, the next float inside one, or any value between.
+fn extreme(edit rng: Rng, field: Field) -> F64 {
+  match rng.below(6) {
+    0 => field.low
+    1 => field.high
+    2 => field.low.nextafter(field.high)
+    3 => field.high.nextafter(field.low)
+    else => field.low + (field.high - field.low) * rng.float()
+  }
+}
+
+fn extreme_model(edit rng: Rng) -> Model {
+  var speeds = List.filled_by(4, _ => extreme(edit rng, :curve_speed)) + [0.0, 150.0]
+  speeds.sort_by(speed => speed)
+  speeds.dedup()
+  stop_speed = extreme(edit rng, :stop_speed)
+  Model {
+    rotor_diameter: extreme(edit rng, :rotor_diameter),
+    hub_height: extreme(edit rng, :hub_height),
+    yaw_rate: extreme(edit rng, :yaw_rate),
+    yaw_exponent: extreme(edit rng, :yaw_exponent),
+    storm: StormLimits {
+      stop_speed,
+      restart_speed: stop_speed,
+      calm_seconds: rng.below(2) * 1_000_000_000,
+    },
+    curve: speeds.map(speed => CurvePoint {
+      speed,
+      power: extreme(edit rng, :curve_power),
+      thrust: extreme(edit rng, :curve_thrust),
+    }),
+  }
+}
+
+test "a packed row gives sane readings at the ends of every range" (seed: Int) {
+  var rng = random.new(seed)
+  models = List.filled_by(2, _ => extreme_model(edit rng))
+  spacing = max(models[0].rotor_diameter, models[1].rotor_diameter) + 0.001
+  north = extreme(edit rng, :north)
+  sites = List.filled_by(8, at => Site {
+    east: spacing * F64(at),
+    north,
+    model: rng.below(2),
+    heading: 270.0,
+  })
+
+  step_seconds = [1, 60, 3600][rng.below(3)]
+  settings = Settings {
+    step_seconds,
+    wake_seconds: 14_400,
+    drift_ratio: extreme(edit rng, :drift_ratio),
+  }
+
+  var farm = Farm.new(models, sites, settings)
+  for _ in 0..60 {
+    wind = Wind {
+      speed: extreme(edit rng, :wind_speed),
+      direction: if rng.below(10) == 0 { extreme(edit rng, :wind_direction) } else { 270.0 },
+      turbulence: extreme(edit rng, :turbulence),
+    }
+
+    if rng.below(10) == 0 { farm.steer(rng.below(8), extreme(edit rng, :offset)) }
+    farm.step(wind)
+    for turbine, reading in farm.readings() {
+      expect 0.0 <= reading.wind_speed <= wind.speed and 0.0 <= reading.turbulence < 2.0
+      expect 0.0 <= reading.heading < 360.0 and reading.power >= 0
+      expect farm.statement(turbine) succeeds
+    }
+  }
+}
