@@ -18,6 +18,7 @@ pub type Farm {
   step_seconds: StepSeconds,
   accounted_seconds: Size = 0,  // Since the accounts were last reset.
 }
+  claim every turbine in @turbines { turbine.step_seconds() == @step_seconds }
 
 // Makes a farm with a turbine at each site, and no wakes in the air yet. It keeps its own copy of
 // what it's given.
@@ -61,6 +62,15 @@ export fn Farm.step(edit self, wind: Wind) fails Problem {
       and 0.0 <= wind.turbulence <= 1.0
       and old (@accounted_seconds + @step_seconds) <= account.max_seconds)
   claim if fails { identical(self, old self) }
+  claim @turbines.size == old @turbines.size
+  claim if succeeds {
+    every at, turbine in @turbines {
+      spec before = (old @turbines)[at]
+      turbine.kept_its_yaw_rate(before)
+        and turbine.kept_the_storm_rules(before)
+        and turbine.booked_its_reading(before)
+    }
+  }
 
   wind.validate()
   if @accounted_seconds + @step_seconds > account.max_seconds { fail :accounts_full }

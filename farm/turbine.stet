@@ -30,6 +30,37 @@ pub type Turbine {
   pub readonly reading: Reading,
   pub readonly account: Account,
 }
+  // What it reports is its real state, and its limits are its model's.
+  claim identical(@reading.heading, F64(@heading) / 1000.0)
+  claim @reading.is_stopped == @watch.is_stopped
+  claim identical(@watch.limits, @model.storm)
+  claim (@model.yaw_rate * 1000.0).round().to_int() is some(rate)
+    and @yaw_limit == rate * @watch.step_seconds
+  // Only a step turns it, or counts toward a calm.
+  claim every method except [step] { @heading == old @heading and identical(@watch, old @watch) }
+
+pub spec fn Turbine.step_seconds(self) -> Int { @watch.step_seconds }
+
+// These three compare a turbine with how it was one step before.
+
+pub spec fn Turbine.kept_its_yaw_rate(self, before: Turbine) -> Bool {
+  @yaw_limit == before.yaw_limit and yaw.separation(before.heading, @heading) <= @yaw_limit
+}
+
+pub spec fn Turbine.kept_the_storm_rules(self, before: Turbine) -> Bool {
+  is_restart = before.reading.is_stopped and not @reading.is_stopped
+  identical(@watch.winds, before.watch.winds + [@reading.wind_speed])
+    and (if @reading.wind_speed > @model.storm.stop_speed { @reading.is_stopped })
+    and (if @reading.is_stopped { @reading.power == 0 })
+    and (if is_restart {
+      storm.ends_in_full_calm(before.watch.winds, @model.storm, @watch.step_seconds)
+    })
+}
+
+pub spec fn Turbine.booked_its_reading(self, before: Turbine) -> Bool {
+  @account.produced == before.account.produced + @reading.power * @watch.step_seconds
+    and @account.lost == before.account.lost + @reading.wake_loss * @watch.step_seconds
+}
 
 pub fn Turbine.new(
   take model: Model,
@@ -57,6 +88,10 @@ pub fn Turbine.reset_account(edit self) { @account = Account.new(@account.lost_t
 // Turns toward the commanded heading, and then runs for one step in the wakes that reach it.
 // Returns the marker that it releases.
 pub fn Turbine.step(edit self, free: Wind, hits: [Hit]) -> Marker {
+  claim @kept_its_yaw_rate(old self)
+  claim @kept_the_storm_rules(old self)
+  claim @booked_its_reading(old self)
+
   upwind = yaw.bearing(yaw.millidegrees(free.direction))
   @heading = yaw.turned(@heading, yaw.bearing(upwind + @offset), @yaw_limit)
   misalignment = yaw.degrees(yaw.turn_between(upwind, @heading))
