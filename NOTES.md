@@ -19,3 +19,21 @@
 5. No turbine turns faster than its yaw rate.
 6. A bad number is refused with a reason, and the refused call changes nothing.
 7. Trying a command on a copy of the farm never disturbs the original.
+
+## Other rules
+- A step uses the wakes as they are at its start, so a wake may be felt up to one step late.
+- A rotor feels one marker of each other turbine: the newest that's at least as far from that turbine
+  as the rotor is. If the wind reverses, an older stretch of the same wake isn't counted as well.
+- A marker waits out a dead calm where it is. It's dropped once it's older than `wake_seconds`, so a
+  wake that needs longer than that never arrives.
+- A wake ends four standard deviations from its center, or where it's under 0.003% of the wind.
+- A thrust coefficient above 0.9 makes the same wake as 0.9.
+- A turbine follows the free wind's direction plus its offset, with no dead band, even while it's
+  stopped. It turns the short way, and clockwise in a tie. Cable twist isn't modeled.
+- A turbine that's stopped, below its curve's first speed, or 90 degrees or more off the wind makes no
+  power and no wake. Above its curve's last speed it keeps the last values, until its stop speed.
+- Every turbine starts out running. Stopping and restarting are instant.
+- The calm period is rounded up to whole steps, and the step of the restart has to be calm too.
+- A statement is rounded from exact totals, so a share may move by 1 Wh between two statements while
+  that wake is elsewhere. To get a period's own shares, reset the accounts at its start.
+- Two sites can't be closer than the sum of their rotors' radii.
