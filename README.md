@@ -48,7 +48,7 @@ A marker is a slice of a Gaussian wake. It widens faster in turbulent air, inclu
 ## What's proved
 - A statement's shares add up exactly to its wake loss. Its totals are what the readings add up to, to the nearest watt-hour.
 - A step's loss is charged only to the turbines whose wakes were found at that rotor. Finding them, and the size of each one's part, are only tested.
-- A marker acts on a rotor only once it's at least as far from its own turbine as that rotor is. How markers drift is only tested, and so is the rule that follows for the whole farm, that no change is felt early.
+- A marker acts on a rotor only once it's at least as far from its own turbine as that rotor is. How markers drift and how those distances are measured are only tested, and so is the rule that follows for the whole farm, that no change is felt early.
 - A turbine is stopped whenever the wind in its reading is above its stop speed, and makes no power while it's stopped. It restarts only after that wind has been calm for the full period without a break. That it then does restart is only tested.
 - In a step, no turbine turns further than its yaw rate allows, with that rate rounded to 0.001 degrees a second.
 - A step or a command is refused only for a number that's out of range, or a century of full accounts, and then it changes nothing. A fork starts out identical to its original.

@@ -23,6 +23,10 @@ pub type Farm {
 // Makes a farm with a turbine at each site, and no wakes in the air yet. It keeps its own copy of
 // what it's given.
 export fn Farm.new(models: [Model], sites: [Site], settings: Settings) -> Farm fails Problem {
+  claim if succeeds {
+    every turbine in result.turbines { turbine.account.is_empty() }
+  }
+
   settings.validate()
   layout = Layout.new(models, sites)
   Farm {
@@ -85,7 +89,12 @@ export fn Farm.step(edit self, wind: Wind) fails Problem {
 
 // Returns what each turbine did during the latest step, in the order of the sites. The caller frees
 // the list.
-export fn Farm.readings(self) -> List<Reading> { @turbines.map(turbine => turbine.reading) }
+export fn Farm.readings(self) -> List<Reading> {
+  claim result.size == @turbines.size
+  claim every at, turbine in @turbines { identical(result[at], turbine.reading) }
+
+  @turbines.map(turbine => turbine.reading)
+}
 
 // Returns a turbine's energy so far, with its wake loss attributed to the turbines that caused it.
 // The caller frees it.
@@ -95,11 +104,22 @@ export fn Farm.statement(self, turbine: Int) -> Statement fails Problem {
     result.shares.sum(share => share.watt_hours) == result.wake_loss
   }
 
+  claim if succeeds {
+    spec books = @turbines[turbine].account
+    (result.produced * 3600 - books.produced).abs() <= 1800
+      and (result.wake_loss * 3600 - books.lost).abs() <= 1800
+      and every share in result.shares {
+        books.lost_to.get(share.source) is some(joules) and joules != 0
+      }
+  }
+
   (@turbines.get(turbine) else fail :unknown_turbine(turbine)).account.statement()
 }
 
 // Starts every turbine's statement again from zero. The wakes in the air stay as they are.
 export fn Farm.reset_accounts(edit self) {
+  claim every turbine in @turbines { turbine.account.is_empty() }
+
   @accounted_seconds = 0
   for edit turbine in @turbines { turbine.reset_account() }
 }

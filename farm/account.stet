@@ -32,6 +32,10 @@ pub type Account {
 
 pub fn Account.new(turbines: Size) -> Account { Account { lost_to: List.filled(turbines, 0) } }
 
+pub spec fn Account.is_empty(self) -> Bool {
+  @produced == 0 and @lost == 0 and every joules in @lost_to { joules == 0 }
+}
+
 // Records one step's power and wake loss, in watts. The loss is split as the wakes were combined,
 // by the squares of their deficits.
 pub fn Account.record(edit self, power: Int, loss: Int, hits: [Hit], seconds: StepSeconds) {
