@@ -22,6 +22,8 @@ pub type Layout {
 }
 
 pub fn Layout.new(models: [Model], sites: [Site]) -> Layout fails Problem {
+  claim if succeeds { are_valid(models, sites) }
+
   validate(models, sites)
   rotors = sites.map(site => {
     model = models[site.model]
@@ -43,8 +45,19 @@ pub fn Layout.new(models: [Model], sites: [Site]) -> Layout fails Problem {
   Layout { rotors, pairs }
 }
 
+pub spec fn are_valid(models: [Model], sites: [Site]) -> Bool {
+  sites.size <= 2000 and every model in models { model.is_valid() } and every site in sites {
+    -1e8 <= site.east <= 1e8
+      and -1e8 <= site.north <= 1e8
+      and -360.0 <= site.heading <= 360.0
+      and 0 <= site.model < models.size
+  }
+}
+
 // Fails if a model or a site can't be simulated.
 fn validate(models: [Model], sites: [Site]) fails Problem {
+  claim succeeds == are_valid(models, sites)
+
   if sites.size > max_turbines { fail :too_many_sites }
   for index, model in models { model.validate(index) }
   for index, site in sites {

@@ -26,8 +26,30 @@ pub data Model {
   curve: List<CurvePoint>,
 }
 
+pub spec fn Model.is_valid(self) -> Bool {
+  @is_in_range()
+    and @storm.restart_speed <= @storm.stop_speed
+    and @curve.size >= 2
+    and every at in 1..@curve.size { @curve[at - 1].speed < @curve[at].speed }
+}
+
+spec fn Model.is_in_range(self) -> Bool {
+  1.0 <= @rotor_diameter <= 1000.0
+    and 1.0 <= @hub_height <= 1000.0
+    and 0.001 <= @yaw_rate <= 180.0
+    and 0.0 <= @yaw_exponent <= 10.0
+    and 0.0 <= @storm.stop_speed <= 150.0
+    and 0.0 <= @storm.restart_speed <= 150.0
+    and 0 <= @storm.calm_seconds <= 1_000_000_000
+    and every point in @curve {
+      0.0 <= point.speed <= 150.0 and 0.0 <= point.power <= 1e9 and 0.0 <= point.thrust <= 2.0
+    }
+}
+
 // Fails if the model can't be simulated. `index` is its position in the caller's list.
 pub fn Model.validate(self, index: Size) fails Problem {
+  claim succeeds == @is_valid()
+
   if @bad_field() is some(field) { fail :bad_model(BadField { index, field }) }
   if @storm.restart_speed > @storm.stop_speed { fail :restart_above_stop(index) }
   if @curve.size < 2 { fail :bad_curve(index) }
@@ -37,6 +59,8 @@ pub fn Model.validate(self, index: Size) fails Problem {
 }
 
 fn Model.bad_field(self) -> Field? {
+  claim (result is none) == @is_in_range()
+
   if not Field.rotor_diameter.allows(@rotor_diameter) { return :rotor_diameter }
   if not Field.hub_height.allows(@hub_height) { return :hub_height }
   if not Field.yaw_rate.allows(@yaw_rate) { return :yaw_rate }

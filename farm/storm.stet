@@ -18,8 +18,15 @@ pub type StormWatch {
 }
   claim @calm_steps <= @winds.size
   claim every at in @winds.size - @calm_steps..@winds.size { @winds[at] <= @limits.restart_speed }
+  // While it's stopped, the count misses none of the calm.
+  claim if @is_stopped {
+    @winds.get(@winds.size - @calm_steps - 1) is some(wind) and not (wind <= @limits.restart_speed)
+  }
+  claim @limits.restart_speed <= @limits.stop_speed
 
 pub fn StormWatch.new(limits: StormLimits, step_seconds: StepSeconds) -> StormWatch {
+  proved require limits.restart_speed <= limits.stop_speed
+
   StormWatch { limits, step_seconds }
 }
 
@@ -44,6 +51,11 @@ pub fn StormWatch.observe(edit self, wind: F64) {
   // It restarts only after a full calm period, and while the calm still holds.
   claim if old @is_stopped and not @is_stopped {
     ends_in_full_calm(old @winds, @limits, @step_seconds) and wind <= @limits.restart_speed
+  }
+
+  // It doesn't wait any longer than that.
+  claim if ends_in_full_calm(old @winds, @limits, @step_seconds) and wind <= @limits.restart_speed {
+    not @is_stopped
   }
 
   @winds = proof_only(@winds + [wind])

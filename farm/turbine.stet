@@ -48,13 +48,12 @@ pub spec fn Turbine.kept_its_yaw_rate(self, before: Turbine) -> Bool {
 }
 
 pub spec fn Turbine.kept_the_storm_rules(self, before: Turbine) -> Bool {
-  is_restart = before.reading.is_stopped and not @reading.is_stopped
+  is_storm = @reading.wind_speed > @model.storm.stop_speed
+  may_restart = @reading.wind_speed <= @model.storm.restart_speed
+    and storm.ends_in_full_calm(before.watch.winds, @model.storm, @watch.step_seconds)
   identical(@watch.winds, before.watch.winds + [@reading.wind_speed])
-    and (if @reading.wind_speed > @model.storm.stop_speed { @reading.is_stopped })
+    and @reading.is_stopped == (is_storm or (before.reading.is_stopped and not may_restart))
     and (if @reading.is_stopped { @reading.power == 0 })
-    and (if is_restart {
-      storm.ends_in_full_calm(before.watch.winds, @model.storm, @watch.step_seconds)
-    })
 }
 
 pub spec fn Turbine.booked_its_reading(self, before: Turbine) -> Bool {
@@ -68,6 +67,8 @@ pub fn Turbine.new(
   turbines: Size,
   step_seconds: StepSeconds,
 ) -> Turbine {
+  proved require model.is_valid()
+
   heading = yaw.bearing(yaw.millidegrees(site.heading))
   yaw_limit = yaw.millidegrees(model.yaw_rate) * step_seconds
   watch = StormWatch.new(model.storm, step_seconds)
