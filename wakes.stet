@@ -24,7 +24,12 @@ pub type Farm {
 // what it's given.
 export fn Farm.new(models: [Model], sites: [Site], settings: Settings) -> Farm fails Problem {
   claim if succeeds {
-    every turbine in result.turbines { turbine.account.is_empty() }
+    result.turbines.size == sites.size
+      and every at, site in sites { result.turbines[at].starts_as(models[site.model], site) }
+  }
+
+  claim if succeeds {
+    result.step_seconds == settings.step_seconds and result.accounted_seconds == 0
   }
 
   settings.validate()
@@ -53,6 +58,17 @@ export fn Farm.steer(edit self, turbine: Int, offset: F64) fails Problem {
   claim succeeds == (0 <= turbine < @turbines.size and -90.0 <= offset <= 90.0)
   claim if fails { identical(self, old self) }
 
+  // The command is kept, and nothing else changes: no other turbine, and no wake in the air.
+  claim identical(self, Farm { ..old self, turbines: @turbines })
+  claim @turbines.size == old @turbines.size
+  claim every at, before in old @turbines {
+    if succeeds and at == turbine {
+      @turbines[at].was_only_steered(before, offset)
+    } else {
+      identical(@turbines[at], before)
+    }
+  }
+
   edit steered = @turbines.get(turbine) else fail :unknown_turbine(turbine)
   if not Field.offset.allows(offset) { fail :bad_argument(:offset) }
   steered.steer(offset)
@@ -61,16 +77,14 @@ export fn Farm.steer(edit self, turbine: Int, offset: F64) fails Problem {
 // Runs the farm for one step, during which the free wind is `wind`.
 export fn Farm.step(edit self, wind: Wind) fails Problem {
   claim succeeds
-    == (0.0 <= wind.speed <= 150.0
-      and -360.0 <= wind.direction <= 360.0
-      and 0.0 <= wind.turbulence <= 1.0
-      and old (@accounted_seconds + @step_seconds) <= account.max_seconds)
+    == (wind.is_valid() and old (@accounted_seconds + @step_seconds) <= account.max_seconds)
   claim if fails { identical(self, old self) }
   claim @turbines.size == old @turbines.size
   claim if succeeds {
     every at, turbine in @turbines {
       spec before = (old @turbines)[at]
       turbine.kept_its_yaw_rate(before)
+        and turbine.followed_its_command(before, wind)
         and turbine.kept_the_storm_rules(before)
         and turbine.booked_its_reading(before)
     }
@@ -118,7 +132,9 @@ export fn Farm.statement(self, turbine: Int) -> Statement fails Problem {
 
 // Starts every turbine's statement again from zero. The wakes in the air stay as they are.
 export fn Farm.reset_accounts(edit self) {
-  claim every turbine in @turbines { turbine.account.is_empty() }
+  claim identical(self, Farm { ..old self, turbines: @turbines, accounted_seconds: 0 })
+  claim @turbines.size == old @turbines.size
+  claim every at, before in old @turbines { @turbines[at].was_only_reset(before) }
 
   @accounted_seconds = 0
   for edit turbine in @turbines { turbine.reset_account() }

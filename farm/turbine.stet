@@ -38,13 +38,52 @@ pub type Turbine {
     and @yaw_limit == rate * @watch.step_seconds
   // Only a step turns it, or counts toward a calm.
   claim every method except [step] { @heading == old @heading and identical(@watch, old @watch) }
+  // It keeps its model for good, and its command until the next one.
+  claim every method { identical(@model, old @model) }
+  claim every method except [steer] { @offset == old @offset }
 
 pub spec fn Turbine.step_seconds(self) -> Int { @watch.step_seconds }
 
-// These three compare a turbine with how it was one step before.
+// Whether it's this model, running and unsteered, and facing as its site says.
+pub spec fn Turbine.starts_as(self, model: Model, site: Site) -> Bool {
+  identical(@model, model)
+    and -360.0 <= site.heading <= 360.0
+    and @heading == yaw.millidegrees(site.heading).floor_mod(360_000)
+    and @offset == 0
+    and not @reading.is_stopped
+    and @watch.winds.size == 0
+    and @account.is_empty()
+}
+
+// Whether it has this command, and is otherwise as it was before.
+pub spec fn Turbine.was_only_steered(self, before: Turbine, offset: F64) -> Bool {
+  yaw.is_nearest(@offset, offset) and identical(self, Turbine { ..before, offset: @offset })
+}
+
+// Whether its account is empty, and it's otherwise as it was before.
+pub spec fn Turbine.was_only_reset(self, before: Turbine) -> Bool {
+  @account.is_empty() and identical(self, Turbine { ..before, account: @account })
+}
+
+// These compare a turbine with how it was one step before.
 
 pub spec fn Turbine.kept_its_yaw_rate(self, before: Turbine) -> Bool {
-  @yaw_limit == before.yaw_limit and yaw.separation(before.heading, @heading) <= @yaw_limit
+  identical(@model, before.model)
+    and @yaw_limit == before.yaw_limit
+    and yaw.separation(before.heading, @heading) <= @yaw_limit
+}
+
+// Whether it turned as far as it could toward the wind's direction plus its commanded offset, and
+// reports how far that leaves it from the wind.
+pub spec fn Turbine.followed_its_command(self, before: Turbine, free: Wind) -> Bool {
+  require free.is_valid()
+
+  upwind = yaw.millidegrees(free.direction)
+  goal = (upwind + before.offset).floor_mod(360_000)
+  misalignment = 180_000 - (180_000 + upwind - @heading).floor_mod(360_000)
+  @offset == before.offset
+    and yaw.separation(@heading, goal) == max(yaw.separation(before.heading, goal) - @yaw_limit, 0)
+    and identical(@reading.misalignment, F64(misalignment) / 1000.0)
 }
 
 pub spec fn Turbine.kept_the_storm_rules(self, before: Turbine) -> Bool {
@@ -67,7 +106,9 @@ pub fn Turbine.new(
   turbines: Size,
   step_seconds: StepSeconds,
 ) -> Turbine {
-  proved require model.is_valid()
+  proved require model.is_valid(), -360.0 <= site.heading <= 360.0
+
+  claim result.starts_as(model, site)
 
   heading = yaw.bearing(yaw.millidegrees(site.heading))
   yaw_limit = yaw.millidegrees(model.yaw_rate) * step_seconds
@@ -82,14 +123,23 @@ pub fn Turbine.new(
   }
 }
 
-pub fn Turbine.steer(edit self, offset: F64) { @offset = yaw.millidegrees(offset) }
+pub fn Turbine.steer(edit self, offset: F64) {
+  proved require -90.0 <= offset <= 90.0
+
+  claim @was_only_steered(old self, offset)
+
+  @offset = yaw.millidegrees(offset)
+}
 
 pub fn Turbine.reset_account(edit self) { @account = Account.new(@account.lost_to.size) }
 
 // Turns toward the commanded heading, and then runs for one step in the wakes that reach it.
 // Returns the marker that it releases.
 pub fn Turbine.step(edit self, free: Wind, hits: [Hit]) -> Marker {
+  proved require free.is_valid()
+
   claim @kept_its_yaw_rate(old self)
+  claim @followed_its_command(old self, free)
   claim @kept_the_storm_rules(old self)
   claim @booked_its_reading(old self)
 

@@ -9,6 +9,10 @@ pub data Wind {
   turbulence: F64,  // The turbulence intensity as a fraction. About 0.06 is usual offshore.
 }
 
+pub spec fn Wind.is_valid(self) -> Bool {
+  0.0 <= @speed <= 150.0 and -360.0 <= @direction <= 360.0 and 0.0 <= @turbulence <= 1.0
+}
+
 pub fn Wind.validate(self) fails Problem {
   if not Field.wind_speed.allows(@speed) { fail :bad_argument(:wind_speed) }
   if not Field.wind_direction.allows(@direction) { fail :bad_argument(:wind_direction) }

@@ -7,8 +7,16 @@ const full_turn = 360_000
 // A compass direction, clockwise from north.
 pub type Bearing = Int where 0 <= it < full_turn
 
-// Returns the nearest whole number of thousandths, for an angle that has been validated.
+// Whether `angle` is the nearest whole number of thousandths to `degrees`.
+pub spec fn is_nearest(angle: Int, degrees: F64) -> Bool {
+  angle.abs() <= full_turn and (F64(angle) - degrees * 1000.0).abs() <= 0.500_001
+}
+
 pub fn millidegrees(degrees: F64) -> Int {
+  proved require -360.0 <= degrees <= 360.0
+
+  claim is_nearest(result, degrees)
+
   (degrees * 1000.0).round().to_int() else panic("the angle was validated")
 }
 
