@@ -11,6 +11,10 @@ import ./marker { Marker }
 import ./settings { Settings }
 import ./wind { Wind }
 
+// A rotor is only behind a turbine if it's more than this many meters downwind of it. Otherwise
+// rounding, or the order of the sites, would put one of two turbines abreast in the other's wake.
+const abreast = 0.001
+
 // The markers that all the turbines released at the start of one step. Lengths are in meters.
 type Release {
   markers: List<Marker>,  // One for each turbine.
@@ -73,8 +77,10 @@ fn Release.hit(self, pair: Pair, layout: Layout) -> (Size, Hit)? {
   proved require @distance() >= pair.distance
 
   distance = @distance()
+  downwind = (@east * pair.east + @north * pair.north) / distance
+  if downwind.abs() <= abreast { return none }
   left = (@east * pair.north - @north * pair.east) / distance
-  is_forward = @east * pair.east + @north * pair.north > 0.0
+  is_forward = downwind > 0.0
   (source, target) = if is_forward { (pair.first, pair.second) } else { (pair.second, pair.first) }
 
   // The marker leads its step's slice of air, and the rotor is somewhere in that slice. Going back

@@ -26,7 +26,7 @@ fn Plain.wake(self, source: Int, target: Int) -> Wake {
 
     angle = (to.north - from.north).atan2(to.east - from.east)
       - (puff.north - from.north).atan2(puff.east - from.east)
-    if angle.cos() <= 0.0 { return Wake {} }
+    if gap * angle.cos() <= 0.001 { return Wake {} }
     return gaussian(
       puff,
       puff.path - reach + gap,

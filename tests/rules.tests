@@ -1,22 +1,9 @@
 // The rules in NOTES.md, tried from outside on random farms.
 
-import ./scenario { Input, Scenario }
-import /wakes { Farm }
-
-fn Scenario.farm(self) -> Farm { Farm.new(@models, @sites, @settings) }
+import ./scenario { Input, Scenario, apply }
 
 fn Scenario.distance(self, a: Int, b: Int) -> F64 {
   (@sites[a].east - @sites[b].east).hypot(@sites[a].north - @sites[b].north)
-}
-
-// How far the markers drift in a step.
-fn Scenario.drift(self, input: Input) -> F64 {
-  input.wind.speed * @settings.drift_ratio * F64(@settings.step_seconds)
-}
-
-fn apply(edit farm: Farm, input: Input) {
-  if input.command is some(command) { farm.steer(command.turbine, command.offset) }
-  farm.step(input.wind)
 }
 
 test "a command changes nothing elsewhere until the air has had time to get there" (seed: Int) {

@@ -7,6 +7,7 @@ import /farm/samples { five_megawatts }
 import /farm/settings { Settings }
 import /farm/storm { StormLimits }
 import /farm/wind { Wind }
+import /wakes { Farm }
 
 pub data Command { turbine: Int, offset: F64 }
 
@@ -52,6 +53,18 @@ pub fn Scenario.new(seed: Int) -> Scenario {
     settings,
     inputs: inputs(edit rng, sites.size),
   }
+}
+
+pub fn Scenario.farm(self) -> Farm { Farm.new(@models, @sites, @settings) }
+
+// How far the markers drift in a step.
+pub fn Scenario.drift(self, input: Input) -> F64 {
+  input.wind.speed * @settings.drift_ratio * F64(@settings.step_seconds)
+}
+
+pub fn apply(edit farm: Farm, input: Input) {
+  if input.command is some(command) { farm.steer(command.turbine, command.offset) }
+  farm.step(input.wind)
 }
 
 fn inputs(edit rng: Rng, turbines: Size) -> List<Input> {
