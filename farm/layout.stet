@@ -19,10 +19,53 @@ pub data Pair { first: Size, second: Size, east: F64, north: F64, distance: F64 
 pub type Layout {
   pub readonly rotors: List<Rotor>,
   pub readonly pairs: List<Pair>,  // Each two turbines once, with the nearest first.
+  pub readonly sites: ProofOnly<List<Site>>,
+}
+  claim @rotors.size == @sites.size and @sites.size <= max_turbines
+  claim every pair in @pairs { pair.is_from(@sites) }
+  claim every second in 0..@sites.size {
+    every first in 0..second { has_pair(@pairs, first, second) }
+  }
+  claim has_no_repeats(@pairs)
+  claim every later in 0..@pairs.size {
+    every at in 0..later {
+      @pairs[at].distance <= @pairs[later].distance or @pairs[later].distance.is_nan()
+    }
+  }
+
+// The way from one site to another.
+pub spec fn Pair.of(sites: [Site], first: Size, second: Size) -> Pair {
+  require first < sites.size, second < sites.size
+
+  east = sites[second].east - sites[first].east
+  north = sites[second].north - sites[first].north
+  Pair { first, second, east, north, distance: east.hypot(north) }
+}
+
+spec fn Pair.is_from(self, sites: [Site]) -> Bool {
+  @first < @second < sites.size and identical(self, Pair.of(sites, @first, @second))
+}
+
+spec fn has_pair(pairs: [Pair], first: Int, second: Int) -> Bool {
+  any pair in pairs { pair.first == first and pair.second == second }
+}
+
+spec fn has_no_repeats(pairs: [Pair]) -> Bool {
+  every later in 0..pairs.size {
+    every at in 0..later {
+      pairs[at].first != pairs[later].first or pairs[at].second != pairs[later].second
+    }
+  }
 }
 
 pub fn Layout.new(models: [Model], sites: [Site]) -> Layout fails Problem {
-  claim if succeeds { are_valid(models, sites) }
+  claim succeeds == (are_valid(models, sites) and have_room(models, sites))
+  claim if succeeds {
+    identical(result.sites, sites) and every at, site in sites {
+      identical(result.rotors[at].diameter, models[site.model].rotor_diameter)
+        and identical(result.rotors[at].hub_height, models[site.model].hub_height)
+    }
+  }
 
   validate(models, sites)
   rotors = sites.map(site => {
@@ -32,7 +75,25 @@ pub fn Layout.new(models: [Model], sites: [Site]) -> Layout fails Problem {
 
   var pairs = List<Pair>()
   for second, to in sites {
+    invariant has_no_repeats(pairs)
+    invariant every pair in pairs { pair.second < second and pair.is_from(sites) }
+    invariant every later in 0..second {
+      every at in 0..later {
+        are_clear(models, sites, at, later) and has_pair(pairs, at, later)
+      }
+    }
+
     for first, from in sites[..second] {
+      invariant has_no_repeats(pairs)
+      invariant every at in 0..first {
+        are_clear(models, sites, at, second) and has_pair(pairs, at, second)
+      }
+
+      invariant every pair in pairs {
+        (pair.second < second or (pair.second == second and pair.first < first))
+          and pair.is_from(sites)
+      }
+
       (east, north) = (to.east - from.east, to.north - from.north)
       distance = east.hypot(north)
       radii = (rotors[first].diameter + rotors[second].diameter) / 2.0
@@ -42,7 +103,7 @@ pub fn Layout.new(models: [Model], sites: [Site]) -> Layout fails Problem {
   }
 
   pairs.sort_by(pair => pair.distance)
-  Layout { rotors, pairs }
+  Layout { rotors, pairs, sites: proof_only(sites) }
 }
 
 pub spec fn are_valid(models: [Model], sites: [Site]) -> Bool {
@@ -52,6 +113,22 @@ pub spec fn are_valid(models: [Model], sites: [Site]) -> Bool {
       and -360.0 <= site.heading <= 360.0
       and 0 <= site.model < models.size
   }
+}
+
+// Whether no two rotors could strike each other.
+pub spec fn have_room(models: [Model], sites: [Site]) -> Bool {
+  require are_valid(models, sites)
+
+  every second in 0..sites.size {
+    every first in 0..second { are_clear(models, sites, first, second) }
+  }
+}
+
+spec fn are_clear(models: [Model], sites: [Site], first: Size, second: Size) -> Bool {
+  require are_valid(models, sites), first < sites.size, second < sites.size
+
+  both = models[sites[first].model].rotor_diameter + models[sites[second].model].rotor_diameter
+  not (Pair.of(sites, first, second).distance < both / 2.0)
 }
 
 // Fails if a model or a site can't be simulated.
