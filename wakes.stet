@@ -1,7 +1,7 @@
 // Simulates the wakes in a wind farm, step by step, for a control program written in C.
 
 import ./farm/account { Statement }
-import ./farm/layout { Layout, Site }
+import ./farm/layout { Layout, Site, are_valid, have_room }
 import ./farm/marker { Marker }
 import ./farm/model { Model }
 import ./farm/problem { Field, Problem }
@@ -19,10 +19,16 @@ pub type Farm {
   accounted_seconds: Size = 0,  // Since the accounts were last reset.
 }
   claim every turbine in @turbines { turbine.step_seconds() == @step_seconds }
+  claim @turbines.size == @layout.sites.size and @trail.fits(@layout)
 
 // Makes a farm with a turbine at each site, and no wakes in the air yet. It keeps its own copy of
 // what it's given.
 export fn Farm.new(models: [Model], sites: [Site], settings: Settings) -> Farm fails Problem {
+  claim succeeds == (settings.is_valid() and are_valid(models, sites) and have_room(models, sites))
+  claim if succeeds {
+    result.layout.is_from(models, sites) and result.trail.starts_as(settings)
+  }
+
   claim if succeeds {
     result.turbines.size == sites.size
       and every at, site in sites { result.turbines[at].starts_as(models[site.model], site) }
@@ -88,6 +94,12 @@ export fn Farm.step(edit self, wind: Wind) fails Problem {
         and turbine.kept_the_storm_rules(before)
         and turbine.booked_its_reading(before)
     }
+  }
+
+  claim identical(@layout, old @layout)
+  claim if succeeds { @trail.has_drifted(old @trail, wind) }
+  claim if succeeds {
+    every at, turbine in @turbines { identical(@trail.newest_marker(at), turbine.marker()) }
   }
 
   wind.validate()

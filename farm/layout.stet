@@ -58,14 +58,17 @@ spec fn has_no_repeats(pairs: [Pair]) -> Bool {
   }
 }
 
+pub spec fn Layout.is_from(self, models: [Model], sites: [Site]) -> Bool {
+  identical(@sites, sites) and every at, site in sites {
+    models.get(site.model) is some(model)
+      and identical(@rotors[at].diameter, model.rotor_diameter)
+      and identical(@rotors[at].hub_height, model.hub_height)
+  }
+}
+
 pub fn Layout.new(models: [Model], sites: [Site]) -> Layout fails Problem {
   claim succeeds == (are_valid(models, sites) and have_room(models, sites))
-  claim if succeeds {
-    identical(result.sites, sites) and every at, site in sites {
-      identical(result.rotors[at].diameter, models[site.model].rotor_diameter)
-        and identical(result.rotors[at].hub_height, models[site.model].hub_height)
-    }
-  }
+  claim if succeeds { result.is_from(models, sites) }
 
   validate(models, sites)
   rotors = sites.map(site => {

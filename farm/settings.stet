@@ -15,7 +15,15 @@ pub data Settings {
   drift_ratio: F64,
 }
 
+pub spec fn Settings.is_valid(self) -> Bool {
+  1 <= @step_seconds <= 3600
+    and @step_seconds <= @wake_seconds <= 14_400
+    and 0.1 <= @drift_ratio <= 1.0
+}
+
 pub fn Settings.validate(self) fails Problem {
+  claim succeeds == @is_valid()
+
   if not Field.step_seconds.allows(F64(@step_seconds)) { fail :bad_argument(:step_seconds) }
   if not Field.wake_seconds.allows(F64(@wake_seconds)) { fail :bad_argument(:wake_seconds) }
   if not Field.drift_ratio.allows(@drift_ratio) { fail :bad_argument(:drift_ratio) }

@@ -30,8 +30,55 @@ pub type Trail {
   max_releases: Size,
   drift_seconds: F64,  // In one step, a marker drifts as far as the free wind goes in this time.
 }
+  claim 1 <= @max_releases <= 14_400 and @releases.size <= @max_releases
+
+pub spec fn Trail.fits(self, layout: Layout) -> Bool {
+  every release in @releases { release.markers.size == layout.sites.size }
+}
+
+// Whether there's nothing in the air, and markers will drift and last as the settings say.
+pub spec fn Trail.starts_as(self, settings: Settings) -> Bool {
+  spare_seconds = settings.wake_seconds - @max_releases * settings.step_seconds
+  @releases.size == 0
+    and 0 <= spare_seconds < settings.step_seconds
+    and identical(@drift_seconds, settings.drift_ratio * F64(settings.step_seconds))
+}
+
+// Whether every marker is as it was before, and has moved downwind by one step's drift. The newest
+// start from their towers, and only those that are too old are gone.
+pub spec fn Trail.has_drifted(self, before: Trail, wind: Wind) -> Bool {
+  @max_releases == before.max_releases
+    and identical(@drift_seconds, before.drift_seconds)
+    and @releases.size == min(before.releases.size + 1, @max_releases)
+    and every age, release in @releases {
+      spec start = if age == 0 {
+        Release { markers: release.markers }
+      } else {
+        before.releases[age - 1]
+      }
+
+      identical(release, start.moved(wind.speed * @drift_seconds, wind.direction))
+    }
+}
+
+spec fn Release.moved(self, meters: F64, away_from: F64) -> Release {
+  Release {
+    markers: @markers,
+    east: @east + -meters * away_from.to_radians().sin(),
+    north: @north + -meters * away_from.to_radians().cos(),
+    traveled: @traveled + meters,
+  }
+}
+
+pub spec fn Trail.newest_marker(self, turbine: Int) -> Marker? {
+  (try @releases.items().first()).markers.get(turbine)
+}
 
 pub fn Trail.new(settings: Settings) -> Trail {
+  proved require settings.is_valid()
+
+  claim result.starts_as(settings)
+
   Trail {
     max_releases: settings.wake_seconds / settings.step_seconds,
     drift_seconds: settings.drift_ratio * F64(settings.step_seconds),
@@ -40,13 +87,23 @@ pub fn Trail.new(settings: Settings) -> Trail {
 
 // Releases a marker from each turbine, and lets them all drift for one step.
 pub fn Trail.advance(edit self, take markers: List<Marker>, wind: Wind) {
+  claim @has_drifted(old self, wind) and identical(@releases[0].markers, old markers)
+
   @releases.push_front(Release { markers })
   if @releases.size > @max_releases { @releases.pop_back() }
 
   length = wind.speed * @drift_seconds
   east = -length * wind.direction.to_radians().sin()
   north = -length * wind.direction.to_radians().cos()
+  spec start = @releases.items()
   for age in 0..@releases.size {
+    invariant @releases.size == start.size
+    invariant every at in 0..age {
+      identical(@releases[at], start[at].moved(length, wind.direction))
+    }
+
+    invariant every at in age..start.size { identical(@releases[at], start[at]) }
+
     edit release = @releases[age]
     release.east += east
     release.north += north

@@ -65,6 +65,12 @@ pub spec fn Turbine.was_only_reset(self, before: Turbine) -> Bool {
   @account.is_empty() and identical(self, Turbine { ..before, account: @account })
 }
 
+// The marker that follows from its model and its latest reading.
+pub spec fn Turbine.marker(self) -> Marker {
+  thrust = if @reading.is_stopped { 0.0 } else { @model.thrust(@reading.wind_speed) }
+  Marker.new(@model.rotor_diameter, thrust, @reading.misalignment, @reading.turbulence)
+}
+
 // These compare a turbine with how it was one step before.
 
 pub spec fn Turbine.kept_its_yaw_rate(self, before: Turbine) -> Bool {
@@ -142,6 +148,7 @@ pub fn Turbine.step(edit self, free: Wind, hits: [Hit]) -> Marker {
   claim @followed_its_command(old self, free)
   claim @kept_the_storm_rules(old self)
   claim @booked_its_reading(old self)
+  claim identical(result, @marker())
 
   upwind = yaw.bearing(yaw.millidegrees(free.direction))
   @heading = yaw.turned(@heading, yaw.bearing(upwind + @offset), @yaw_limit)
