@@ -89,7 +89,9 @@ export fn Farm.step(edit self, wind: Wind) fails Problem {
   claim if succeeds {
     every at, turbine in @turbines {
       spec before = (old @turbines)[at]
-      turbine.kept_its_yaw_rate(before)
+      spec wakes = (old @trail).wakes_at(at, @layout)
+      turbine.felt(wind, wakes)
+        and turbine.kept_its_yaw_rate(before)
         and turbine.followed_its_command(before, wind)
         and turbine.kept_the_storm_rules(before)
         and turbine.booked_its_reading(before)

@@ -23,8 +23,16 @@ pub fn Hit.of(source: Size, effect: Effect) -> Hit? {
   if weight == 0 { none } else { Hit { source, weight, turbulence: effect.turbulence } }
 }
 
+// The wind's speed at a rotor that these wakes reach.
+pub spec fn slowed(free: Wind, hits: [Hit]) -> F64 {
+  squares = F64(min(hits.sum(hit => hit.weight), whole_wind)) / F64(whole_wind)
+  if hits.size == 0 { free.speed } else { free.speed * (1.0 - squares.sqrt()) }
+}
+
 // Returns the wind at a rotor that these wakes reach.
 pub fn waked(free: Wind, hits: [Hit]) -> Wind {
+  claim identical(result.speed, slowed(free, hits))
+
   if hits.is_empty() { return free }
 
   var weights = 0, added = 0.0

@@ -42,7 +42,19 @@ pub spec fn Pair.of(sites: [Site], first: Size, second: Size) -> Pair {
   Pair { first, second, east, north, distance: east.hypot(north) }
 }
 
-spec fn Pair.is_from(self, sites: [Site]) -> Bool {
+// The pair that two turbines make, given in either order.
+pub spec fn Layout.pair(self, a: Size, b: Size) -> Pair {
+  require a < @sites.size, b < @sites.size
+
+  Pair.of(@sites, min(a, b), max(a, b))
+}
+
+// The pair's other turbine, if `turbine` is one of the two.
+pub spec fn Pair.other_than(self, turbine: Int) -> Size? {
+  if turbine == @first { @second } else if turbine == @second { @first } else { none }
+}
+
+pub spec fn Pair.is_from(self, sites: [Site]) -> Bool {
   @first < @second < sites.size and identical(self, Pair.of(sites, @first, @second))
 }
 

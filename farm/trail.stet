@@ -111,20 +111,128 @@ pub fn Trail.advance(edit self, take markers: List<Marker>, wind: Wind) {
   }
 }
 
+// What the rotor at `target` feels of the marker that `source` released. That's nothing unless the
+// marker has drifted as far as the two sites are apart, the rotor is downwind, and the marker's
+// cross-section covers it.
+spec fn Release.wake(self, source: Size, target: Size, layout: Layout) -> Hit? {
+  opaque
+
+  require source < layout.sites.size, target < layout.sites.size
+
+  claim if result is some(hit) { hit.source == source }
+
+  pair = layout.pair(source, target)
+  along = (@east * pair.east + @north * pair.north) / @distance()
+  across = (@east * pair.north - @north * pair.east) / @distance()
+  (downwind, left) = if source < target { (along, across) } else { (-along, -across) }
+  if not (@distance() >= pair.distance and downwind > 0.001) { return none }
+
+  marker = try @markers.get(source)
+  traveled = @traveled - (@distance() - pair.distance)
+  above = layout.rotors[target].hub_height - layout.rotors[source].hub_height
+  Hit.of(source, try marker.effect(traveled, left, above, layout.rotors[target].diameter))
+}
+
+// The age of the newest markers that have drifted this far.
+spec fn Trail.age_at(self, distance: F64) -> Int? {
+  @releases.items().find_where(release => release.distance() >= distance)
+}
+
+// The wake of `source` that has reached `target`, if one has.
+pub spec fn Trail.wake(self, source: Size, target: Size, layout: Layout) -> Hit? {
+  opaque
+
+  claim if result is some(hit) {
+    hit.source == source and source != target and source < layout.sites.size
+  }
+
+  if source == target or max(source, target) >= layout.sites.size { return none }
+  age = try @age_at(layout.pair(source, target).distance)
+  @releases[age].wake(source, target, layout)
+}
+
+// All the wakes that have reached `target`, with the nearest turbine's first.
+pub spec fn Trail.wakes_at(self, target: Size, layout: Layout) -> [Hit] {
+  claim every hit in result { identical(@wake(hit.source, target, layout), hit) }
+  claim every source in 0..layout.sites.size {
+    (@wake(source, target, layout) is not none) == result.any(hit => hit.source == source)
+  }
+
+  @wakes_among(layout.pairs.size, target, layout)
+}
+
+// Those of them that come from the layout's first `count` pairs.
+spec fn Trail.wakes_among(self, count: Int, target: Size, layout: Layout) -> [Hit] {
+  require 0 <= count <= layout.pairs.size
+
+  claim every hit in result { identical(@wake(hit.source, target, layout), hit) }
+  claim every at in 0..count {
+    if layout.pairs[at].other_than(target) is some(source)
+        and @wake(source, target, layout) is not none {
+      result.any(hit => hit.source == source)
+    }
+  }
+
+  if count == 0 { return [] }
+  nearer = @wakes_among(count - 1, target, layout)
+  source = layout.pairs[count - 1].other_than(target) else return nearer
+  if @wake(source, target, layout) is some(hit) { nearer + [hit] } else { nearer }
+}
+
 // Returns the wakes that reach each turbine now.
 pub fn Trail.hits(self, layout: Layout) -> List<List<Hit>> {
+  proved require @fits(layout)
+
+  claim result.size == layout.sites.size
+  claim every target, hits in result { identical(hits, @wakes_at(target, layout)) }
+
   var hits = List.filled(layout.rotors.size, List<Hit>()), next = 0
 
   // The pairs are in order of distance, so each release takes those that no newer one has reached.
-  for release in @releases {
+  for age, release in @releases {
+    invariant 0 <= next <= layout.pairs.size and hits.size == layout.sites.size
+    invariant every target, found in hits { identical(found, @wakes_among(next, target, layout)) }
+    invariant @are_out_of_reach(next, age, layout)
+
     distance = release.distance()
     while next < layout.pairs.size and layout.pairs[next].distance <= distance {
+      invariant 0 <= next <= layout.pairs.size and hits.size == layout.sites.size
+      invariant every target, found in hits { identical(found, @wakes_among(next, target, layout)) }
+      invariant @are_out_of_reach(next, age, layout)
+
       if release.hit(layout.pairs[next], layout) is some((target, hit)) { hits[target].push(hit) }
       next += 1
     }
   }
 
+  prove every target in 0..hits.size {
+    identical(@wakes_at(target, layout), @wakes_among(next, target, layout))
+  } by {
+    far_pairs_add_nothing(self, next, layout.pairs.size, target, layout)
+  }
+
   hits
+}
+
+proof fn far_pairs_add_nothing(trail: Trail, next: Int, count: Int, target: Size, layout: Layout) {
+  require 0 <= next <= count <= layout.pairs.size
+  require trail.are_out_of_reach(next, trail.releases.size, layout)
+
+  claim identical(trail.wakes_among(count, target, layout), trail.wakes_among(next, target, layout))
+
+  if next < count {
+    far_pairs_add_nothing(trail, next, count - 1, target, layout)
+    prove trail.age_at(layout.pairs[count - 1].distance) is none
+  }
+}
+
+// Whether no release that's newer than `age` has reached the pairs from `next` on.
+spec fn Trail.are_out_of_reach(self, next: Int, age: Int, layout: Layout) -> Bool {
+  require 0 <= next, age <= @releases.size
+
+  next >= layout.pairs.size or every newer in 0..age {
+    not (@releases[newer].distance() >= layout.pairs[next].distance)
+  }
 }
 
 // Returns which of a pair's turbines is downwind, and what it feels of the other's marker. This is
@@ -132,10 +240,19 @@ pub fn Trail.hits(self, layout: Layout) -> List<List<Hit>> {
 fn Release.hit(self, pair: Pair, layout: Layout) -> (Size, Hit)? {
   // A marker can't act until it has drifted as far as the two turbines are apart.
   proved require @distance() >= pair.distance
+  proved require pair.is_from(layout.sites), @markers.size == layout.sites.size
+
+  spec forward = @wake(pair.first, pair.second, layout)
+  spec backward = @wake(pair.second, pair.first, layout)
+  claim match result {
+    some((target, hit)) if target == pair.second => identical(forward, hit) and backward is none
+    some((target, hit)) => target == pair.first and identical(backward, hit) and forward is none
+    none => forward is none and backward is none
+  }
 
   distance = @distance()
   downwind = (@east * pair.east + @north * pair.north) / distance
-  if downwind.abs() <= abreast { return none }
+  if not (downwind.abs() > abreast) { return none }
   left = (@east * pair.north - @north * pair.east) / distance
   is_forward = downwind > 0.0
   (source, target) = if is_forward { (pair.first, pair.second) } else { (pair.second, pair.first) }

@@ -101,6 +101,12 @@ pub spec fn Turbine.kept_the_storm_rules(self, before: Turbine) -> Bool {
     and (if @reading.is_stopped { @reading.power == 0 })
 }
 
+// Whether its wind was slowed by these wakes, and by nothing else.
+pub spec fn Turbine.felt(self, free: Wind, hits: [Hit]) -> Bool {
+  identical(@reading.wind_speed, inflow.slowed(free, hits))
+    and (if hits.size == 0 { @reading.wake_loss == 0 })
+}
+
 pub spec fn Turbine.booked_its_reading(self, before: Turbine) -> Bool {
   @account.produced == before.account.produced + @reading.power * @watch.step_seconds
     and @account.lost == before.account.lost + @reading.wake_loss * @watch.step_seconds
@@ -147,6 +153,7 @@ pub fn Turbine.step(edit self, free: Wind, hits: [Hit]) -> Marker {
   claim @kept_its_yaw_rate(old self)
   claim @followed_its_command(old self, free)
   claim @kept_the_storm_rules(old self)
+  claim @felt(free, hits)
   claim @booked_its_reading(old self)
   claim identical(result, @marker())
 
