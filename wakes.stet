@@ -19,6 +19,7 @@ pub type Farm {
   accounted_seconds: Size = 0,  // Since the accounts were last reset.
 }
   claim every turbine in @turbines { turbine.step_seconds() == @step_seconds }
+  claim every turbine in @turbines { turbine.account.lost_to.size == @turbines.size }
   claim @turbines.size == @layout.sites.size and @trail.fits(@layout)
 
 // Makes a farm with a turbine at each site, and no wakes in the air yet. It keeps its own copy of
@@ -94,7 +95,7 @@ export fn Farm.step(edit self, wind: Wind) fails Problem {
         and turbine.kept_its_yaw_rate(before)
         and turbine.followed_its_command(before, wind)
         and turbine.kept_the_storm_rules(before)
-        and turbine.booked_its_reading(before)
+        and turbine.booked_its_reading(before, wakes)
     }
   }
 

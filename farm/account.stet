@@ -36,26 +36,71 @@ pub spec fn Account.is_empty(self) -> Bool {
   @produced == 0 and @lost == 0 and every joules in @lost_to { joules == 0 }
 }
 
+// Whether each wake's turbine was charged its part of the loss, by weight and to within a watt, and
+// no other turbine was charged anything.
+pub spec fn Account.split_fairly(
+  self,
+  before: Account,
+  loss: Int,
+  hits: [Hit],
+  seconds: Int,
+) -> Bool {
+  weights = hits.sum(hit => hit.weight)
+  @lost_to.size == before.lost_to.size
+    and every hit in hits {
+      hit.source < @lost_to.size
+        and is_part(
+          @lost_to[hit.source] - before.lost_to[hit.source],
+          loss,
+          hit.weight,
+          weights,
+          seconds,
+        )
+    }
+    and every source, joules in @lost_to {
+      joules == before.lost_to[source] or hits.any(hit => hit.source == source)
+    }
+}
+
+// Whether `joules` is `weight / weights` of the loss for this long, to within a watt.
+spec fn is_part(joules: Int, loss: Int, weight: Int, weights: Int, seconds: Int) -> Bool {
+  (joules * weights - loss * weight * seconds).abs() < weights * seconds
+}
+
+proof fn stays_a_part(watts: Int, loss: Int, weight: Int, weights: Int, seconds: Int) {
+  require seconds >= 1, (watts * weights - loss * weight).abs() < weights
+
+  claim is_part(watts * seconds, loss, weight, weights, seconds)
+}
+
 // Records one step's power and wake loss, in watts. The loss is split as the wakes were combined,
 // by the squares of their deficits.
 pub fn Account.record(edit self, power: Int, loss: Int, hits: [Hit], seconds: StepSeconds) {
   proved require loss == 0 or not hits.is_empty()
+  proved require inflow.are_separate(hits, @lost_to.size)
 
   claim @produced == old @produced + power * seconds and @lost == old @lost + loss * seconds
-  claim @lost_to.size == old @lost_to.size
-
-  // Only a turbine whose wake is here is blamed.
-  claim every source in 0..@lost_to.size {
-    @lost_to[source] == (old @lost_to)[source] or hits.any(hit => hit.source == source)
-  }
+  claim @split_fairly(old self, loss, hits, seconds)
 
   @produced += power * seconds
   if loss == 0 { return }
 
   @lost += loss * seconds
   parts = shares.split(loss, hits.map(hit => Int(hit.weight)))
+  spec weights = hits.sum(hit => hit.weight)
+  prove hits.map(hit => Int(hit.weight)).sum() == weights
+  prove every at, hit in hits {
+    is_part(parts[at] * seconds, loss, hit.weight, weights, seconds)
+  } by {
+    stays_a_part(parts[at], loss, hit.weight, weights, seconds)
+  }
+
   for at, part in parts {
     invariant @lost_to.sum() == old @lost + parts[..at].sum() * seconds
+    invariant every other, hit in hits {
+      @lost_to[hit.source] - (old @lost_to)[hit.source]
+        == if other < at { parts[other] * seconds } else { 0 }
+    }
 
     @lost_to[hits[at].source] += part * seconds
   }

@@ -23,6 +23,13 @@ pub fn Hit.of(source: Size, effect: Effect) -> Hit? {
   if weight == 0 { none } else { Hit { source, weight, turbulence: effect.turbulence } }
 }
 
+// Whether each wake is from a different one of this many turbines.
+pub spec fn are_separate(hits: [Hit], turbines: Int) -> Bool {
+  every later, hit in hits {
+    hit.source < turbines and every at in 0..later { hits[at].source != hit.source }
+  }
+}
+
 // The wind's speed at a rotor that these wakes reach.
 pub spec fn slowed(free: Wind, hits: [Hit]) -> F64 {
   squares = F64(min(hits.sum(hit => hit.weight), whole_wind)) / F64(whole_wind)

@@ -154,6 +154,7 @@ pub spec fn Trail.wake(self, source: Size, target: Size, layout: Layout) -> Hit?
 // All the wakes that have reached `target`, with the nearest turbine's first.
 pub spec fn Trail.wakes_at(self, target: Size, layout: Layout) -> [Hit] {
   claim every hit in result { identical(@wake(hit.source, target, layout), hit) }
+  claim inflow.are_separate(result, layout.sites.size)
   claim every source in 0..layout.sites.size {
     (@wake(source, target, layout) is not none) == result.any(hit => hit.source == source)
   }
@@ -166,6 +167,11 @@ spec fn Trail.wakes_among(self, count: Int, target: Size, layout: Layout) -> [Hi
   require 0 <= count <= layout.pairs.size
 
   claim every hit in result { identical(@wake(hit.source, target, layout), hit) }
+  claim every hit in result {
+    any at in 0..count { layout.pairs[at].other_than(target) == hit.source }
+  }
+
+  claim inflow.are_separate(result, layout.sites.size)
   claim every at in 0..count {
     if layout.pairs[at].other_than(target) is some(source)
         and @wake(source, target, layout) is not none {

@@ -107,9 +107,10 @@ pub spec fn Turbine.felt(self, free: Wind, hits: [Hit]) -> Bool {
     and (if hits.size == 0 { @reading.wake_loss == 0 })
 }
 
-pub spec fn Turbine.booked_its_reading(self, before: Turbine) -> Bool {
+pub spec fn Turbine.booked_its_reading(self, before: Turbine, hits: [Hit]) -> Bool {
   @account.produced == before.account.produced + @reading.power * @watch.step_seconds
     and @account.lost == before.account.lost + @reading.wake_loss * @watch.step_seconds
+    and @account.split_fairly(before.account, @reading.wake_loss, hits, @watch.step_seconds)
 }
 
 pub fn Turbine.new(
@@ -148,13 +149,13 @@ pub fn Turbine.reset_account(edit self) { @account = Account.new(@account.lost_t
 // Turns toward the commanded heading, and then runs for one step in the wakes that reach it.
 // Returns the marker that it releases.
 pub fn Turbine.step(edit self, free: Wind, hits: [Hit]) -> Marker {
-  proved require free.is_valid()
+  proved require free.is_valid(), inflow.are_separate(hits, @account.lost_to.size)
 
   claim @kept_its_yaw_rate(old self)
   claim @followed_its_command(old self, free)
   claim @kept_the_storm_rules(old self)
   claim @felt(free, hits)
-  claim @booked_its_reading(old self)
+  claim @booked_its_reading(old self, hits)
   claim identical(result, @marker())
 
   upwind = yaw.bearing(yaw.millidegrees(free.direction))
