@@ -1,6 +1,10 @@
 // Simulates the wakes in a wind farm, step by step, for a control program written in C.
 
+// A failed guard would abort the control program, so every index, sum and contract is proved.
+must only panic explicitly
+
 import ./farm/account { Statement }
+import ./farm/inflow { Hit }
 import ./farm/layout { Layout, Site, are_valid, have_room }
 import ./farm/marker { Marker }
 import ./farm/model { Model }
@@ -20,11 +24,14 @@ pub type Farm {
 }
   claim every turbine in @turbines { turbine.step_seconds() == @step_seconds }
   claim every turbine in @turbines { turbine.account.lost_to.size == @turbines.size }
+  claim @accounted_seconds <= account.max_seconds
+  claim every turbine in @turbines { turbine.account.spans_at_most(@accounted_seconds) }
   claim @turbines.size == @layout.sites.size and @trail.fits(@layout)
 
 // Makes a farm with a turbine at each site, and no wakes in the air yet. It keeps its own copy of
 // what it's given.
 export fn Farm.new(models: [Model], sites: [Site], settings: Settings) -> Farm fails Problem {
+  claim never panics
   claim succeeds == (settings.is_valid() and are_valid(models, sites) and have_room(models, sites))
   claim if succeeds {
     result.layout.is_from(models, sites) and result.trail.starts_as(settings)
@@ -54,6 +61,7 @@ export fn Farm.new(models: [Model], sites: [Site], settings: Settings) -> Farm f
 // Makes a separate copy of the farm, with its wakes and its accounts, on which to try a command.
 // The two share nothing, so they can run on different threads.
 export fn Farm.fork(self) -> Farm {
+  claim never panics
   claim identical(result, self)
 
   copy self
@@ -62,6 +70,7 @@ export fn Farm.fork(self) -> Farm {
 // Tells a turbine to face `offset` degrees clockwise from the wind, until it's told otherwise. It
 // turns there at its yaw rate during later steps, and follows the wind as that changes.
 export fn Farm.steer(edit self, turbine: Int, offset: F64) fails Problem {
+  claim never panics
   claim succeeds == (0 <= turbine < @turbines.size and -90.0 <= offset <= 90.0)
   claim if fails { identical(self, old self) }
 
@@ -83,6 +92,10 @@ export fn Farm.steer(edit self, turbine: Int, offset: F64) fails Problem {
 
 // Runs the farm for one step, during which the free wind is `wind`.
 export fn Farm.step(edit self, wind: Wind) fails Problem {
+  // Hit.of checks that a deficit is a fraction, which rests on exp, sin, cos and hypot. The prover
+  // can't follow those, so tests/extremes.tests tries it.
+  claim never panics except [Hit.of]
+
   claim succeeds
     == (wind.is_valid() and old (@accounted_seconds + @step_seconds) <= account.max_seconds)
   claim if fails { identical(self, old self) }
@@ -119,6 +132,7 @@ export fn Farm.step(edit self, wind: Wind) fails Problem {
 // Returns what each turbine did during the latest step, in the order of the sites. The caller frees
 // the list.
 export fn Farm.readings(self) -> List<Reading> {
+  claim never panics
   claim result.size == @turbines.size
   claim every at, turbine in @turbines { identical(result[at], turbine.reading) }
 
@@ -128,6 +142,7 @@ export fn Farm.readings(self) -> List<Reading> {
 // Returns a turbine's energy so far, with its wake loss attributed to the turbines that caused it.
 // The caller frees it.
 export fn Farm.statement(self, turbine: Int) -> Statement fails Problem {
+  claim never panics
   claim succeeds == (0 <= turbine < @turbines.size)
   claim if succeeds {
     result.shares.sum(share => share.watt_hours) == result.wake_loss
@@ -147,6 +162,7 @@ export fn Farm.statement(self, turbine: Int) -> Statement fails Problem {
 
 // Starts every turbine's statement again from zero. The wakes in the air stay as they are.
 export fn Farm.reset_accounts(edit self) {
+  claim never panics
   claim identical(self, Farm { ..old self, turbines: @turbines, accounted_seconds: 0 })
   claim @turbines.size == old @turbines.size
   claim every at, before in old @turbines { @turbines[at].was_only_reset(before) }

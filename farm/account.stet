@@ -4,6 +4,8 @@
 // watt-hours in a statement, and so rounding never builds up, however long the farm runs.
 
 import ./inflow { Hit }
+import ./model { Watts, max_watts }
+import ./problem { max_turbines }
 import ./settings { StepSeconds }
 import ./shares
 
@@ -34,6 +36,20 @@ pub fn Account.new(turbines: Size) -> Account { Account { lost_to: List.filled(t
 
 pub spec fn Account.is_empty(self) -> Bool {
   @produced == 0 and @lost == 0 and every joules in @lost_to { joules == 0 }
+}
+
+// Whether it holds no more than the highest power could add up to in this time.
+pub spec fn Account.spans_at_most(self, seconds: Int) -> Bool {
+  most = max_watts * seconds
+  0 <= @produced <= most
+    and @lost.abs() <= most
+    and every joules in @lost_to { joules.abs() <= most }
+}
+
+pub spec fn Account.grew_by_at_most(self, before: Account, seconds: Int) -> Bool {
+  every so_far: Size {
+    if before.spans_at_most(so_far) { @spans_at_most(so_far + seconds) }
+  }
 }
 
 // Whether each wake's turbine was charged its part of the loss, by weight and to within a watt, and
@@ -75,12 +91,14 @@ proof fn stays_a_part(watts: Int, loss: Int, weight: Int, weights: Int, seconds:
 
 // Records one step's power and wake loss, in watts. The loss is split as the wakes were combined,
 // by the squares of their deficits.
-pub fn Account.record(edit self, power: Int, loss: Int, hits: [Hit], seconds: StepSeconds) {
+pub fn Account.record(edit self, power: Watts, loss: Int, hits: [Hit], seconds: StepSeconds) {
   proved require loss == 0 or not hits.is_empty()
-  proved require inflow.are_separate(hits, @lost_to.size)
+  proved require inflow.are_separate(hits, @lost_to.size), hits.size <= max_turbines
+  proved require loss.abs() <= max_watts, @spans_at_most(max_seconds - seconds)
 
   claim @produced == old @produced + power * seconds and @lost == old @lost + loss * seconds
   claim @split_fairly(old self, loss, hits, seconds)
+  claim @grew_by_at_most(old self, seconds)
 
   @produced += power * seconds
   if loss == 0 { return }
@@ -107,6 +125,8 @@ pub fn Account.record(edit self, power: Int, loss: Int, hits: [Hit], seconds: St
 }
 
 pub fn Account.statement(self) -> Statement {
+  proved require @spans_at_most(max_seconds)
+
   claim result.shares.sum(share => share.watt_hours) == result.wake_loss
 
   // The totals are right to the nearest watt-hour, and each share to within one.
@@ -131,5 +151,7 @@ pub fn Account.statement(self) -> Statement {
 }
 
 fn nearest_watt_hours(joules: Int) -> Int {
+  proved require joules <= max_watts * max_seconds
+
   (joules + joules_per_watt_hour / 2).floor_div(joules_per_watt_hour)
 }

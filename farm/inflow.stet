@@ -1,6 +1,7 @@
 // Combines the wakes that reach one rotor.
 
 import ./marker { Effect }
+import ./problem { max_turbines }
 import ./wind { Wind }
 
 // Deficits combine as the root of the sum of their squares (Katic and others, 1986). Each square is
@@ -38,6 +39,8 @@ pub spec fn slowed(free: Wind, hits: [Hit]) -> F64 {
 
 // Returns the wind at a rotor that these wakes reach.
 pub fn waked(free: Wind, hits: [Hit]) -> Wind {
+  proved require hits.size <= max_turbines
+
   claim identical(result.speed, slowed(free, hits))
 
   if hits.is_empty() { return free }

@@ -3,7 +3,9 @@
 import ./problem { BadField, Field, Problem }
 import ./storm { StormLimits }
 
-pub type Watts = Int where 0 <= it <= 1_000_000_000
+pub const max_watts = 1_000_000_000
+
+pub type Watts = Int where 0 <= it <= max_watts
 
 // What a turbine does when it faces a steady wind.
 pub data CurvePoint {
@@ -79,7 +81,18 @@ fn Model.bad_field(self) -> Field? {
 
 // Returns the power in a steady wind, to the nearest watt.
 pub fn Model.power(self, speed: F64) -> Watts {
-  @point_at(speed).power.round().to_int(0, 1_000_000_000) else panic("the curve was validated")
+  proved require @is_valid()
+
+  nearest_watts(@point_at(speed).power)
+}
+
+fn nearest_watts(power: F64) -> Watts {
+  proved require -0.1 <= power <= 1e9 + 0.1
+
+  claim never panics
+
+  prove 0.0 <= power.round() <= 1e9
+  power.round().to_int(0, max_watts) else panic("the curve was validated")
 }
 
 // Returns the thrust coefficient in a steady wind.
@@ -94,14 +107,30 @@ pub fn Model.usable_wind(self, misalignment: F64) -> F64 {
 }
 
 fn Model.point_at(self, speed: F64) -> CurvePoint {
+  claim if @is_valid() { -0.1 <= result.power <= 1e9 + 0.1 }
+
   passed = @curve.partition_point(point => point.speed <= speed)
   if passed == 0 { return CurvePoint { speed, power: 0.0, thrust: 0.0 } }
   below = @curve[passed - 1]
   above = @curve.get(passed) else return below
   fraction = (speed - below.speed) / (above.speed - below.speed)
+  prove if @is_valid() { 0.0 <= fraction <= 1.0 } by {
+    is_a_fraction(below.speed, speed, above.speed)
+  }
+
+  prove if @is_valid() { 0.0 <= below.power <= 1e9 and 0.0 <= above.power <= 1e9 }
   CurvePoint {
     speed,
     power: below.power + fraction * (above.power - below.power),
     thrust: below.thrust + fraction * (above.thrust - below.thrust),
   }
+}
+
+proof fn is_a_fraction(low: F64, speed: F64, high: F64) {
+  require 0.0 <= low <= speed < high <= 150.0
+
+  claim 0.0 <= (speed - low) / (high - low) <= 1.0
+
+  prove 0.0 <= speed - low <= high - low
+  prove high - low > 0.0
 }

@@ -71,6 +71,10 @@ pub Problem is Shown {
 }
 
 // Returns a line of English for a log. The caller frees it.
-export fn Problem.message(self) -> Text { @text() }
+export fn Problem.message(self) -> Text {
+  claim never panics
+
+  @text()
+}
 
 fn Field.rule(self) -> Text { "{@name} must be from {@low} to {@high}" }

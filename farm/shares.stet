@@ -4,6 +4,7 @@
 // results add up to the amounts' own total, divided and rounded to the nearest.
 pub fn rounded(amounts: [Int], divisor: Int) -> List<Int> {
   require divisor > 0
+  proved require every amount in amounts { amount + divisor <= Int.max_value() }
 
   claim result.size == amounts.size
   claim result.sum() == (amounts.sum() + divisor / 2).floor_div(divisor)
@@ -27,11 +28,15 @@ pub fn rounded(amounts: [Int], divisor: Int) -> List<Int> {
 // Splits `total` in proportion to the weights.
 pub fn split(total: Int, weights: [Int]) -> List<Int> {
   require not weights.is_empty(), weights.all(weight => weight > 0)
+  proved require weights.sum() <= 1 << 62
+  proved require every weight in weights { (total * weight).abs() < 1 << 62 }
 
   claim result.size == weights.size and result.sum() == total
   claim every at, weight in weights {
     (result[at] * weights.sum() - total * weight).abs() < weights.sum()
   }
+
+  claim every share in result { share.abs() <= total.abs() }
 
   rounded(weights.map(weight => total * weight), weights.sum())
 }

@@ -22,10 +22,11 @@ pub type StormWatch {
   claim if @is_stopped {
     @winds.get(@winds.size - @calm_steps - 1) is some(wind) and not (wind <= @limits.restart_speed)
   }
-  claim @limits.restart_speed <= @limits.stop_speed
+  claim @limits.restart_speed <= @limits.stop_speed and @limits.calm_seconds <= 1_000_000_000
+  claim @calm_steps <= 1_000_000_000
 
 pub fn StormWatch.new(limits: StormLimits, step_seconds: StepSeconds) -> StormWatch {
-  proved require limits.restart_speed <= limits.stop_speed
+  proved require limits.restart_speed <= limits.stop_speed, limits.calm_seconds <= 1_000_000_000
 
   StormWatch { limits, step_seconds }
 }

@@ -155,6 +155,10 @@ pub spec fn Trail.wake(self, source: Size, target: Size, layout: Layout) -> Hit?
 pub spec fn Trail.wakes_at(self, target: Size, layout: Layout) -> [Hit] {
   claim every hit in result { identical(@wake(hit.source, target, layout), hit) }
   claim inflow.are_separate(result, layout.sites.size)
+  claim result.size <= layout.sites.size by {
+    pigeonhole_in_range(result, hit => hit.source, 0, layout.sites.size)
+  }
+
   claim every source in 0..layout.sites.size {
     (@wake(source, target, layout) is not none) == result.any(hit => hit.source == source)
   }

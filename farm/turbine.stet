@@ -5,6 +5,7 @@ import ./inflow { Hit }
 import ./layout { Site }
 import ./marker { Marker }
 import ./model { Model, Watts }
+import ./problem { max_turbines }
 import ./settings { StepSeconds }
 import ./storm { StormWatch }
 import ./wind { Wind }
@@ -30,6 +31,7 @@ pub type Turbine {
   pub readonly reading: Reading,
   pub readonly account: Account,
 }
+  claim @model.is_valid() and @offset.abs() <= 360_000
   // What it reports is its real state, and its limits are its model's.
   claim identical(@reading.heading, F64(@heading) / 1000.0)
   claim @reading.is_stopped == @watch.is_stopped
@@ -150,12 +152,15 @@ pub fn Turbine.reset_account(edit self) { @account = Account.new(@account.lost_t
 // Returns the marker that it releases.
 pub fn Turbine.step(edit self, free: Wind, hits: [Hit]) -> Marker {
   proved require free.is_valid(), inflow.are_separate(hits, @account.lost_to.size)
+  proved require hits.size <= max_turbines
+  proved require @account.spans_at_most(account.max_seconds - @step_seconds())
 
   claim @kept_its_yaw_rate(old self)
   claim @followed_its_command(old self, free)
   claim @kept_the_storm_rules(old self)
   claim @felt(free, hits)
   claim @booked_its_reading(old self, hits)
+  claim @account.grew_by_at_most(old @account, @step_seconds())
   claim identical(result, @marker())
 
   upwind = yaw.bearing(yaw.millidegrees(free.direction))

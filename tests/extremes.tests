@@ -43,6 +43,19 @@ fn extreme_model(edit rng: Rng) -> Model {
   }
 }
 
+fn extreme_settings(edit rng: Rng) -> Settings {
+  step_seconds = [1, 60, 3600][rng.below(3)]
+  Settings { step_seconds, wake_seconds: 14_400, drift_ratio: extreme(edit rng, :drift_ratio) }
+}
+
+fn expect_sane_readings(farm: Farm, wind: Wind) {
+  for turbine, reading in farm.readings() {
+    expect 0.0 <= reading.wind_speed <= wind.speed and 0.0 <= reading.turbulence < 2.0
+    expect 0.0 <= reading.heading < 360.0 and reading.power >= 0
+    expect farm.statement(turbine) succeeds
+  }
+}
+
 test "a packed row gives sane readings at the ends of every range" (seed: Int) {
   var rng = random.new(seed)
   models = List.filled_by(2, _ => extreme_model(edit rng))
@@ -55,14 +68,7 @@ test "a packed row gives sane readings at the ends of every range" (seed: Int) {
     heading: 270.0,
   })
 
-  step_seconds = [1, 60, 3600][rng.below(3)]
-  settings = Settings {
-    step_seconds,
-    wake_seconds: 14_400,
-    drift_ratio: extreme(edit rng, :drift_ratio),
-  }
-
-  var farm = Farm.new(models, sites, settings)
+  var farm = Farm.new(models, sites, extreme_settings(edit rng))
   for _ in 0..60 {
     wind = Wind {
       speed: extreme(edit rng, :wind_speed),
@@ -72,10 +78,34 @@ test "a packed row gives sane readings at the ends of every range" (seed: Int) {
 
     if rng.below(10) == 0 { farm.steer(rng.below(8), extreme(edit rng, :offset)) }
     farm.step(wind)
-    for turbine, reading in farm.readings() {
-      expect 0.0 <= reading.wind_speed <= wind.speed and 0.0 <= reading.turbulence < 2.0
-      expect 0.0 <= reading.heading < 360.0 and reading.power >= 0
-      expect farm.statement(turbine) succeeds
+    expect_sane_readings(farm, wind)
+  }
+}
+
+// Here a marker's path can be far longer than its distance, and neighbors can be 1,000 km apart.
+test "a scattered farm gives sane readings in a wind that swings every way" (seed: Int) {
+  var rng = random.new(seed)
+  models = List.filled_by(3, _ => Model { ..extreme_model(edit rng), yaw_rate: 180.0 })
+  widest = models.map(model => model.rotor_diameter).max() else panic("there are three")
+  spacing = (widest + 0.001) * [1.0, 3.0, 30.0, 1000.0][rng.below(4)]
+  corner = [0.0, -1e8][rng.below(2)]
+  sites = List.filled_by(9, at => Site {
+    east: corner + spacing * F64(at % 3),
+    north: corner + spacing * F64(at / 3),
+    model: rng.below(3),
+    heading: extreme(edit rng, :heading),
+  })
+
+  var farm = Farm.new(models, sites, extreme_settings(edit rng))
+  for _ in 0..60 {
+    wind = Wind {
+      speed: extreme(edit rng, :wind_speed),
+      direction: [45.0 * F64(rng.below(8)), extreme(edit rng, :wind_direction)][rng.below(2)],
+      turbulence: extreme(edit rng, :turbulence),
     }
+
+    if rng.below(10) == 0 { farm.steer(rng.below(9), extreme(edit rng, :offset)) }
+    farm.step(wind)
+    expect_sane_readings(farm, wind)
   }
 }
