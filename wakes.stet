@@ -3,6 +3,8 @@
 // A failed guard would abort the control program, so every index, sum and contract is proved.
 must only panic explicitly
 
+part delay
+
 import ./farm/account { Statement }
 import ./farm/inflow { Hit }
 import ./farm/layout { Layout, Site, are_valid, have_room }
@@ -112,6 +114,14 @@ export fn Farm.step(edit self, wind: Wind) fails Problem {
     }
   }
 
+  // A turbine's next state depends only on itself, the wind and the wakes that have reached it.
+  claim if succeeds {
+    every at, before in old @turbines {
+      identical(@turbines[at], before.stepped(wind, (old @trail).wakes_at(at, @layout)))
+    }
+  }
+
+  // Each turbine releases one marker, and all that's in the air just drifts.
   claim identical(@layout, old @layout)
   claim if succeeds { @trail.has_drifted(old @trail, wind) }
   claim if succeeds {

@@ -189,6 +189,48 @@ spec fn Trail.wakes_among(self, count: Int, target: Size, layout: Layout) -> [Hi
   if @wake(source, target, layout) is some(hit) { nearer + [hit] } else { nearer }
 }
 
+// Whether two trails' markers are in the same places, whatever they carry.
+pub spec fn Trail.has_the_path_of(self, other: Trail) -> Bool {
+  @max_releases == other.max_releases
+    and identical(@drift_seconds, other.drift_seconds)
+    and @releases.size == other.releases.size
+    and every age, release in @releases {
+      identical(release, Release { ..other.releases[age], markers: release.markers })
+    }
+}
+
+// Whether each marker that differs between two trails is still short of `target`, or misses it.
+pub spec fn Trail.differs_only_away_from(self, other: Trail, target: Size, layout: Layout) -> Bool {
+  require target < layout.sites.size
+
+  @has_the_path_of(other) and every source in 0..layout.sites.size {
+    if source != target and @age_at(layout.pair(source, target).distance) is some(age) {
+      spec ours = @releases[age]
+      spec theirs = other.releases[age]
+      identical(ours.markers.get(source), theirs.markers.get(source))
+        or (ours.wake(source, target, layout) is none
+          and theirs.wake(source, target, layout) is none)
+    }
+  }
+}
+
+pub proof fn bring_the_same_wakes(a: Trail, b: Trail, target: Size, layout: Layout) {
+  require target < layout.sites.size, a.differs_only_away_from(b, target, layout)
+
+  claim identical(a.wakes_at(target, layout), b.wakes_at(target, layout))
+
+  prove every source in 0..layout.sites.size {
+    identical(a.wake(source, target, layout), b.wake(source, target, layout))
+  } by {
+    prove a.age_at(layout.pair(source, target).distance)
+      == b.age_at(layout.pair(source, target).distance)
+  }
+
+  prove every count in 0..=layout.pairs.size {
+    identical(a.wakes_among(count, target, layout), b.wakes_among(count, target, layout))
+  }
+}
+
 // Returns the wakes that reach each turbine now.
 pub fn Trail.hits(self, layout: Layout) -> List<List<Hit>> {
   proved require @fits(layout)

@@ -148,12 +148,17 @@ pub fn Turbine.steer(edit self, offset: F64) {
 
 pub fn Turbine.reset_account(edit self) { @account = Account.new(@account.lost_to.size) }
 
+pub spec fn Turbine.can_step(self, free: Wind, hits: [Hit]) -> Bool {
+  free.is_valid()
+    and inflow.are_separate(hits, @account.lost_to.size)
+    and hits.size <= max_turbines
+    and @account.spans_at_most(account.max_seconds - @step_seconds())
+}
+
 // Turns toward the commanded heading, and then runs for one step in the wakes that reach it.
 // Returns the marker that it releases.
 pub fn Turbine.step(edit self, free: Wind, hits: [Hit]) -> Marker {
-  proved require free.is_valid(), inflow.are_separate(hits, @account.lost_to.size)
-  proved require hits.size <= max_turbines
-  proved require @account.spans_at_most(account.max_seconds - @step_seconds())
+  proved require @can_step(free, hits)
 
   claim @kept_its_yaw_rate(old self)
   claim @followed_its_command(old self, free)
@@ -190,4 +195,13 @@ pub fn Turbine.step(edit self, free: Wind, hits: [Hit]) -> Marker {
 
   @account.record(power, @reading.wake_loss, hits, @watch.step_seconds)
   Marker.new(@model.rotor_diameter, thrust, misalignment, wind.turbulence)
+}
+
+// Returns the turbine as a step would leave it, so that a claim can say what that depends on.
+pub fn Turbine.stepped(self, free: Wind, hits: [Hit]) -> Turbine {
+  proved require @can_step(free, hits)
+
+  var next = copy self
+  _ = next.step(free, hits)
+  next
 }
