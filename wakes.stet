@@ -162,9 +162,7 @@ export fn Farm.statement(self, turbine: Int) -> Statement fails Problem {
     spec books = @turbines[turbine].account
     (result.produced * 3600 - books.produced).abs() <= 1800
       and (result.wake_loss * 3600 - books.lost).abs() <= 1800
-      and every share in result.shares {
-        books.lost_to.get(share.source) is some(joules) and joules != 0
-      }
+      and books.is_listed_in(result.shares)
   }
 
   (@turbines.get(turbine) else fail :unknown_turbine(turbine)).account.statement()

@@ -124,6 +124,20 @@ pub fn Account.record(edit self, power: Watts, loss: Int, hits: [Hit], seconds: 
   }
 }
 
+// Whether the list has each turbine that was charged a watt-hour or more, once and to within one,
+// and none that wasn't charged.
+pub spec fn Account.is_listed_in(self, listed: [Share]) -> Bool {
+  every share in listed {
+    0 <= share.source < @lost_to.size
+      and @lost_to[share.source] != 0
+      and (share.watt_hours * 3600 - @lost_to[share.source]).abs() < 3600
+  }
+    and every at in 1..listed.size { listed[at - 1].source < listed[at].source }
+    and every source, joules in @lost_to {
+      joules.abs() < 3600 or listed.any(share => share.source == source)
+    }
+}
+
 pub fn Account.statement(self) -> Statement {
   proved require @spans_at_most(max_seconds)
 
@@ -132,11 +146,7 @@ pub fn Account.statement(self) -> Statement {
   // The totals are right to the nearest watt-hour, and each share to within one.
   claim (result.produced * 3600 - @produced).abs() <= 1800
   claim (result.wake_loss * 3600 - @lost).abs() <= 1800
-  claim every share in result.shares {
-    0 <= share.source < @lost_to.size
-      and @lost_to[share.source] != 0
-      and (share.watt_hours * 3600 - @lost_to[share.source]).abs() < 3600
-  }
+  claim @is_listed_in(result.shares)
 
   var listed = List<Share>()
   for source, watt_hours in shares.rounded(@lost_to, joules_per_watt_hour) {
