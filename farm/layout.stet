@@ -90,8 +90,9 @@ pub fn Layout.new(models: [Model], sites: [Site]) -> Layout fails Problem {
 
   var pairs = List<Pair>()
   for second, to in sites {
+    // The pairs so far are all among earlier sites, so none of this site's can repeat one.
     invariant has_no_repeats(pairs)
-    invariant every pair in pairs { pair.second < second and pair.is_from(sites) }
+      and every pair in pairs { pair.second < second and pair.is_from(sites) }
     invariant every later in 0..second {
       every at in 0..later {
         are_clear(models, sites, at, later) and has_pair(pairs, at, later)
@@ -99,7 +100,6 @@ pub fn Layout.new(models: [Model], sites: [Site]) -> Layout fails Problem {
     }
 
     for first, from in sites[..second] {
-      invariant has_no_repeats(pairs)
       invariant every at in 0..first {
         are_clear(models, sites, at, second) and has_pair(pairs, at, second)
       }
