@@ -25,7 +25,16 @@ type Release {
   traveled: F64 = 0.0,  // The length of its path, which is longer if the wind has turned.
 }
 
-fn Release.distance(self) -> F64 { (@east * @east + @north * @north).sqrt() }
+fn Release.distance(self) -> F64 {
+  // The claims on when a wake arrives call this too. No marker drifts 10,000 km before it's
+  // dropped.
+  spec squares = @east * @east + @north * @north
+  claim if @east.abs() <= 1e7 and @north.abs() <= 1e7 {
+    result >= 0.0 and (result * result - squares).abs() <= 1e-12 * squares + 1e-12
+  }
+
+  (@east * @east + @north * @north).sqrt()
+}
 
 pub type Trail {
   releases: Deque<Release> = Deque(),  // The newest is first.
