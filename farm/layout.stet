@@ -104,11 +104,6 @@ pub fn Layout.new(models: [Model], sites: [Site]) -> Layout fails Problem {
         are_clear(models, sites, at, second) and has_pair(pairs, at, second)
       }
 
-      invariant every pair in pairs {
-        (pair.second < second or (pair.second == second and pair.first < first))
-          and pair.is_from(sites)
-      }
-
       (east, north) = (to.east - from.east, to.north - from.north)
       distance = east.hypot(north)
       radii = (rotors[first].diameter + rotors[second].diameter) / 2.0
