@@ -15,10 +15,13 @@
 2. The losses attributed to other turbines add up exactly to my turbine's wake loss, in whole
    watt-hours.
 3. A turbine is never blamed for a loss unless its wake reached the rotor that lost.
-4. A turbine stopped by a storm makes no power, and restarts only after the full calm period.
+4. A turbine stopped by a storm makes no power, and restarts after the full calm period, no sooner
+   and no later.
 5. No turbine turns faster than its yaw rate.
 6. A bad number is refused with a reason, and the refused call changes nothing.
 7. Trying a command on a copy of the farm never disturbs the original.
+8. A command changes only its turbine's offset, and a reset only the accounts.
+9. No accepted input aborts the control program.
 
 ## Other rules
 - A step uses the wakes as they are at its start, so a wake may be felt up to one step late.

@@ -46,14 +46,30 @@ With 100 turbines and one-second steps, a step takes about 0.08 ms, so a day tak
 A marker is a slice of a Gaussian wake. It widens faster in turbulent air, including the turbulence that other wakes add, and moves sideways if its rotor was misaligned. farm/marker.stet names the sources. The wakes at a rotor combine as the root of the sum of their squares, and the loss is split by those squares. The constants come from the literature, and haven't been fitted to any farm's measurements.
 
 ## What's proved
+These hold for the exported calls, on every input. The claims are in wakes.stet and delay.stet.
+
+**Wakes**
+- A change at one turbine affects another only after its wake has traveled there. Take two farms with the same sites and rotors, which have had the same winds. A turbine that's the same in both stays the same, step after step, until a marker that differs reaches it.
+- A marker reaches a rotor only if it has drifted as far as the two sites are apart, and the rotor is downwind (farm/reach.stet). A rotor's wind is slowed by all the wakes that have reached it, at most one from each other turbine, and by nothing else. How wide and how deep a wake is when it gets there is only tested, so whether it misses a rotor that's off to one side is too.
+- In a step, each turbine releases one marker, made from its own model and reading. Every marker moves downwind by the wind's speed times the drift ratio and the step's length. It's otherwise unchanged, and is only dropped once it's older than `wake_seconds`.
+
+**Accounts**
 - A statement's shares add up exactly to its wake loss. Its totals are what the readings add up to, to the nearest watt-hour.
-- A step's loss is charged only to the turbines whose wakes were found at that rotor. Finding them, and the size of each one's part, are only tested.
-- A marker acts on a rotor only once it's at least as far from its own turbine as that rotor is. How markers drift and how those distances are measured are only tested, and so is the rule that follows for the whole farm, that no change is felt early.
-- A turbine is stopped whenever the wind in its reading is above its stop speed, and makes no power while it's stopped. It restarts only after that wind has been calm for the full period without a break. That it then does restart is only tested.
-- In a step, no turbine turns further than its yaw rate allows, with that rate rounded to 0.001 degrees a second.
-- A step or a command is refused only for a number that's out of range, or a century of full accounts, and then it changes nothing. A fork starts out identical to its original.
+- A step's loss is charged only to the turbines whose wakes have reached that rotor, and to each in proportion to its wake's weight, to within a watt. Each share in a statement is within a watt-hour of what was charged, and none of a watt-hour or more is left out. That a wake's weight is the square of its deficit is only tested.
+- A turbine that no wake has reached has no wake loss in that step. The size of a power or a loss is otherwise only tested.
+
+**Turbines**
+- A turbine stops when the wind in its reading is above its stop speed, and for no other reason, and makes no power while it's stopped. It restarts in the first calm step after that wind has been calm for the full period without a break, no sooner and no later.
+- In a step, a turbine turns toward the wind's direction plus its latest command, the short way, as far as its yaw rate allows and no further. Angles and that rate are rounded to 0.001 degrees.
+
+**Calls**
+- A new farm has nothing in the air. Each turbine has its own site's place, heading and model, and starts out running, with no offset and an empty account.
+- An accepted command sets that turbine's offset, and a reset empties the accounts. Neither changes anything else, in any turbine or in the air. A fork starts out identical to its original.
+- A farm is made exactly when its settings, models and sites are valid, and no two rotors could strike each other. A step or a command is refused only for a number that's out of range, or a century of full accounts, and then it changes nothing.
+- No input can make an index go out of range, a sum overflow or a contract fail. No call can panic, apart from the one check below.
+
+## What's checked at run time
+A step checks that each wake's deficit is a number, and no more than the whole wind (`Hit.of`). That this never fails is only tested, on packed and scattered farms at the ends of every range, because the prover can't follow `exp`, `sin`, `cos` or `hypot`. A failure there, or running out of memory in any call, aborts the process unless the call is inside `wakes_TRY`. The proofs assume that C passes valid pointers and handles.
 
 ## What's only tested
-The wake formulas are tested against worked values and a momentum balance. On random farms in changing weather, the winds, powers and shares are compared with a plain version, and the rules in NOTES.md are tried from outside. The programs in hosts/c test the C interface, forks on several threads, and large farms.
-
-Indexes and sums are checked at run time, and a failed check, or running out of memory, aborts the process unless the call is inside `wakes_TRY`. That no accepted input fails one is tested at the ends of the ranges, and isn't proved.
+The wake formulas are tested against worked values and a momentum balance. On random farms in changing weather, the winds, turbulence, powers and shares are compared with a plain version, and the rules in NOTES.md are tried from outside. tests/reach.tests follows the air by itself, and checks that steering, an early stop, another rotor or another heading is never felt or blamed upwind, off to one side or too soon. The programs in hosts/c test the C interface, forks on several threads, and large farms.
