@@ -1,3 +1,4 @@
+import ./farm/model { CurvePoint }
 import ./farm/samples { five_megawatts, site_at, steps_of, westerly }
 import ./farm/storm { StormLimits }
 
@@ -68,6 +69,21 @@ test "a turbine makes nothing while the wind is behind it" {
   expect farm.readings()[0].power == 0
   farm.run(westerly(9.0), 180)
   expect farm.readings()[0].power == 2_500_000
+}
+
+test "where the power curve falls, turning aside doesn't raise a turbine's own power" {
+  var farm = farm_of([site_at(0.0, 0.0)])
+  farm.steer(0, each(0.0, 20.0, -40.0))
+  farm.run(westerly(24.0), 100)
+  expect farm.readings()[0].power == 3_400_000
+}
+
+test "a turbine that faces away makes nothing, even if its curve starts above zero in still air" {
+  var model = five_megawatts()
+  model.curve[0] = CurvePoint { speed: 0.0, power: 50e3, thrust: 0.8 }
+  var farm = Farm.new([model], [Site { ..site_at(0.0, 0.0), heading: 90.0 }], steps_of(1))
+  farm.step(westerly(9.0))
+  expect farm.readings()[0].power == 0
 }
 
 test "a bad command is refused, and changes nothing" {
