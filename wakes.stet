@@ -110,6 +110,7 @@ export fn Farm.step(edit self, wind: Wind) fails Problem {
         and turbine.kept_its_yaw_rate(before)
         and turbine.followed_its_command(before, wind)
         and turbine.kept_the_storm_rules(before)
+        and turbine.kept_to_its_curve(wind)
         and turbine.booked_its_reading(before, wakes)
     }
   }

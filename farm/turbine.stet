@@ -109,6 +109,14 @@ pub spec fn Turbine.felt(self, free: Wind, hits: [Hit]) -> Bool {
     and (if hits.size == 0 { @reading.wake_loss == 0 })
 }
 
+// Whether it made no more than its curve gives for its wind, and nothing if it faced away. With its
+// wake loss added back, the same goes for the free wind.
+pub spec fn Turbine.kept_to_its_curve(self, free: Wind) -> Bool {
+  0 <= @reading.power <= @model.power(@reading.wind_speed)
+    and 0 <= @reading.power + @reading.wake_loss <= @model.power(free.speed)
+    and (if @reading.misalignment.abs() >= 90.0 { @reading.power == 0 and @reading.wake_loss == 0 })
+}
+
 pub spec fn Turbine.booked_its_reading(self, before: Turbine, hits: [Hit]) -> Bool {
   @account.produced == before.account.produced + @reading.power * @watch.step_seconds
     and @account.lost == before.account.lost + @reading.wake_loss * @watch.step_seconds
@@ -164,6 +172,7 @@ pub fn Turbine.step(edit self, free: Wind, hits: [Hit]) -> Marker {
   claim @followed_its_command(old self, free)
   claim @kept_the_storm_rules(old self)
   claim @felt(free, hits)
+  claim @kept_to_its_curve(free)
   claim @booked_its_reading(old self, hits)
   claim @account.grew_by_at_most(old @account, @step_seconds())
   claim identical(result, @marker())
