@@ -22,6 +22,7 @@
 7. Trying a command on a copy of the farm never disturbs the original.
 8. A command changes only its turbine's offset, and a reset only the accounts.
 9. No accepted input aborts the control program.
+10. No turbine makes more than its power curve gives for the wind at its rotor, however it's turned.
 
 ## Other rules
 - A step uses the wakes as they are at its start, so a wake may be felt up to one step late.

@@ -56,7 +56,7 @@ These hold for the exported calls, on every input. The claims are in wakes.stet 
 **Accounts**
 - A statement's shares add up exactly to its wake loss. Its totals are what the readings add up to, to the nearest watt-hour.
 - A step's loss is charged only to the turbines whose wakes have reached that rotor, and to each in proportion to its wake's weight, to within a watt. Each share in a statement is within a watt-hour of what was charged, and none of a watt-hour or more is left out. That a wake's weight is the square of its deficit is only tested.
-- A turbine that no wake has reached has no wake loss in that step. The size of a power or a loss is otherwise only tested.
+- A turbine that no wake has reached has no wake loss in that step. No turbine makes more than its curve gives for its wind, or anything while it's 90 degrees or more off the wind. Reading the curve, and the size of a power or a loss otherwise, are only tested.
 
 **Turbines**
 - A turbine stops when the wind in its reading is above its stop speed, and for no other reason, and makes no power while it's stopped. It restarts in the first calm step after that wind has been calm for the full period without a break, no sooner and no later.

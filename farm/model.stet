@@ -98,10 +98,19 @@ fn nearest_watts(power: F64) -> Watts {
 // Returns the thrust coefficient in a steady wind.
 pub fn Model.thrust(self, speed: F64) -> F64 { @point_at(speed).thrust }
 
+// Returns the power of a rotor that's misaligned by this many degrees. Where the curve falls, less
+// wind would mean more power, but turning aside doesn't lift the maker's limit for this wind.
+pub fn Model.misaligned_power(self, speed: F64, misalignment: F64) -> Watts {
+  proved require @is_valid()
+
+  usable = @usable_wind(misalignment)
+  if usable == 0.0 { 0 } else { min(@power(speed * usable), @power(speed)) }
+}
+
 // Returns the fraction of the wind's speed that a rotor can use when it's misaligned by this many
 // degrees. It's the speed that's scaled and not the power, so that turning aside costs nothing in a
 // wind that's strong enough for rated power anyway.
-pub fn Model.usable_wind(self, misalignment: F64) -> F64 {
+fn Model.usable_wind(self, misalignment: F64) -> F64 {
   if misalignment.abs() >= 90.0 { return 0.0 }
   misalignment.to_radians().cos().pow(@yaw_exponent / 3.0)
 }

@@ -186,9 +186,13 @@ pub fn Turbine.step(edit self, free: Wind, hits: [Hit]) -> Marker {
 
   var power: Watts = 0, unwaked_power: Watts = 0, thrust = 0.0
   if not @watch.is_stopped {
-    usable = @model.usable_wind(misalignment)
-    power = @model.power(wind.speed * usable)
-    unwaked_power = if hits.is_empty() { power } else { @model.power(free.speed * usable) }
+    power = @model.misaligned_power(wind.speed, misalignment)
+    unwaked_power = if hits.is_empty() {
+      power
+    } else {
+      @model.misaligned_power(free.speed, misalignment)
+    }
+
     thrust = @model.thrust(wind.speed)
   }
 

@@ -78,7 +78,8 @@ fn interpolate(curve: [CurvePoint], speed: F64, value: fn(CurvePoint) -> F64) ->
 fn plain_power(model: Model, speed: F64, reading: Reading) -> F64 {
   if reading.is_stopped or reading.misalignment.abs() >= 90.0 { return 0.0 }
   usable = reading.misalignment.to_radians().cos().pow(model.yaw_exponent).cbrt()
-  interpolate(model.curve, speed * usable, point => point.power)
+  facing = interpolate(model.curve, speed, point => point.power)
+  min(interpolate(model.curve, speed * usable, point => point.power), facing)
 }
 
 fn Plain.release_and_drift(edit self, readings: [Reading], wind: Wind) {
