@@ -54,6 +54,13 @@ test "a steered turbine turns at its yaw rate, stops at its offset, and makes le
   expect farm.readings()[0].power == 2_042_945  // 9 m/s times cos(25)^(2/3) is 8.4287 m/s.
 }
 
+test "a yaw rate that isn't whole thousandths is never exceeded, and one that is is met exactly" {
+  (yaw_rate, heading) = each((0.0015, 270.1), (16.0 / 60.0, 296.6), (0.3, 300.0), (1.001, 10.1))
+  var farm = Farm.new([Model { ..five_megawatts(), yaw_rate }], [site_at(0.0, 0.0)], steps_of(10))
+  farm.run(Wind { ..westerly(9.0), direction: 60.0 }, 10)
+  expect farm.readings()[0].heading == heading
+}
+
 test "a turbine keeps its offset as the wind veers past north" {
   var farm = farm_of([Site { ..site_at(0.0, 0.0), heading: 350.0 }])
   farm.steer(0, 10.0)
