@@ -38,6 +38,8 @@ pub type Turbine {
   claim identical(@watch.limits, @model.storm)
   claim (@model.yaw_rate * 1000.0).round().to_int() is some(rate)
     and @yaw_limit == rate * @watch.step_seconds
+  claim @yaw_limit % @watch.step_seconds == 0
+    and yaw.is_most_within(@yaw_limit / @watch.step_seconds, @model.yaw_rate)
   // Only a step turns it, or counts toward a calm.
   claim every method except [step] { @heading == old @heading and identical(@watch, old @watch) }
   // It keeps its model for good, and its command until the next one.

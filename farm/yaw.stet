@@ -20,6 +20,11 @@ pub fn millidegrees(degrees: F64) -> Int {
   (degrees * 1000.0).round().to_int() else panic("the angle was validated")
 }
 
+// Whether `angle` is the most whole thousandths that aren't more than `degrees`.
+pub spec fn is_most_within(angle: Int, degrees: F64) -> Bool {
+  angle.abs() <= full_turn and F64(angle) / 1000.0 <= degrees < F64(angle + 1) / 1000.0
+}
+
 pub fn degrees(angle: Int) -> F64 { F64(angle) / 1000.0 }
 
 pub fn bearing(angle: Int) -> Bearing { angle.floor_mod(full_turn) }
