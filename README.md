@@ -60,7 +60,7 @@ These hold for the exported calls, on every input. The claims are in wakes.stet 
 
 **Turbines**
 - A turbine stops when the wind in its reading is above its stop speed, and for no other reason, and makes no power while it's stopped. It restarts in the first calm step after that wind has been calm for the full period without a break, no sooner and no later.
-- In a step, a turbine turns toward the wind's direction plus its latest command, the short way, as far as its yaw rate allows and no further. Angles and that rate are rounded to 0.001 degrees.
+- In a step, a turbine turns toward the wind's direction plus its latest command, the short way, as far as its yaw rate allows and no further. Angles are rounded to the nearest 0.001 degrees, and that rate is rounded down to 0.001 degrees a second.
 
 **Calls**
 - A new farm has nothing in the air. Each turbine has its own site's place, heading and model, and starts out running, with no offset and an empty account.

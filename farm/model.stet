@@ -18,7 +18,7 @@ pub data CurvePoint {
 pub data Model {
   rotor_diameter: F64,  // In meters.
   hub_height: F64,      // In meters.
-  yaw_rate: F64,        // The fastest that it turns, in degrees a second, to the nearest 0.001.
+  yaw_rate: F64,        // The fastest that it turns, in degrees a second, rounded down to 0.001.
   // Below rated power, a misaligned rotor's power falls about as the cosine to this power. Measured
   // values are near 2.
   yaw_exponent: F64,

@@ -36,8 +36,6 @@ pub type Turbine {
   claim identical(@reading.heading, F64(@heading) / 1000.0)
   claim @reading.is_stopped == @watch.is_stopped
   claim identical(@watch.limits, @model.storm)
-  claim (@model.yaw_rate * 1000.0).round().to_int() is some(rate)
-    and @yaw_limit == rate * @watch.step_seconds
   claim @yaw_limit % @watch.step_seconds == 0
     and yaw.is_most_within(@yaw_limit / @watch.step_seconds, @model.yaw_rate)
   // Only a step turns it, or counts toward a calm.
@@ -136,7 +134,7 @@ pub fn Turbine.new(
   claim result.starts_as(model, site)
 
   heading = yaw.bearing(yaw.millidegrees(site.heading))
-  yaw_limit = yaw.millidegrees(model.yaw_rate) * step_seconds
+  yaw_limit = yaw.millidegrees_within(model.yaw_rate) * step_seconds
   watch = StormWatch.new(model.storm, step_seconds)
   Turbine {
     model,

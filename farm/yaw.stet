@@ -25,6 +25,16 @@ pub spec fn is_most_within(angle: Int, degrees: F64) -> Bool {
   angle.abs() <= full_turn and F64(angle) / 1000.0 <= degrees < F64(angle + 1) / 1000.0
 }
 
+// Rounds a limit down. A plain floor would take 1.001 to 1000, as its product is just under 1001.
+pub fn millidegrees_within(limit: F64) -> Int {
+  proved require 0.0 <= limit <= 360.0
+
+  claim is_most_within(result, limit)
+
+  nearest = millidegrees(limit)
+  if degrees(nearest) <= limit { nearest } else { nearest - 1 }
+}
+
 pub fn degrees(angle: Int) -> F64 { F64(angle) / 1000.0 }
 
 pub fn bearing(angle: Int) -> Bearing { angle.floor_mod(full_turn) }
