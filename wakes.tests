@@ -141,6 +141,12 @@ test "a wake arrives in the first step that starts after it has drifted there" {
   expect farm.steps_to_change(westerly(8.0), 8.0) == expected
 }
 
+test "a wake that needs less than wake_seconds arrives, even if that isn't whole steps" {
+  settings = Settings { ..steps_of(60), wake_seconds: each(101, 119, 120) }
+  var farm = Farm.new([five_megawatts()], pair_of_sites(), settings)
+  expect farm.steps_to_change(westerly(8.0), 8.0) == 2
+}
+
 test "a steady wake is the same whatever the step, and only slows the turbine behind" {
   var farm = Farm.new([five_megawatts()], pair_of_sites(), steps_of(each(1, 7, 60)))
   farm.run(westerly(8.0), 120)
