@@ -47,9 +47,10 @@ pub spec fn Trail.fits(self, layout: Layout) -> Bool {
   every release in @releases { release.markers.size == layout.sites.size }
 }
 
-// Whether there's nothing in the air, and markers will drift and last as the settings say.
+// Whether there's nothing in the air, and markers will drift as the settings say. They last for at
+// least wake_seconds, and for less than a step more.
 pub spec fn Trail.starts_as(self, settings: Settings) -> Bool {
-  spare_seconds = settings.wake_seconds - @max_releases * settings.step_seconds
+  spare_seconds = @max_releases * settings.step_seconds - settings.wake_seconds
   @releases.size == 0
     and 0 <= spare_seconds < settings.step_seconds
     and identical(@drift_seconds, settings.drift_ratio * F64(settings.step_seconds))

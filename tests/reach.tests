@@ -1,10 +1,12 @@
 // A turbine is only affected by air that has come to it, tried from outside. These tests follow the
 // air themselves, and know only how wide a wake can be at most.
 
+import random
 import ./scenario { Input, Scenario, apply }
 import /farm/layout { Site }
 import /farm/model { Model }
 import /farm/samples { five_megawatts, site_at, steps_of, westerly }
+import /farm/settings { Settings }
 import /farm/storm { StormLimits }
 import /farm/turbine { Reading }
 import /farm/wind { Wind }
@@ -166,6 +168,21 @@ test "a change reaches the turbine behind, and never one that's upwind or off to
   }
 
   expect trial.statement(5) != farm.statement(5)
+}
+
+test "a wake that has the time arrives, neither early nor a step late" (seed: Int) {
+  var rng = random.new(seed)
+  step_seconds = 10 + rng.below(300)
+  wake_seconds = max(step_seconds, 30) + rng.below(600)
+  travel_seconds = F64(wake_seconds - rng.below(wake_seconds - 20)) - 0.5
+  wind = Wind { ..westerly(9.0), direction: F64(rng.below(360)) }
+  sites = [site_in(wind, 0.0, 0.0), site_in(wind, 9.0 * 0.8 * travel_seconds, 0.0)]
+  settings = Settings { step_seconds, wake_seconds, drift_ratio: 0.8 }
+  var farm = Farm.new([five_megawatts()], sites, settings)
+  for start in 0..wake_seconds + 2 * step_seconds by step_seconds {
+    farm.step(wind)
+    expect (farm.readings()[1].wake_loss > 0) == (F64(start) > travel_seconds)
+  }
 }
 
 test "of two turbines that stand abreast, neither slows the other" {
