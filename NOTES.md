@@ -30,8 +30,8 @@
   as the rotor is. If the wind reverses, an older stretch of the same wake isn't counted as well.
 - A wake only reaches a rotor that's more than a millimeter downwind, so turbines that stand abreast
   don't slow each other.
-- A marker waits out a dead calm where it is. It's dropped once it's older than `wake_seconds`, so a
-  wake that needs longer than that never arrives.
+- A marker waits out a dead calm where it is. It's dropped once it's older than `wake_seconds`,
+  rounded up to whole steps, so a wake that needs longer than that never arrives.
 - A wake ends four standard deviations from its center, or where it's under 0.003% of the wind.
 - A thrust coefficient above 0.9 makes the same wake as 0.9.
 - A turbine follows the free wind's direction plus its offset, with no dead band, even while it's

@@ -51,7 +51,7 @@ These hold for the exported calls, on every input. The claims are in wakes.stet 
 **Wakes**
 - A change at one turbine affects another only after its wake has traveled there. Take two farms with the same sites and rotors, which have had the same winds. A turbine that's the same in both stays the same, step after step, until a marker that differs reaches it.
 - A marker reaches a rotor only if it has drifted as far as the two sites are apart, and the rotor is downwind (farm/reach.stet). A rotor's wind is slowed by all the wakes that have reached it, at most one from each other turbine, and by nothing else. How wide and how deep a wake is when it gets there is only tested, so whether it misses a rotor that's off to one side is too.
-- In a step, each turbine releases one marker, made from its own model and reading. Every marker moves downwind by the wind's speed times the drift ratio and the step's length. It's otherwise unchanged, and is only dropped once it's older than `wake_seconds`.
+- In a step, each turbine releases one marker, made from its own model and reading. Every marker moves downwind by the wind's speed times the drift ratio and the step's length. It's otherwise unchanged, and is only dropped once it's older than `wake_seconds`, rounded up to whole steps.
 
 **Accounts**
 - A statement's shares add up exactly to its wake loss. Its totals are what the readings add up to, to the nearest watt-hour.

@@ -47,7 +47,7 @@ pub type Problem =
   | unknown_model(Size)   // This site names a model that isn't in the list.
   | too_close(Neighbors)  // These two sites' rotors could strike each other.
   | too_many_sites
-  | step_outlasts_wakes  // step_seconds is more than wake_seconds, so no wake would ever arrive.
+  | step_outlasts_wakes  // step_seconds is more than wake_seconds, as if the two were swapped.
   | bad_argument(Field)
   | unknown_turbine(Int)
   | accounts_full  // The accounts can't hold another step until they're reset.

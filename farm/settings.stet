@@ -8,8 +8,8 @@ pub type StepSeconds = Int where 1 <= it <= 3600
 pub data Settings {
   // How long each step lasts. A wake can arrive up to one step late, but never early.
   step_seconds: Int,
-  // A marker is forgotten once it's older than this. Allow enough for a light wind to cross the
-  // farm, such as 1800. Each turbine has wake_seconds / step_seconds markers, of 40 bytes each.
+  // A marker is forgotten once it's older than this, rounded up to whole steps. Allow enough for a
+  // light wind to cross the farm, such as 1800. Each of those steps takes 40 bytes a turbine.
   wake_seconds: Int,
   // The markers' speed, as a fraction of the free wind's. Measured wakes travel at about 0.85.
   drift_ratio: F64,

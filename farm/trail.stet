@@ -92,7 +92,7 @@ pub fn Trail.new(settings: Settings) -> Trail {
   claim result.starts_as(settings)
 
   Trail {
-    max_releases: settings.wake_seconds / settings.step_seconds,
+    max_releases: settings.wake_seconds.ceil_div(settings.step_seconds),
     drift_seconds: settings.drift_ratio * F64(settings.step_seconds),
   }
 }

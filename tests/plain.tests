@@ -106,7 +106,7 @@ fn Plain.release_and_drift(edit self, readings: [Reading], wind: Wind) {
       puff.age += settings.step_seconds
     }
 
-    @puffs[turbine].retain(puff => puff.age <= settings.wake_seconds)
+    @puffs[turbine].retain(puff => puff.age - settings.step_seconds < settings.wake_seconds)
   }
 }
 
