@@ -205,3 +205,35 @@ test "nor does either when the wind is a hundredth of a degree off square" {
   for _ in 0..60 { farm.step(wind) }
   expect (farm.statement(0).wake_loss, farm.statement(1).wake_loss) == (0, 0)
 }
+
+// The wind at a rotor that's `gap` meters from a steered one, and `angle` degrees left of downwind.
+fn speed_at(wind: Wind, offset: F64, gap: F64, angle: F64) -> F64 {
+  place = site_in(wind, gap * angle.to_radians().cos(), gap * angle.to_radians().sin())
+  var farm = Farm.new([five_megawatts()], [site_in(wind, 0.0, 0.0), place], steps_of(600))
+  farm.steer(0, offset)
+  for _ in 0..2 { farm.step(wind) }
+  farm.readings()[1].wind_speed
+}
+
+// It goes all the way around a turbine, and closes in on the steepest change in each sector. The
+// only jump that's allowed is at a wake's edge, which has 0.03% of its depth.
+test "a rotor that moves by a hair never has a jump in its wind" (seed: Int) {
+  var rng = random.new(seed)
+  wind = Wind { speed: 9.0, direction: F64(rng.below(360)), turbulence: rng.float().powi(2) }
+  (offset, gap) = (F64(rng.below(181) - 90), 121.0 * rng.float().exp().powi(2))
+  for sector in 0..24 {
+    var from = 15.0 * F64(sector), to = from + 15.0
+    var first = speed_at(wind, offset, gap, from), last = speed_at(wind, offset, gap, to)
+    for _ in 0..18 {
+      middle = (from + to) / 2.0
+      speed = speed_at(wind, offset, gap, middle)
+      if (speed - first).abs() > (last - speed).abs() {
+        (to, last) = (middle, speed)
+      } else {
+        (from, first) = (middle, speed)
+      }
+    }
+
+    expect first.is_near(last, 0.0003 * wind.speed)
+  }
+}
