@@ -28,8 +28,8 @@
 - A step uses the wakes as they are at its start, so a wake may be felt up to one step late.
 - A rotor feels one marker of each other turbine: the newest that's at least as far from that turbine
   as the rotor is. If the wind reverses, an older stretch of the same wake isn't counted as well.
-- A wake only reaches a rotor that's more than a millimeter downwind, so turbines that stand abreast
-  don't slow each other.
+- A wake only reaches a rotor that's more than a millimeter downwind. If the rotor is further to one
+  side than downwind, the wake is scaled by that ratio, so it dies away as the two come abreast.
 - A marker waits out a dead calm where it is. It's dropped once it's older than `wake_seconds`,
   rounded up to whole steps, so a wake that needs longer than that never arrives.
 - A wake ends four standard deviations from its center, or where it's under 0.003% of the wind.

@@ -79,6 +79,14 @@ pub fn Marker.effect(self, traveled: F64, left: F64, above: F64, diameter: F64) 
   }
 }
 
+// The Gaussian's edge would be felt at once, right beside the rotor that made it. So if a rotor is
+// further to one side than downwind, the effect dies away, to nothing when the two are abreast.
+pub fn Effect.tapered(self, downwind: F64, aside: F64) -> Effect {
+  if aside <= downwind { return self }
+  fraction = downwind / aside
+  Effect { deficit: fraction * @deficit, turbulence: fraction * @turbulence }
+}
+
 // Averaging a Gaussian over a disc gives nearly a wider Gaussian. This is the variance to add,
 // which is exact at the center both for a wake far wider than the disc and for one far narrower.
 fn blur(width: F64, radius: F64) -> F64 {

@@ -22,7 +22,8 @@ spec fn Release.wake(self, source: Size, target: Size, layout: Layout) -> Hit? {
   marker = try @markers.get(source)
   traveled = @traveled - (@distance() - pair.distance)
   above = layout.rotors[target].hub_height - layout.rotors[source].hub_height
-  Hit.of(source, try marker.effect(traveled, left, above, layout.rotors[target].diameter))
+  effect = try marker.effect(traveled, left, above, layout.rotors[target].diameter)
+  Hit.of(source, effect.tapered(along.abs(), across.abs()))
 }
 
 // The age of the newest markers that have drifted this far.

@@ -13,8 +13,8 @@ import ./marker { Marker }
 import ./settings { Settings }
 import ./wind { Wind }
 
-// A rotor is only behind a turbine if it's more than this many meters downwind of it. Otherwise
-// rounding, or the order of the sites, would put one of two turbines abreast in the other's wake.
+// A rotor is only behind a turbine if it's more than this many meters downwind of it, so that
+// rounding never decides which of two turbines is in front.
 const abreast = 0.001
 
 // The markers that all the turbines released at the start of one step. Lengths are in meters.
@@ -191,5 +191,5 @@ fn Release.hit(self, pair: Pair, layout: Layout) -> (Size, Hit)? {
     above,
     rotor.diameter,
   )
-  (target, try Hit.of(source, effect))
+  (target, try Hit.of(source, effect.tapered(downwind.abs(), left.abs())))
 }

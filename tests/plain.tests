@@ -31,6 +31,7 @@ fn Plain.wake(self, source: Int, target: Int) -> Wake {
       puff,
       puff.path - reach + gap,
       gap * angle.sin(),
+      min(1.0 / angle.tan().abs(), 1.0),
       @model(source),
       @model(target),
     )
@@ -40,7 +41,14 @@ fn Plain.wake(self, source: Int, target: Int) -> Wake {
 }
 
 // The published formulas, with lengths in the source's diameters.
-fn gaussian(puff: Puff, meters_along: F64, meters_left: F64, source: Model, target: Model) -> Wake {
+fn gaussian(
+  puff: Puff,
+  meters_along: F64,
+  meters_left: F64,
+  taper: F64,
+  source: Model,
+  target: Model,
+) -> Wake {
   x = meters_along / source.rotor_diameter
   y = meters_left / source.rotor_diameter
   z = (target.hub_height - source.hub_height) / source.rotor_diameter
@@ -56,7 +64,7 @@ fn gaussian(puff: Puff, meters_along: F64, meters_left: F64, source: Model, targ
     + radius.powi(2) / 4.0
     + radius.powi(4) / (4.0 * radius.powi(2) + 48.0 * sigma.powi(2))
   deviations = (y - center).hypot(z) / blurred.sqrt()
-  average = sigma.powi(2) / blurred * (-deviations.powi(2) / 2.0).exp()
+  average = taper * sigma.powi(2) / blurred * (-deviations.powi(2) / 2.0).exp()
   squared_deficit = (depth * average).powi(2).ldexp(30).floor().ldexp(-30)
   if deviations > 4.0 or squared_deficit == 0.0 { return Wake {} }
   Wake { squared_deficit, turbulence: average / (1.5 + 0.8 * x / thrust.sqrt()) }
