@@ -156,6 +156,15 @@ test "a steady wake is the same whatever the step, and only slows the turbine be
   expect back.power + back.wake_loss == 1_700_000
 }
 
+test "a turbine 3 diameters behind loses at least as much as one 5 behind" {
+  wind = each(Wind { ..westerly(8.0), turbulence: 0.04 }, westerly(12.0))
+  var near = farm_of([site_at(0.0, 0.0), site_at(360.0, 0.0)])
+  var far = farm_of([site_at(0.0, 0.0), site_at(600.0, 0.0)])
+  near.run(wind, 100)
+  far.run(wind, 100)
+  expect near.readings()[1].wake_loss >= far.readings()[1].wake_loss
+}
+
 test "steering is felt behind only once its wake arrives, and then it helps" {
   var farm = farm_of(pair_of_sites())
   farm.run(westerly(8.0), 120)
