@@ -1,4 +1,5 @@
 import math { pi }
+import random
 
 fn typical(misalignment: F64) -> Marker { Marker.new(120.0, 0.8, misalignment, 0.06) }
 
@@ -18,16 +19,35 @@ test "a wake widens and fades, and does both sooner in turbulent air" (start: u1
   expect rough.width > near.width and rough.depth < near.depth
 }
 
-test "the momentum that's missing from a far wake is the rotor's thrust" {
-  Section { width, depth, .. } = typical(0.0).section(each(600.0, 2000.0, 9000.0))
+// The thrust coefficient of a 120 m rotor that would take as much momentum as this section lacks.
+fn Section.implied_thrust(self) -> F64 {
   var missing = 0.0
   for ring in 0..4000 {
     radius = F64(ring) + 0.5
-    deficit = depth * (-0.5 * (radius / width).powi(2)).exp()
+    deficit = @depth * (-0.5 * (radius / @width).powi(2)).exp()
     missing += deficit * (1.0 - deficit) * 2.0 * pi * radius
   }
 
-  expect (missing / (0.5 * pi * 60.0 * 60.0)).is_near(0.8, 0.001)
+  missing / (0.5 * pi * 60.0 * 60.0)
+}
+
+test "the momentum that's missing from a far wake is the rotor's thrust" {
+  expect typical(0.0).section(each(600.0, 2000.0, 9000.0)).implied_thrust().is_near(0.8, 0.001)
+}
+
+test "from the rotor on, every wake keeps its momentum and never gets stronger" (seed: Int) {
+  var rng = random.new(seed)
+  thrust = 0.001 + 2.0 * rng.float().powi(2)
+  marker = Marker.new(120.0, thrust, F64(rng.below(179) - 89), rng.float().powi(2))
+  var strongest = 1.0
+  for meters in 0..2000 by 50 {
+    section = marker.section(F64(meters))
+    expect (section.implied_thrust() / marker.thrust).is_near(1.0, 0.001)
+
+    effect = marker.effect(F64(meters), section.shift, 0.0, 120.0) else panic("it's in the wake")
+    expect effect.deficit <= strongest
+    strongest = effect.deficit
+  }
 }
 
 test "turning clockwise sends the wake left, by about half a diameter at 7 diameters" {
