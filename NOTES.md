@@ -33,6 +33,8 @@
 - A marker waits out a dead calm where it is. It's dropped once it's older than `wake_seconds`,
   rounded up to whole steps, so a wake that needs longer than that never arrives.
 - A wake ends four standard deviations from its center, or where it's under 0.003% of the wind.
+- A wake keeps its first width and depth for some way, about 4 diameters in usual offshore air and
+  longer in smoother air, before it widens and fades. It never gets stronger.
 - A thrust coefficient above 0.9 makes the same wake as 0.9.
 - A turbine follows the free wind's direction plus its offset, with no dead band, even while it's
   stopped. It turns the short way, and clockwise in a tie. Cable twist isn't modeled.

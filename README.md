@@ -40,7 +40,7 @@ dist/c/wakes.h documents each call and field.
 
 Units are meters, seconds, watts and degrees. **Angles are clockwise from above,** as on a compass, so a positive offset sends the wake to the left, looking downwind. Some other wake tools use the opposite sign. A bad number, such as a NaN, is refused with a `wakes_Problem`, and farm/problem.stet has the ranges. Forks can run on separate threads, but nothing else may use a farm during a call that changes it.
 
-With 100 turbines and one-second steps, a step takes about 0.08 ms, so a day takes 7 seconds, and a fork takes 3 ms. A step's time grows with the square of the number of turbines, to tens of milliseconds at the limit of 2,000.
+With 100 turbines and one-second steps, a step takes about 0.09 ms, so a day takes 8 seconds, and a fork takes 3 ms. A step's time grows with the square of the number of turbines, to tens of milliseconds at the limit of 2,000.
 
 ## The model
 A marker is a slice of a Gaussian wake. It widens faster in turbulent air, including the turbulence that other wakes add, and moves sideways if its rotor was misaligned. farm/marker.stet names the sources. The wakes at a rotor combine as the root of the sum of their squares, and the loss is split by those squares. The constants come from the literature, and haven't been fitted to any farm's measurements.

@@ -8,6 +8,10 @@
 // winds. So a wake is never stronger than this coefficient would make it.
 const max_thrust = 0.9
 
+// A wake's least width, in diameters. To carry its rotor's thrust, a narrower one would have to
+// slow the air more than the rotor itself can. So a wake keeps this width until it has outgrown it.
+const narrowest = (1.0 / 8.0).sqrt()
+
 // A wake ends this many standard deviations from its center, where it has 0.03% of its depth.
 const edge = 4.0
 
@@ -52,14 +56,13 @@ pub fn Marker.new(diameter: F64, thrust: F64, misalignment: F64, turbulence: F64
 
 // Returns the wake's cross-section after the marker has traveled this many meters.
 pub fn Marker.section(self, traveled: F64) -> Section {
-  width = @start_width + @growth * traveled
+  grown = @start_width + @growth * traveled
+  width = max(grown, narrowest * @diameter)
+  spread = 8.0 * width * width / (@diameter * @diameter)
 
-  // Just behind the rotor, the formula would slow the air more than the rotor itself can.
-  spread = max(8.0 * width * width / (@diameter * @diameter), 1.0)
-
-  // Its sideways momentum is spread over its growing area, so its angle falls as 1 / width^2. This
+  // Its sideways momentum is spread over its growing area, so its angle falls as 1 / grown^2. This
   // shift is the integral of that angle.
-  shift = @skew * traveled * @start_width / width
+  shift = @skew * traveled * @start_width / grown
   Section { shift, width, depth: 1.0 - (1.0 - @thrust / spread).sqrt() }
 }
 

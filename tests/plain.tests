@@ -57,9 +57,10 @@ fn gaussian(
   if thrust == 0.0 { return Wake {} }
 
   epsilon = 0.2 * (0.5 + 0.5 / (1.0 - thrust).sqrt()).sqrt()
-  sigma = epsilon + (0.3837 * puff.turbulence + 0.003678) * x
-  depth = 1.0 - (1.0 - min(thrust, thrust / (8.0 * sigma.powi(2)))).sqrt()
-  center = 0.5 * thrust * puff.angle.sin() * x * epsilon / sigma
+  far_sigma = epsilon + (0.3837 * puff.turbulence + 0.003678) * x
+  sigma = max(far_sigma, 0.125.sqrt())
+  depth = 1.0 - (1.0 - thrust / (8.0 * sigma.powi(2))).sqrt()
+  center = 0.5 * thrust * puff.angle.sin() * x * epsilon / far_sigma
   blurred = sigma.powi(2)
     + radius.powi(2) / 4.0
     + radius.powi(4) / (4.0 * radius.powi(2) + 48.0 * sigma.powi(2))
