@@ -101,7 +101,11 @@ export fn Farm.step(edit self, wind: Wind) fails Problem {
   claim succeeds
     == (wind.is_valid() and old (@accounted_seconds + @step_seconds) <= account.max_seconds)
   claim if fails { identical(self, old self) }
-  claim @turbines.size == old @turbines.size
+  claim if succeeds {
+    @accounted_seconds == old (@accounted_seconds + @step_seconds)
+  }
+
+  claim @turbines.size == old @turbines.size and @step_seconds == old @step_seconds
   claim if succeeds {
     every at, turbine in @turbines {
       spec before = (old @turbines)[at]
