@@ -9,6 +9,14 @@
   state, in the free wind. What a turbine gives up by turning aside or stopping isn't wake loss.
 - **Can a wake loss be negative?** Yes. If a power curve falls in high winds, slower air raises the
   power, and the gain is attributed as a loss is.
+- **Should turning aside be free in strong winds?** It is, as long as the misaligned rotor can still
+  reach its curve's power, and its wake gets weaker too. Blade loads aren't modeled, so an optimizer
+  will steer hard there. The alternative is a power curve for each misalignment.
+- **Are steps of several minutes needed?** They're accepted, up to an hour. But a rotor feels one
+  marker for a whole step's air, so after a sharp turn of the wind it can be charged for a wake
+  that's hundreds of meters to one side. The alternative is to interpolate, or to refuse long steps.
+- **Should a farm's memory be limited?** Only the number of sites and `wake_seconds` are, and a
+  curve may be any length. Running out of memory aborts a caller that doesn't use `wakes_TRY`.
 
 ## Rules that must always hold
 1. A change at one turbine affects another only after its wake has traveled there.
@@ -21,7 +29,7 @@
 6. A bad number is refused with a reason, and the refused call changes nothing.
 7. Trying a command on a copy of the farm never disturbs the original.
 8. A command changes only its turbine's offset, and a reset only the accounts.
-9. No accepted input aborts the control program.
+9. No accepted input aborts the control program, unless memory runs out.
 10. No turbine makes more than its power curve gives for the wind at its rotor, however it's turned.
 
 ## Other rules
@@ -40,6 +48,7 @@
   stopped. It turns the short way, and clockwise in a tie. Cable twist isn't modeled.
 - A turbine that's stopped, below its curve's first speed, or 90 degrees or more off the wind makes no
   power and no wake. Above its curve's last speed it keeps the last values, until its stop speed.
+- Just above its curve's first speed, a misaligned rotor may make no power and still leave a wake.
 - Every turbine starts out running. Stopping and restarting are instant.
 - The calm period is rounded up to whole steps, and the step of the restart has to be calm too.
 - A statement is rounded from exact totals, so a share may move by 1 Wh between two statements while

@@ -40,7 +40,7 @@ dist/c/wakes.h documents each call and field.
 
 Units are meters, seconds, watts and degrees. **Angles are clockwise from above,** as on a compass, so a positive offset sends the wake to the left, looking downwind. Some other wake tools use the opposite sign. A bad number, such as a NaN, is refused with a `wakes_Problem`, and farm/problem.stet has the ranges. Forks can run on separate threads, but nothing else may use a farm during a call that changes it.
 
-With 100 turbines and one-second steps, a step takes about 0.09 ms, so a day takes 8 seconds, and a fork takes 3 ms. A step's time grows with the square of the number of turbines, to tens of milliseconds at the limit of 2,000.
+With 100 turbines and one-second steps, a step takes about 0.09 ms, so a day takes 8 seconds, and a fork takes 3 ms. A step's time grows with the square of the number of turbines, to tens of milliseconds at the limit of 2,000. That many turbines take 1.2 GB with the longest `wake_seconds` in one-second steps, and each fork takes as much again. Each turbine also keeps its own copy of its power curve.
 
 ## The model
 A marker is a slice of a Gaussian wake. It widens faster in turbulent air, including the turbulence that other wakes add, and moves sideways if its rotor was misaligned. farm/marker.stet names the sources. The wakes at a rotor combine as the root of the sum of their squares, and the loss is split by those squares. The constants come from the literature, and haven't been fitted to any farm's measurements.
@@ -49,7 +49,7 @@ A marker is a slice of a Gaussian wake. It widens faster in turbulent air, inclu
 These hold for the exported calls, on every input. The claims are in wakes.stet and delay.stet.
 
 **Wakes**
-- A change at one turbine affects another only after its wake has traveled there. Take two farms with the same sites and rotors, which have had the same winds. A turbine that's the same in both stays the same, step after step, until a marker that differs reaches it.
+- A change at one turbine affects another only after its wake has traveled there. Take two farms with the same sites, rotors and settings, which have had the same winds. A turbine that's the same in both stays the same, step after step, until a marker that differs reaches it.
 - A marker reaches a rotor only if it has drifted as far as the two sites are apart, and the rotor is downwind (farm/reach.stet). A rotor's wind is slowed by all the wakes that have reached it, at most one from each other turbine, and by nothing else. How wide and how deep a wake is when it gets there is only tested, so whether it misses a rotor that's off to one side is too.
 - In a step, each turbine releases one marker, made from its own model and reading. Every marker moves downwind by the wind's speed times the drift ratio and the step's length. It's otherwise unchanged, and is only dropped once it's older than `wake_seconds`, rounded up to whole steps.
 
@@ -65,11 +65,11 @@ These hold for the exported calls, on every input. The claims are in wakes.stet 
 **Calls**
 - A new farm has nothing in the air. Each turbine has its own site's place, heading and model, and starts out running, with no offset and an empty account.
 - An accepted command sets that turbine's offset, and a reset empties the accounts. Neither changes anything else, in any turbine or in the air. A fork starts out identical to its original.
-- A farm is made exactly when its settings, models and sites are valid, and no two rotors could strike each other. A step or a command is refused only for a number that's out of range, or a century of full accounts, and then it changes nothing.
+- A farm is made exactly when its settings, models and sites are valid, and no two sites are closer than the sum of their rotors' radii. A step or a command is refused only for a number that's out of range, or a century of full accounts, and then it changes nothing.
 - No input can make an index go out of range, a sum overflow or a contract fail. No call can panic, apart from the one check below.
 
 ## What's checked at run time
-A step checks that each wake's deficit is a number, and no more than the whole wind (`Hit.of`). That this never fails is only tested, on packed and scattered farms at the ends of every range, because the prover can't follow `exp`, `sin`, `cos` or `hypot`. A failure there, or running out of memory in any call, aborts the process unless the call is inside `wakes_TRY`. The proofs assume that C passes valid pointers and handles.
+A step checks that each wake's deficit is a number, and no more than the whole wind (`Hit.of`). That this never fails is only tested, on packed and scattered farms at the ends of every range, because the prover can't follow `exp`, `sin`, `cos` or `hypot`. A failure there, or running out of memory in any call, aborts the process unless the call is inside `wakes_TRY`. The proofs assume that C passes valid pointers and handles, and only a `wakes_Problem` that the library made.
 
 ## What's only tested
-The wake formulas are tested against worked values and a momentum balance. On random farms in changing weather, the winds, turbulence, powers and shares are compared with a plain version, and the rules in NOTES.md are tried from outside. tests/reach.tests follows the air by itself, and checks that steering, an early stop, another rotor or another heading is never felt or blamed upwind, off to one side or too soon. The programs in hosts/c test the C interface, forks on several threads, and large farms.
+The wake formulas are tested against worked values and a momentum balance, and for never getting stronger with distance or having a jump anywhere around a turbine. On random farms in changing weather, the winds, turbulence, powers and shares are compared with a plain version, and the rules in NOTES.md are tried from outside. tests/reach.tests follows the air by itself, and checks that steering, an early stop, another rotor or another heading is never felt or blamed upwind, off to one side or too soon. The programs in hosts/c test the C interface, forks on several threads, and large farms.

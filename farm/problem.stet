@@ -2,8 +2,7 @@
 // plain numbers, test them against the ranges here, and fail with a Problem.
 
 // Each number that a caller gives, and its range. The ranges are far wider than any real farm
-// needs. They keep out NaN, values in the wrong unit, and anything that could overflow or
-// take gigabytes of memory.
+// needs. They keep out NaN, many values in the wrong unit, and anything that could overflow.
 pub table Field  | low: F64 | high: F64 {
   step_seconds   | 1.0      | 3600.0
   wake_seconds   | 1.0      | 14400.0
