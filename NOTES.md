@@ -1,22 +1,9 @@
 # Notes
 
 ## Open questions about the spec
-- **Is one wind enough for the whole farm?** The spec says only "changing wind". Each step takes one
-  free wind, the same at every turbine and height, so a front doesn't cross the farm gradually.
-- **Which wind makes a storm or a calm?** The wind at the turbine's own rotor, wakes included, as its
-  own instruments would read it. A sheltered turbine may run on after the front row has stopped.
-- **What is wake loss measured against?** The same turbine, with the same heading and the same storm
-  state, in the free wind. What a turbine gives up by turning aside or stopping isn't wake loss.
-- **Can a wake loss be negative?** Yes. If a power curve falls in high winds, slower air raises the
-  power, and the gain is attributed as a loss is.
-- **Should turning aside be free in strong winds?** It is, as long as the misaligned rotor can still
-  reach its curve's power, and its wake gets weaker too. Blade loads aren't modeled, so an optimizer
-  will steer hard there. The alternative is a power curve for each misalignment.
 - **Are steps of several minutes needed?** They're accepted, up to an hour. But a rotor feels one
   marker for a whole step's air, so after a sharp turn of the wind it can be charged for a wake
   that's hundreds of meters to one side. The alternative is to interpolate, or to refuse long steps.
-- **Should a farm's memory be limited?** Only the number of sites and `wake_seconds` are, and a
-  curve may be any length. Running out of memory aborts a caller that doesn't use `wakes_TRY`.
 
 ## Rules that must always hold
 1. A change at one turbine affects another only after its wake has traveled there.
@@ -33,6 +20,20 @@
 10. No turbine makes more than its power curve gives for the wind at its rotor, however it's turned.
 
 ## Other rules
+- Each step has one free wind for the whole farm, the same at every turbine and height, so a front
+  doesn't cross the farm gradually.
+- Storms and calms are judged by the wind at the turbine's own rotor, wakes included. A sheltered
+  turbine may run on after the front row has stopped.
+- Wake loss is measured against the same turbine, with the same heading and storm state, in the free
+  wind. What a turbine gives up by turning aside or stopping isn't wake loss.
+- A wake loss can be negative. If a power curve falls in high winds, slower air raises the power, and
+  the gain is attributed as a loss is.
+- Turning aside is free in strong winds, as long as the misaligned rotor can still reach its curve's
+  power, and its wake gets weaker too. Blade loads aren't modeled.
+- Memory is limited only through the number of sites and `wake_seconds`, and a curve may be any
+  length. Running out of memory aborts a caller that doesn't use `wakes_TRY`.
+- `Hit.of` checks at run time that each wake's deficit is a number, and no more than the whole wind.
+  A failure there is a panic, and not a `wakes_Problem`.
 - A step uses the wakes as they are at its start, so a wake may be felt up to one step late.
 - A rotor feels one marker of each other turbine: the newest that's at least as far from that turbine
   as the rotor is. If the wind reverses, an older stretch of the same wake isn't counted as well.

@@ -45,6 +45,8 @@ With 100 turbines and one-second steps, a step takes about 0.09 ms, so a day tak
 ## The model
 A marker is a slice of a Gaussian wake. It widens faster in turbulent air, including the turbulence that other wakes add, and moves sideways if its rotor was misaligned. farm/marker.stet names the sources. The wakes at a rotor combine as the root of the sum of their squares, and the loss is split by those squares. The constants come from the literature, and haven't been fitted to any farm's measurements.
 
+**Blade loads aren't modeled, so your control program has to limit its own offsets in strong winds.** There a rotor can turn aside and still make its full power, so steering looks free, and an optimizer will steer hard.
+
 ## What's proved
 These hold for the exported calls, on every input. The claims are in wakes.stet and delay.stet.
 
