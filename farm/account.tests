@@ -2,8 +2,8 @@ fn hit(source: Size, weight: inflow.Weight) -> Hit { Hit { source, weight, turbu
 
 test "a loss is shared by the wakes' weights, among just the turbines that made them" {
   var account = Account.new(4)
-  account.record(2000, 400, [hit(3, 1), hit(0, 3)], 3600)
-  account.record(1000, 0, [], 1800)
+  for _ in 0..60 { account.record(2000, 400, [hit(3, 1), hit(0, 3)], 60) }
+  for _ in 0..30 { account.record(1000, 0, [], 60) }
   expect account.statement() == Statement {
     produced: 2500,
     wake_loss: 400,
@@ -24,6 +24,9 @@ test "losses of far less than a watt-hour a step still add up" {
 test "the largest loss and weights don't overflow" {
   var account = Account.new(2)
   loss = each(1_000_000_000, -1_000_000_000)
-  account.record(0, loss, [hit(0, 1 << 30), hit(1, 1 << 30)], 3600)
+  for _ in 0..60 {
+    account.record(0, loss, [hit(0, 1 << 30), hit(1, 1 << 30)], 60)
+  }
+
   expect account.statement().shares.map(share => share.watt_hours) == [loss / 2, loss / 2]
 }

@@ -43,8 +43,11 @@ fn extreme_model(edit rng: Rng) -> Model {
   }
 }
 
-fn extreme_settings(edit rng: Rng) -> Settings {
-  step_seconds = [1, 60, 3600][rng.below(3)]
+// Returns a step's length, and how many steps each wind lasts. Winds of an hour carry the markers
+// furthest, and keep the farm running until they're dropped.
+fn extreme_pace(edit rng: Rng) -> (Int, Int) { [(1, 1), (60, 1), (60, 60)][rng.below(3)] }
+
+fn extreme_settings(edit rng: Rng, step_seconds: Int) -> Settings {
   Settings { step_seconds, wake_seconds: 14_400, drift_ratio: extreme(edit rng, :drift_ratio) }
 }
 
@@ -68,7 +71,8 @@ test "a packed row gives sane readings at the ends of every range" (seed: Int) {
     heading: 270.0,
   })
 
-  var farm = Farm.new(models, sites, extreme_settings(edit rng))
+  (step_seconds, steps_per_wind) = extreme_pace(edit rng)
+  var farm = Farm.new(models, sites, extreme_settings(edit rng, step_seconds))
   for _ in 0..60 {
     wind = Wind {
       speed: extreme(edit rng, :wind_speed),
@@ -77,8 +81,10 @@ test "a packed row gives sane readings at the ends of every range" (seed: Int) {
     }
 
     if rng.below(10) == 0 { farm.steer(rng.below(8), extreme(edit rng, :offset)) }
-    farm.step(wind)
-    expect_sane_readings(farm, wind)
+    for _ in 0..steps_per_wind {
+      farm.step(wind)
+      expect_sane_readings(farm, wind)
+    }
   }
 }
 
@@ -96,7 +102,8 @@ test "a scattered farm gives sane readings in a wind that swings every way" (see
     heading: extreme(edit rng, :heading),
   })
 
-  var farm = Farm.new(models, sites, extreme_settings(edit rng))
+  (step_seconds, steps_per_wind) = extreme_pace(edit rng)
+  var farm = Farm.new(models, sites, extreme_settings(edit rng, step_seconds))
   for _ in 0..60 {
     wind = Wind {
       speed: extreme(edit rng, :wind_speed),
@@ -105,7 +112,9 @@ test "a scattered farm gives sane readings in a wind that swings every way" (see
     }
 
     if rng.below(10) == 0 { farm.steer(rng.below(9), extreme(edit rng, :offset)) }
-    farm.step(wind)
-    expect_sane_readings(farm, wind)
+    for _ in 0..steps_per_wind {
+      farm.step(wind)
+      expect_sane_readings(farm, wind)
+    }
   }
 }

@@ -172,7 +172,7 @@ test "a change reaches the turbine behind, and never one that's upwind or off to
 
 test "a wake that has the time arrives, neither early nor a step late" (seed: Int) {
   var rng = random.new(seed)
-  step_seconds = 10 + rng.below(300)
+  step_seconds = 1 + rng.below(60)
   wake_seconds = max(step_seconds, 30) + rng.below(600)
   travel_seconds = F64(wake_seconds - rng.below(wake_seconds - 20)) - 0.5
   wind = Wind { ..westerly(9.0), direction: F64(rng.below(360)) }
@@ -209,9 +209,11 @@ test "nor does either when the wind is a hundredth of a degree off square" {
 // The wind at a rotor that's `gap` meters from a steered one, and `angle` degrees left of downwind.
 fn speed_at(wind: Wind, offset: F64, gap: F64, angle: F64) -> F64 {
   place = site_in(wind, gap * angle.to_radians().cos(), gap * angle.to_radians().sin())
-  var farm = Farm.new([five_megawatts()], [site_in(wind, 0.0, 0.0), place], steps_of(600))
+  var farm = Farm.new([five_megawatts()], [site_in(wind, 0.0, 0.0), place], steps_of(60))
   farm.steer(0, offset)
-  for _ in 0..2 { farm.step(wind) }
+
+  // The turn is over by the third step, and that step's marker has gone 1,080 m by the fifth.
+  for _ in 0..5 { farm.step(wind) }
   farm.readings()[1].wind_speed
 }
 

@@ -105,18 +105,20 @@ static void a_century_at_the_highest_power_fits_and_no_more_is_taken(void) {
   wakes_CurvePoint cliff[] = {{0, 0, 0.8}, {7.9, 0, 0.8}, {8, 1e9, 0.8}};
   wakes_Model giant = sample_model;
   giant.curve = (wakes_CurvePointList){.data = cliff, .size = COUNT(cliff)};
-  wakes_Settings hourly = {.step_seconds = 3600, .wake_seconds = 3600, .drift_ratio = 1};
+  wakes_Settings settings = {.step_seconds = 60, .wake_seconds = 120, .drift_ratio = 1};
   wakes_FarmOrProblem made =
-    wakes_Farm_new((wakes_ModelSlice){&giant, 1}, (wakes_SiteSlice){row, 2}, &hourly);
+    wakes_Farm_new((wakes_ModelSlice){&giant, 1}, (wakes_SiteSlice){row, 2}, &settings);
   EXPECT(made.kind == wakes_FarmOrProblem_ok);
 
-  const int64_t hours = 36525 * 24;
-  for (int64_t hour = 0; hour < hours; hour++) must(wakes_Farm_step(&made.ok, &westerly));
+  const int64_t minutes = 36525 * 24 * 60;
+  for (int64_t minute = 0; minute < minutes; minute++) must(wakes_Farm_step(&made.ok, &westerly));
   wakes_NothingOrProblem result = wakes_Farm_step(&made.ok, &westerly);
   EXPECT(result.kind == wakes_NothingOrProblem_failed && result.failed.kind == wakes_Problem_accounts_full);
 
+  // The wake takes two steps to arrive, and the loss is rounded to the nearest watt-hour.
+  const int64_t lost = ((minutes - 2) * 1000000000 + 30) / 60;
   wakes_StatementOrProblem behind = wakes_Farm_statement(&made.ok, 1);
-  EXPECT(behind.kind == wakes_StatementOrProblem_ok && behind.ok.wake_loss == (hours - 1) * 1000000000);
+  EXPECT(behind.kind == wakes_StatementOrProblem_ok && behind.ok.wake_loss == lost);
   wakes_drop_Statement(&behind.ok);
   wakes_drop_Farm(&made.ok);
 }
