@@ -123,6 +123,41 @@ static void a_century_at_the_highest_power_fits_and_no_more_is_taken(void) {
   wakes_drop_Farm(&made.ok);
 }
 
+static wakes_FarmOrProblem pair_of(double east, double north, int step_seconds, int wake_seconds) {
+  wakes_Site sites[] = {{.heading = 270}, {.east = east, .north = north, .heading = 270}};
+  wakes_Settings settings = {.step_seconds = step_seconds, .wake_seconds = wake_seconds, .drift_ratio = 0.85};
+  return wakes_Farm_new((wakes_ModelSlice){&sample_model, 1}, (wakes_SiteSlice){sites, 2}, &settings);
+}
+
+// Holds each wind for ten minutes, frees the farm, and returns the second turbine's statement.
+static wakes_Statement run_records(wakes_Farm *farm, int step_seconds, const wakes_Wind *winds, size_t count) {
+  for (size_t i = 0; i < count; i++) {
+    for (int second = 0; second < 600; second += step_seconds) must(wakes_Farm_step(farm, &winds[i]));
+  }
+  wakes_StatementOrProblem result = wakes_Farm_statement(farm, 1);
+  EXPECT(result.kind == wakes_StatementOrProblem_ok);
+  wakes_drop_Farm(farm);
+  return result.ok;
+}
+
+static void no_accepted_step_blames_a_wake_that_zigzags_past(void) {
+  const wakes_Wind winds[] = {{4, 270, 0.06}, {4, 180, 0.06}, {4, 270, 0.06}, {9, 180, 0.06}};
+  for (int step_seconds = 1; step_seconds <= 600; step_seconds++) {
+    if (600 % step_seconds != 0) continue;
+    wakes_FarmOrProblem made = pair_of(2600, 1300, step_seconds, 1800);
+    if (made.kind == wakes_FarmOrProblem_failed) {
+      EXPECT(step_seconds > 60);
+      continue;
+    }
+
+    wakes_Statement second = run_records(&made.ok, step_seconds, winds, COUNT(winds));
+    EXPECT(second.wake_loss == 0 && second.shares.size == 0);
+    if (step_seconds == 10) EXPECT(second.produced == 370233);
+    if (step_seconds == 60) EXPECT(second.produced == 388948);
+    wakes_drop_Statement(&second);
+  }
+}
+
 static void a_bad_layout_is_refused(void) {
   wakes_Site sites[] = {{.east = 0}, {.east = 100}};
   wakes_FarmOrProblem made = wakes_Farm_new(
@@ -146,6 +181,7 @@ int main(void) {
   shares_add_up_to_the_wake_loss();
   threads_can_try_commands_at_the_same_time();
   a_century_at_the_highest_power_fits_and_no_more_is_taken();
+  no_accepted_step_blames_a_wake_that_zigzags_past();
   a_bad_layout_is_refused();
   a_broken_anemometer_does_not_end_the_process();
   puts("The C tests passed.");
