@@ -2,7 +2,9 @@
 
 import ./problem { Field, Problem }
 
-pub type StepSeconds = Int where 1 <= it <= 3600
+// A rotor feels one marker for a whole step's air. With longer steps, a turn of the wind would
+// misplace wakes so far that the wrong turbine is blamed.
+pub type StepSeconds = Int where 1 <= it <= 60
 
 // How a farm is simulated.
 pub data Settings {
@@ -16,7 +18,7 @@ pub data Settings {
 }
 
 pub spec fn Settings.is_valid(self) -> Bool {
-  1 <= @step_seconds <= 3600
+  1 <= @step_seconds <= 60
     and @step_seconds <= @wake_seconds <= 14_400
     and 0.1 <= @drift_ratio <= 1.0
 }

@@ -39,8 +39,8 @@ fn Air.blow(edit self, step: Size, take readings: List<Reading>) {
 }
 
 // Returns the step in which the air that's now at `target` left `source`, or none if no wake of
-// that turbine's could be there.
-fn Air.departure(self, source: Size, target: Size) -> Size? {
+// that turbine's could be there, or within `slack` meters.
+fn Air.departure(self, source: Size, target: Size, slack: F64 = 0.0) -> Size? {
   if source == target { return none }
   (from, to) = (@scenario.sites[source], @scenario.sites[target])
   (east, north) = (to.east - from.east, to.north - from.north)
@@ -48,7 +48,8 @@ fn Air.departure(self, source: Size, target: Size) -> Size? {
   parcel = try @parcels.last_where(parcel => parcel.distance >= gap)
   downwind = (parcel.east * east + parcel.north * north) / parcel.distance
   aside = (parcel.east * north - parcel.north * east).abs() / parcel.distance
-  is_within = downwind > 0.0 and aside <= widest(parcel.path, parcel.readings[source].turbulence)
+  is_within =
+    downwind > -slack and aside <= widest(parcel.path, parcel.readings[source].turbulence) + slack
   if is_within { parcel.step } else { none }
 }
 
@@ -135,6 +136,44 @@ test "in each step, a rotor is slowed by and blames only turbines whose air is a
     }
 
     air.blow(step, farm.readings())
+  }
+}
+
+// Sites that are kilometers apart, and six ten-minute records with sharp turns, in steps of 10 s.
+fn ten_minute_records(seed: Int) -> Scenario {
+  var rng = random.new(seed), inputs = List<Input>()
+  for _ in 0..6 {
+    wind = Wind { ..westerly(4.0 + 2.0 * rng.float()), direction: F64(180 + rng.below(180)) }
+    inputs.grow_by(60, Input { command: none, wind })
+  }
+
+  sites = List.filled_by(8, at => site_at(600.0 * F64(at), 4000.0 * rng.float()))
+  Scenario { models: [five_megawatts()], sites, settings: steps_of(10), inputs }
+}
+
+test "no farm misplaces a wake by more than a step's drift, or a minute's" (seed: Int) {
+  fine = ten_minute_records(seed)
+  step_seconds = each(20, 60, 120, 300, 600)
+  var farm = Farm.new(fine.models, fine.sites, steps_of(step_seconds)) catch problem {
+    expect step_seconds > 60 and problem == :bad_argument(:step_seconds)
+    return
+  }
+
+  var air = Air { scenario: fine }, fastest = 0.0
+  for step, input in fine.inputs {
+    if (step * fine.settings.step_seconds) % step_seconds == 0 {
+      slack = fastest * F64(min(step_seconds, 60))
+      farm.reset_accounts()
+      apply(edit farm, input)
+      for target in 0..fine.sites.size {
+        for share in farm.statement(target).shares {
+          expect air.departure(share.source, target, slack) is not none
+        }
+      }
+    }
+
+    air.blow(step, farm.readings())
+    fastest = max(fastest, input.wind.speed)
   }
 }
 
