@@ -1,9 +1,7 @@
 # Notes
 
 ## Open questions about the spec
-- **Are steps of several minutes needed?** They're accepted, up to an hour. But a rotor feels one
-  marker for a whole step's air, so after a sharp turn of the wind it can be charged for a wake
-  that's hundreds of meters to one side. The alternative is to interpolate, or to refuse long steps.
+None.
 
 ## Rules that must always hold
 1. A change at one turbine affects another only after its wake has traveled there.
@@ -18,6 +16,7 @@
 8. A command changes only its turbine's offset, and a reset only the accounts.
 9. No accepted input aborts the control program, unless memory runs out.
 10. No turbine makes more than its power curve gives for the wind at its rotor, however it's turned.
+11. No farm is ever made with a step longer than 60 s.
 
 ## Other rules
 - Each step has one free wind for the whole farm, the same at every turbine and height, so a front
@@ -34,7 +33,6 @@
   length. Running out of memory aborts a caller that doesn't use `wakes_TRY`.
 - `Hit.of` checks at run time that each wake's deficit is a number, and no more than the whole wind.
   A failure there is a panic, and not a `wakes_Problem`.
-- A step uses the wakes as they are at its start, so a wake may be felt up to one step late.
 - A rotor feels one marker of each other turbine: the newest that's at least as far from that turbine
   as the rotor is. If the wind reverses, an older stretch of the same wake isn't counted as well.
 - A wake only reaches a rotor that's more than a millimeter downwind. If the rotor is further to one

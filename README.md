@@ -42,6 +42,11 @@ Units are meters, seconds, watts and degrees. **Angles are clockwise from above,
 
 With 100 turbines and one-second steps, a step takes about 0.09 ms, so a day takes 8 seconds, and a fork takes 3 ms. A step's time grows with the square of the number of turbines, to tens of milliseconds at the limit of 2,000. That many turbines take 1.2 GB with the longest `wake_seconds` in one-second steps, and each fork takes as much again. Each turbine also keeps its own copy of its power curve.
 
+## Choosing a step
+`step_seconds` is from 1 to 60, and `wakes_Farm_new` refuses anything else. **To run a ten-minute record, hold its wind for 60 steps of 10 s.**
+
+Two errors remain. A step uses the wakes as they are at its start, so a wake can be felt up to a step late. And one marker stands for a whole step's air, so after a sharp turn of the wind a wake can be misplaced by up to about a step's drift. At 10 m/s with a `drift_ratio` of 0.85, that's 85 m in steps of 10 s, and 510 m in steps of 60 s. Shorter steps shrink both.
+
 ## The model
 A marker is a slice of a Gaussian wake. It widens faster in turbulent air, including the turbulence that other wakes add, and moves sideways if its rotor was misaligned. farm/marker.stet names the sources. The wakes at a rotor combine as the root of the sum of their squares, and the loss is split by those squares. The constants come from the literature, and haven't been fitted to any farm's measurements.
 
@@ -65,6 +70,7 @@ These hold for the exported calls, on every input. The claims are in wakes.stet 
 - In a step, a turbine turns toward the wind's direction plus its latest command, the short way, as far as its yaw rate allows and no further. Angles are rounded to the nearest 0.001 degrees, and that rate is rounded down to 0.001 degrees a second.
 
 **Calls**
+- No farm is made with a step longer than 60 s.
 - A new farm has nothing in the air. Each turbine has its own site's place, heading and model, and starts out running, with no offset and an empty account.
 - An accepted command sets that turbine's offset, and a reset empties the accounts. Neither changes anything else, in any turbine or in the air. A fork starts out identical to its original.
 - A farm is made exactly when its settings, models and sites are valid, and no two sites are closer than the sum of their rotors' radii. A step or a command is refused only for a number that's out of range, or a century of full accounts, and then it changes nothing.
@@ -74,4 +80,4 @@ These hold for the exported calls, on every input. The claims are in wakes.stet 
 A step checks that each wake's deficit is a number, and no more than the whole wind (`Hit.of`). That this never fails is only tested, on packed and scattered farms at the ends of every range, because the prover can't follow `exp`, `sin`, `cos` or `hypot`. A failure there, or running out of memory in any call, aborts the process unless the call is inside `wakes_TRY`. The proofs assume that C passes valid pointers and handles, and only a `wakes_Problem` that the library made.
 
 ## What's only tested
-The wake formulas are tested against worked values and a momentum balance, and for never getting stronger with distance or having a jump anywhere around a turbine. On random farms in changing weather, the winds, turbulence, powers and shares are compared with a plain version, and the rules in NOTES.md are tried from outside. tests/reach.tests follows the air by itself, and checks that steering, an early stop, another rotor or another heading is never felt or blamed upwind, off to one side or too soon. The programs in hosts/c test the C interface, forks on several threads, and large farms.
+The wake formulas are tested against worked values and a momentum balance, and for never getting stronger with distance or having a jump anywhere around a turbine. On random farms in changing weather, the winds, turbulence, powers and shares are compared with a plain version, and the rules in NOTES.md are tried from outside. tests/reach.tests follows the air by itself, and checks that steering, an early stop, another rotor or another heading is never felt or blamed upwind, off to one side or too soon. After sharp turns, it checks that a turbine is only blamed if the widest wake that it could make is within a step's drift of the rotor. The programs in hosts/c test the C interface, forks on several threads, and large farms.

@@ -103,7 +103,7 @@ test "a bad command is refused, and changes nothing" {
 }
 
 test "bad settings are refused" {
-  expect Farm.new([], [], steps_of(each(0, -1, 3601))) fails :bad_argument(:step_seconds)
+  expect Farm.new([], [], steps_of(each(0, -1, 61, 3601))) fails :bad_argument(:step_seconds)
   good = steps_of(10)
   expect Farm.new([], [], Settings { ..good, wake_seconds: 0 }) fails :bad_argument(:wake_seconds)
   expect Farm.new([], [], Settings { ..good, drift_ratio: 0.0 }) fails :bad_argument(:drift_ratio)

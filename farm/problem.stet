@@ -4,7 +4,7 @@
 // Each number that a caller gives, and its range. The ranges are far wider than any real farm
 // needs. They keep out NaN, many values in the wrong unit, and anything that could overflow.
 pub table Field  | low: F64 | high: F64 {
-  step_seconds   | 1.0      | 3600.0
+  step_seconds   | 1.0      | 60.0
   wake_seconds   | 1.0      | 14400.0
   drift_ratio    | 0.1      | 1.0
   rotor_diameter | 1.0      | 1000.0

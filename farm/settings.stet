@@ -8,7 +8,8 @@ pub type StepSeconds = Int where 1 <= it <= 60
 
 // How a farm is simulated.
 pub data Settings {
-  // How long each step lasts. A wake can arrive up to one step late, but never early.
+  // How long each step lasts, from 1 to 60. To run a ten-minute record, hold its wind for 60 steps
+  // of 10 s. A wake can arrive up to one step late, but never early.
   step_seconds: Int,
   // A marker is forgotten once it's older than this, rounded up to whole steps. Allow enough for a
   // light wind to cross the farm, such as 1800. Each of those steps takes 40 bytes a turbine.

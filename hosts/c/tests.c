@@ -158,6 +158,41 @@ static void no_accepted_step_blames_a_wake_that_zigzags_past(void) {
   }
 }
 
+static void a_wake_is_felt_up_to_a_step_after_the_wind_turns(void) {
+  const wakes_Wind winds[] = {{4, 270, 0.06}, {11, 180, 0.06}};
+  const struct { int step_seconds; int64_t loss; } cases[] = {{10, 11966}, {60, 14880}};
+  for (size_t i = 0; i < COUNT(cases); i++) {
+    wakes_FarmOrProblem made = pair_of(840, 0, cases[i].step_seconds, 1800);
+    EXPECT(made.kind == wakes_FarmOrProblem_ok);
+    wakes_Statement second = run_records(&made.ok, cases[i].step_seconds, winds, COUNT(winds));
+    EXPECT(second.wake_loss == cases[i].loss && second.shares.size == 1);
+    EXPECT(second.shares.data[0].source == 0 && second.shares.data[0].watt_hours == cases[i].loss);
+    wakes_drop_Statement(&second);
+  }
+}
+
+static bool is_refused(int step_seconds, int wake_seconds, const char *expected) {
+  wakes_FarmOrProblem made = pair_of(840, 0, step_seconds, wake_seconds);
+  return made.kind == wakes_FarmOrProblem_failed && says(made.failed, expected);
+}
+
+static void a_step_is_from_a_second_to_a_minute(void) {
+  const char *out_of_range = "step_seconds must be from 1 to 60";
+  EXPECT(is_refused(0, 1800, out_of_range));
+  EXPECT(is_refused(61, 1800, out_of_range));
+  EXPECT(is_refused(600, 1800, out_of_range));
+  EXPECT(is_refused(3600, 3600, out_of_range));
+  EXPECT(is_refused(1800, 1, out_of_range));
+  EXPECT(is_refused(60, 59, "step_seconds can't be more than wake_seconds"));
+
+  const int wake_seconds[] = {60, 14400};
+  for (size_t i = 0; i < COUNT(wake_seconds); i++) {
+    wakes_FarmOrProblem made = pair_of(840, 0, 60, wake_seconds[i]);
+    EXPECT(made.kind == wakes_FarmOrProblem_ok);
+    wakes_drop_Farm(&made.ok);
+  }
+}
+
 static void a_bad_layout_is_refused(void) {
   wakes_Site sites[] = {{.east = 0}, {.east = 100}};
   wakes_FarmOrProblem made = wakes_Farm_new(
@@ -182,6 +217,8 @@ int main(void) {
   threads_can_try_commands_at_the_same_time();
   a_century_at_the_highest_power_fits_and_no_more_is_taken();
   no_accepted_step_blames_a_wake_that_zigzags_past();
+  a_wake_is_felt_up_to_a_step_after_the_wind_turns();
+  a_step_is_from_a_second_to_a_minute();
   a_bad_layout_is_refused();
   a_broken_anemometer_does_not_end_the_process();
   puts("The C tests passed.");
