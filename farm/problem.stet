@@ -1,7 +1,7 @@
 // Why a call was refused. A broken `where` or `require` would abort a C caller, so the exports take
 // plain numbers, test them against the ranges here, and fail with a Problem.
 
-// Each number that a caller gives, and its range. The ranges are far wider than any real farm
+// Each number that a caller gives, and its range. Most ranges are far wider than any real farm
 // needs. They keep out NaN, many values in the wrong unit, and anything that could overflow.
 pub table Field  | low: F64 | high: F64 {
   step_seconds   | 1.0      | 60.0
