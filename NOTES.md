@@ -4,27 +4,41 @@
 None.
 
 ## Rules that must always hold
-1. A change at one turbine affects another only after its wake has traveled there.
+1. A change at one turbine affects another only after its wake has traveled there. That goes for a
+   power limit and a service stop too.
 2. The losses attributed to other turbines add up exactly to my turbine's wake loss, in whole
    watt-hours.
 3. A turbine is never blamed for a loss unless its wake reached the rotor that lost.
 4. A turbine stopped by a storm makes no power, and restarts after the full calm period, no sooner
-   and no later.
+   and no later. Service doesn't change that period, but a turbine runs only when neither holds it.
 5. No turbine turns faster than its yaw rate.
 6. A bad number is refused with a reason, and the refused call changes nothing.
 7. Trying a command on a copy of the farm never disturbs the original.
-8. A command changes only its turbine's offset, and a reset only the accounts.
+8. A command changes only its turbine's offset, limit or service stop, and a reset only the accounts.
 9. No accepted input aborts the control program, unless memory runs out.
 10. No turbine makes more than its power curve gives for the wind at its rotor, however it's turned.
 11. No farm is ever made with a step longer than 60 s.
+12. In every reading and statement, what was produced, the wake loss and the service, storm, limit and
+    misalignment losses add up exactly to the possible. Those four are never negative.
+13. No turbine exceeds its limit, or produces or turns while it's stopped for service.
 
 ## Other rules
 - Each step has one free wind for the whole farm, the same at every turbine and height, so a front
   doesn't cross the farm gradually.
 - Storms and calms are judged by the wind at the turbine's own rotor, wakes included. A sheltered
   turbine may run on after the front row has stopped.
-- Wake loss is measured against the same turbine, with the same heading and storm state, in the free
-  wind. What a turbine gives up by turning aside or stopping isn't wake loss.
+- Wake loss is measured against the same turbine, with the same heading, storm state, limit and
+  service stop, in the free wind. What it gives up by turning aside, stopping or being held back
+  isn't wake loss.
+- The possible is what the curve gives for the free wind, whatever the stop speed. Service takes all
+  of it, or else a storm does. Otherwise a limit takes what's above it, and misalignment is what the
+  heading still costs in the free wind under that limit.
+- A limit is from 0 to 1,000,000,000 W. That's checked before it's rounded down to whole watts, so
+  1,000,000,000.5 is refused, and 0.9 is a limit of 0.
+- A limit scales a wake's thrust, after the cap of 0.9, by the power that's made over the power that
+  would be without it. A limit of 0 leaves no wake, even if it takes no power away.
+- A turbine that's stopped for service accepts offsets and limits, which apply once it's released. Its
+  reading still gives the wind at its rotor, and how far it faces from the wind.
 - A wake loss can be negative. If a power curve falls in high winds, slower air raises the power, and
   the gain is attributed as a loss is.
 - Turning aside is free in strong winds, as long as the misaligned rotor can still reach its curve's
@@ -43,8 +57,8 @@ None.
 - A wake keeps its first width and depth for some way, about 4 diameters in usual offshore air and
   longer in smoother air, before it widens and fades. It never gets stronger.
 - A thrust coefficient above 0.9 makes the same wake as 0.9.
-- A turbine follows the free wind's direction plus its offset, with no dead band, even while it's
-  stopped. It turns the short way, and clockwise in a tie. Cable twist isn't modeled.
+- A turbine follows the free wind's direction plus its offset, with no dead band, even while a storm
+  or a limit holds it. It turns the short way, and clockwise in a tie. Cable twist isn't modeled.
 - A turbine that's stopped, below its curve's first speed, or 90 degrees or more off the wind makes no
   power and no wake. Above its curve's last speed it keeps the last values, until its stop speed.
 - Just above its curve's first speed, a misaligned rotor may make no power and still leave a wake.
@@ -52,4 +66,6 @@ None.
 - The calm period is rounded up to whole steps, and the step of the restart has to be calm too.
 - A statement is rounded from exact totals, so a share may move by 1 Wh between two statements while
   that wake is elsewhere. To get a period's own shares, reset the accounts at its start.
+- A statement's service, storm, limit and misalignment losses are each rounded up or down, so that its
+  possible is within 1 Wh. So one may move by 1 Wh, either way, while nothing is added to it.
 - Two sites can't be closer than the sum of their rotors' radii.
