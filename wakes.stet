@@ -115,6 +115,7 @@ export fn Farm.step(edit self, wind: Wind) fails Problem {
         and turbine.followed_its_command(before, wind)
         and turbine.kept_the_storm_rules(before)
         and turbine.kept_to_its_curve(wind)
+        and turbine.named_its_losses(wind)
         and turbine.booked_its_reading(before, wakes)
     }
   }
@@ -150,6 +151,7 @@ export fn Farm.readings(self) -> List<Reading> {
   claim never panics
   claim result.size == @turbines.size
   claim every at, turbine in @turbines { identical(result[at], turbine.reading) }
+  claim every reading in result { reading.adds_up() }
 
   @turbines.map(turbine => turbine.reading)
 }

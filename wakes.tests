@@ -121,6 +121,26 @@ test "a storm stops a turbine, which makes nothing until it has been calm for a 
   expect not farm.readings()[0].is_stopped and farm.readings()[0].power == 5_000_000
 }
 
+test "all that's possible is storm loss until the restart, however the turbine is turned" {
+  var farm = farm_of([site_at(0.0, 0.0)])
+  farm.steer(0, 30.0)
+  for (speed, possible) in [(26.0, 3_000_000), (9.0, 2_500_000)] {
+    farm.run(westerly(speed), 60)
+    reading = farm.readings()[0]
+    expect reading.possible == possible and reading.storm_loss == possible
+    expect reading.misalignment_loss == 0
+  }
+}
+
+test "what a heading costs is misalignment loss, whether it's steered or lags the wind" {
+  (heading, offset, loss) =
+    each((245.0, -25.0, 457_055), (244.5, 0.0, 457_055), (90.0, 0.0, 2_500_000), (270.0, 0.0, 0))
+  var farm = farm_of([Site { ..site_at(0.0, 0.0), heading }])
+  farm.steer(0, offset)
+  farm.step(westerly(9.0))
+  expect farm.readings()[0].possible == 2_500_000 and farm.readings()[0].misalignment_loss == loss
+}
+
 // Two turbines in line with a west wind, which takes 100.5 seconds between them at 8 m/s.
 fn pair_of_sites() -> List<Site> { [site_at(0.0, 0.0), site_at(804.0, 0.0)] }
 

@@ -3,8 +3,9 @@
 import ./account { Account }
 import ./inflow { Hit }
 import ./layout { Site }
+import ./losses { Losses }
 import ./marker { Marker }
-import ./model { Model, Watts }
+import ./model { Model, Watts, max_watts }
 import ./problem { max_turbines }
 import ./settings { StepSeconds }
 import ./storm { StormWatch }
@@ -20,6 +21,21 @@ pub data Reading {
   is_stopped: Bool = false,  // Whether it's stopped by a storm, or waiting for the calm after one.
   power: Int = 0,            // In watts.
   wake_loss: Int = 0,        // How many more watts it would make in the free wind.
+  // What its curve gives for the free wind, facing it, whatever its stop speed. The power, the wake
+  // loss and the losses below add up to this exactly. All are in watts, and those below are never
+  // negative.
+  possible: Int = 0,
+  storm_loss: Int = 0,         // All of the possible, while a storm holds it.
+  misalignment_loss: Int = 0,  // What its heading would cost it in the free wind, while it runs.
+}
+
+// Whether every possible watt is accounted for, and only a wake is ever a gain.
+pub spec fn Reading.adds_up(self) -> Bool {
+  @power + @wake_loss + @losses().total() == @possible and @losses().are_within(max_watts)
+}
+
+spec fn Reading.losses(self) -> Losses {
+  Losses { storm: @storm_loss, misalignment: @misalignment_loss }
 }
 
 pub type Turbine {
@@ -35,6 +51,7 @@ pub type Turbine {
   // What it reports is its real state, and its limits are its model's.
   claim identical(@reading.heading, F64(@heading) / 1000.0)
   claim @reading.is_stopped == @watch.is_stopped
+  claim @reading.adds_up()
   claim identical(@watch.limits, @model.storm)
   claim @yaw_limit % @watch.step_seconds == 0
     and yaw.is_most_within(@yaw_limit / @watch.step_seconds, @model.yaw_rate)
@@ -117,6 +134,19 @@ pub spec fn Turbine.kept_to_its_curve(self, free: Wind) -> Bool {
     and (if @reading.misalignment.abs() >= 90.0 { @reading.power == 0 and @reading.wake_loss == 0 })
 }
 
+// Whether what it would lose even in the free wind is put down to the right causes.
+pub spec fn Turbine.named_its_losses(self, free: Wind) -> Bool {
+  possible = @model.power(free.speed)
+  turned = @model.misaligned_power(free.speed, @reading.misalignment)
+  expected = if @reading.is_stopped {
+    Losses { storm: possible }
+  } else {
+    Losses { misalignment: possible - turned }
+  }
+
+  @reading.possible == possible and @reading.losses() == expected
+}
+
 pub spec fn Turbine.booked_its_reading(self, before: Turbine, hits: [Hit]) -> Bool {
   @account.produced == before.account.produced + @reading.power * @watch.step_seconds
     and @account.lost == before.account.lost + @reading.wake_loss * @watch.step_seconds
@@ -173,6 +203,7 @@ pub fn Turbine.step(edit self, free: Wind, hits: [Hit]) -> Marker {
   claim @kept_the_storm_rules(old self)
   claim @felt(free, hits)
   claim @kept_to_its_curve(free)
+  claim @named_its_losses(free)
   claim @booked_its_reading(old self, hits)
   claim @account.grew_by_at_most(old @account, @step_seconds())
   claim identical(result, @marker())
@@ -184,8 +215,11 @@ pub fn Turbine.step(edit self, free: Wind, hits: [Hit]) -> Marker {
   wind = inflow.waked(free, hits)
   @watch.observe(wind.speed)
 
-  var power: Watts = 0, unwaked_power: Watts = 0, thrust = 0.0
-  if not @watch.is_stopped {
+  possible = @model.power(free.speed)
+  var power: Watts = 0, unwaked_power: Watts = 0, thrust = 0.0, losses = Losses {}
+  if @watch.is_stopped {
+    losses.storm = possible
+  } else {
     power = @model.misaligned_power(wind.speed, misalignment)
     unwaked_power = if hits.is_empty() {
       power
@@ -193,6 +227,7 @@ pub fn Turbine.step(edit self, free: Wind, hits: [Hit]) -> Marker {
       @model.misaligned_power(free.speed, misalignment)
     }
 
+    losses.misalignment = possible - unwaked_power
     thrust = @model.thrust(wind.speed)
   }
 
@@ -204,6 +239,9 @@ pub fn Turbine.step(edit self, free: Wind, hits: [Hit]) -> Marker {
     is_stopped: @watch.is_stopped,
     power,
     wake_loss: unwaked_power - power,
+    possible,
+    storm_loss: losses.storm,
+    misalignment_loss: losses.misalignment,
   }
 
   @account.record(power, @reading.wake_loss, hits, @watch.step_seconds)

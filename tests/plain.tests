@@ -91,6 +91,20 @@ fn plain_power(model: Model, speed: F64, reading: Reading) -> F64 {
   min(interpolate(model.curve, speed * usable, point => point.power), facing)
 }
 
+fn Plain.expect_losses(self, turbine: Int, reading: Reading, wind: Wind) {
+  possible = interpolate(@model(turbine).curve, wind.speed, point => point.power)
+  var storm = 0.0, misalignment = 0.0
+  if reading.is_stopped {
+    storm = possible
+  } else {
+    misalignment = possible - plain_power(@model(turbine), wind.speed, reading)
+  }
+
+  expect F64(reading.possible).is_near(possible, 1.0)
+  expect F64(reading.storm_loss).is_near(storm, 1.0)
+  expect F64(reading.misalignment_loss).is_near(misalignment, 1.0)
+}
+
 fn Plain.release_and_drift(edit self, readings: [Reading], wind: Wind) {
   settings = @scenario.settings
   length = wind.speed * settings.drift_ratio * F64(settings.step_seconds)
@@ -143,6 +157,7 @@ test "winds, powers and attributed losses agree with the plain version" (seed: I
       expect reading.wind_speed.is_near(speed, 1e-4)
       expect reading.turbulence.is_near(input.wind.turbulence.hypot(added), 1e-6)
       expect F64(reading.power).is_near(power, 20.0) and F64(reading.wake_loss).is_near(loss, 20.0)
+      plain.expect_losses(target, reading, input.wind)
       for source, wake in wakes {
         if squares > 0.0 {
           blame[target][source] += loss * hours * wake.squared_deficit / squares
