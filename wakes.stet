@@ -156,13 +156,13 @@ export fn Farm.readings(self) -> List<Reading> {
   @turbines.map(turbine => turbine.reading)
 }
 
-// Returns a turbine's energy so far, with its wake loss attributed to the turbines that caused it.
-// The caller frees it.
+// Returns a turbine's energy so far and where the rest went, with its wake loss attributed to the
+// turbines that caused it. The caller frees it.
 export fn Farm.statement(self, turbine: Int) -> Statement fails Problem {
   claim never panics
   claim succeeds == (0 <= turbine < @turbines.size)
   claim if succeeds {
-    result.shares.sum(share => share.watt_hours) == result.wake_loss
+    result.shares.sum(share => share.watt_hours) == result.wake_loss and result.adds_up()
   }
 
   claim if succeeds {
@@ -170,6 +170,7 @@ export fn Farm.statement(self, turbine: Int) -> Statement fails Problem {
     (result.produced * 3600 - books.produced).abs() <= 1800
       and (result.wake_loss * 3600 - books.lost).abs() <= 1800
       and books.is_listed_in(result.shares)
+      and books.is_explained_by(result)
   }
 
   (@turbines.get(turbine) else fail :unknown_turbine(turbine)).account.statement()

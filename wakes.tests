@@ -244,7 +244,8 @@ test "in a row, the last turbine blames both of those ahead, and the nearer one 
   farm.run(westerly(8.0), 400)
   farm.reset_accounts()
   farm.run(westerly(8.0), 3600)
-  expect farm.statement(0) == Statement { produced: 1_700_000, wake_loss: 0, shares: [] }
+  expect farm.statement(0)
+    == Statement { produced: 1_700_000, wake_loss: 0, shares: [], possible: 1_700_000 }
 
   last = farm.statement(2)
   expect last.produced == farm.readings()[2].power
@@ -270,7 +271,10 @@ test "what a turbine loses by stopping isn't blamed on a wake" {
   farm.reset_accounts()
   farm.run(westerly(40.0), 10)
   expect farm.readings()[1].wind_speed < 40.0
-  expect farm.statement(1) == Statement { produced: 0, wake_loss: 0, shares: [] }
+  empty = Statement { produced: 0, wake_loss: 0, shares: [], possible: 0 }
+  expect farm.statement(1) == Statement { ..empty, possible: 8333, storm_loss: 8333 }
+  farm.reset_accounts()
+  expect farm.statement(1) == empty
 }
 
 test "a fork carries on as its original would, and a trial on it leaves the original alone" {

@@ -4,6 +4,7 @@
 // watt-hours in a statement, and so rounding never builds up, however long the farm runs.
 
 import ./inflow { Hit }
+import ./losses { Losses }
 import ./model { Watts, max_watts }
 import ./problem { max_turbines }
 import ./settings { StepSeconds }
@@ -22,20 +23,40 @@ pub data Statement {
   produced: Int,        // In watt-hours.
   wake_loss: Int,       // In watt-hours.
   shares: List<Share>,  // In the order of the sites, without zeros. They add up to wake_loss.
+  // The readings' figures of the same names, in watt-hours. Each loss is rounded up or down, and
+  // possible is within 1 Wh, so that produced, wake_loss and these losses add up to it exactly.
+  possible: Int,
+  storm_loss: Int = 0,
+  misalignment_loss: Int = 0,
 }
 
-// All three are in joules.
+// Whether every possible watt-hour is accounted for, and only a wake is ever a gain.
+pub spec fn Statement.adds_up(self) -> Bool {
+  @produced + @wake_loss + @storm_loss + @misalignment_loss == @possible
+    and @possible >= 0
+    and @storm_loss >= 0
+    and @misalignment_loss >= 0
+}
+
+// All of these are in joules.
 pub type Account {
   pub readonly produced: Int = 0,
   pub readonly lost: Int = 0,
   pub readonly lost_to: List<Int>,  // By the turbine that caused it.
+  pub readonly losses: Losses = Losses {},
 }
   claim @lost_to.sum() == @lost
+  claim @produced + @lost >= 0
 
 pub fn Account.new(turbines: Size) -> Account { Account { lost_to: List.filled(turbines, 0) } }
 
+pub spec fn Account.possible(self) -> Int { @produced + @lost + @losses.total() }
+
 pub spec fn Account.is_empty(self) -> Bool {
-  @produced == 0 and @lost == 0 and every joules in @lost_to { joules == 0 }
+  @produced == 0
+    and @lost == 0
+    and @losses.are_within(0)
+    and every joules in @lost_to { joules == 0 }
 }
 
 // Whether it holds no more than the highest power could add up to in this time.
@@ -43,6 +64,7 @@ pub spec fn Account.spans_at_most(self, seconds: Int) -> Bool {
   most = max_watts * seconds
   0 <= @produced <= most
     and @lost.abs() <= most
+    and @losses.are_within(most)
     and every joules in @lost_to { joules.abs() <= most }
 }
 
@@ -89,18 +111,28 @@ proof fn stays_a_part(watts: Int, loss: Int, weight: Int, weights: Int, seconds:
   claim is_part(watts * seconds, loss, weight, weights, seconds)
 }
 
-// Records one step's power and wake loss, in watts. The loss is split as the wakes were combined,
-// by the squares of their deficits.
-pub fn Account.record(edit self, power: Watts, loss: Int, hits: [Hit], seconds: StepSeconds) {
-  proved require loss == 0 or not hits.is_empty()
+// Records one step's power, wake loss and other losses, in watts. The wake loss is split as the
+// wakes were combined, by the squares of their deficits.
+pub fn Account.record(
+  edit self,
+  power: Watts,
+  loss: Int,
+  hits: [Hit],
+  seconds: StepSeconds,
+  losses: Losses = Losses {},
+) {
+  proved require loss == 0 or not hits.is_empty(), power + loss >= 0
   proved require inflow.are_separate(hits, @lost_to.size), hits.size <= max_turbines
-  proved require loss.abs() <= max_watts, @spans_at_most(max_seconds - seconds)
+  proved require loss.abs() <= max_watts, losses.are_within(max_watts)
+  proved require @spans_at_most(max_seconds - seconds)
 
   claim @produced == old @produced + power * seconds and @lost == old @lost + loss * seconds
+  claim @losses.grew_by(old @losses, losses, seconds)
   claim @split_fairly(old self, loss, hits, seconds)
   claim @grew_by_at_most(old self, seconds)
 
   @produced += power * seconds
+  @losses.add(losses, seconds)
   if loss == 0 { return }
 
   @lost += loss * seconds
@@ -138,6 +170,14 @@ pub spec fn Account.is_listed_in(self, listed: [Share]) -> Bool {
     }
 }
 
+// Whether each loss that no wake caused is its exact total rounded up or down, and the possible is
+// within a watt-hour of its own.
+pub spec fn Account.is_explained_by(self, statement: Statement) -> Bool {
+  (statement.possible * 3600 - @possible()).abs() <= 3600
+    and (statement.storm_loss * 3600 - @losses.storm).abs() < 3600
+    and (statement.misalignment_loss * 3600 - @losses.misalignment).abs() < 3600
+}
+
 pub fn Account.statement(self) -> Statement {
   proved require @spans_at_most(max_seconds)
 
@@ -147,16 +187,24 @@ pub fn Account.statement(self) -> Statement {
   claim (result.produced * 3600 - @produced).abs() <= 1800
   claim (result.wake_loss * 3600 - @lost).abs() <= 1800
   claim @is_listed_in(result.shares)
+  claim result.adds_up() and @is_explained_by(result)
 
   var listed = List<Share>()
   for source, watt_hours in shares.rounded(@lost_to, joules_per_watt_hour) {
     if watt_hours != 0 { listed.push(Share { source, watt_hours }) }
   }
 
+  // These two may be a whole watt-hour off between them, so the rest are rounded the other way.
+  (produced, wake_loss) = (nearest_watt_hours(@produced), nearest_watt_hours(@lost))
+  left_over = @produced + @lost - (produced + wake_loss) * joules_per_watt_hour
+  rest = shares.rounded([@losses.storm, @losses.misalignment], joules_per_watt_hour, left_over)
   Statement {
-    produced: nearest_watt_hours(@produced),
-    wake_loss: nearest_watt_hours(@lost),
+    produced,
+    wake_loss,
     shares: listed,
+    possible: produced + wake_loss + rest.sum(),
+    storm_loss: rest[0],
+    misalignment_loss: rest[1],
   }
 }
 

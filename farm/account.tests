@@ -8,6 +8,7 @@ test "a loss is shared by the wakes' weights, among just the turbines that made 
     produced: 2500,
     wake_loss: 400,
     shares: [Share { source: 0, watt_hours: 300 }, Share { source: 3, watt_hours: 100 }],
+    possible: 2900,
   }
 }
 
@@ -18,6 +19,7 @@ test "losses of far less than a watt-hour a step still add up" {
     produced: 2,
     wake_loss: 6,
     shares: [Share { source: 0, watt_hours: 4 }, Share { source: 1, watt_hours: 2 }],
+    possible: 8,
   }
 }
 
@@ -29,4 +31,23 @@ test "the largest loss and weights don't overflow" {
   }
 
   expect account.statement().shares.map(share => share.watt_hours) == [loss / 2, loss / 2]
+}
+
+test "a statement adds up to within a watt-hour of the possible, however its parts round" {
+  (power, loss) = (each(1800, 3600, 5399), each(-1800, 0, 1799, 1800))
+  losses = Losses { storm: each(0, 1, 1800, 3599), misalignment: each(0, 1799, 3600) }
+  var account = Account.new(1)
+  account.record(power, loss, [hit(0, 1)], 1, losses)
+
+  statement = account.statement()
+  var joules = power + loss, watt_hours = statement.produced + statement.wake_loss
+  for (exact, rounded) in [
+    (losses.storm, statement.storm_loss),
+    (losses.misalignment, statement.misalignment_loss),
+  ] {
+    expect exact / 3600 <= rounded <= exact.ceil_div(3600)
+    (joules, watt_hours) = (joules + exact, watt_hours + rounded)
+  }
+
+  expect statement.possible == watt_hours and (watt_hours * 3600 - joules).abs() <= 3600
 }

@@ -2,20 +2,25 @@
 
 // Divides each amount by `divisor`. What's lost in rounding one is carried to the next, so the
 // results add up to the amounts' own total, divided and rounded to the nearest.
-pub fn rounded(amounts: [Int], divisor: Int) -> List<Int> {
+//
+// `left_over` is what was lost in rounding other parts of a larger total. Up to half of the divisor
+// of it is made up for, as any more could move a result by a whole 1.
+pub fn rounded(amounts: [Int], divisor: Int, left_over: Int = 0) -> List<Int> {
   require divisor > 0
   proved require every amount in amounts { amount + divisor <= Int.max_value() }
 
   claim result.size == amounts.size
-  claim result.sum() == (amounts.sum() + divisor / 2).floor_div(divisor)
+  spec made_up = left_over.clamp(-(divisor / 2), (divisor - 1) / 2)
+  claim result.sum() == (amounts.sum() + made_up + divisor / 2).floor_div(divisor)
 
   // Each is less than 1 from its exact value, so 0 stays 0 and no sign is reversed.
   claim every at, amount in amounts { (result[at] * divisor - amount).abs() < divisor }
 
-  var shares = List<Int>(), carry = divisor / 2
+  first_carry = divisor / 2 + left_over.clamp(-(divisor / 2), (divisor - 1) / 2)
+  var shares = List<Int>(), carry = first_carry
   for at, amount in amounts {
     invariant 0 <= carry < divisor
-    invariant shares.sum() * divisor + carry == amounts[..at].sum() + divisor / 2
+    invariant shares.sum() * divisor + carry == amounts[..at].sum() + first_carry
 
     due = amount + carry
     shares.push(due.floor_div(divisor))

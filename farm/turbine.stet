@@ -150,6 +150,8 @@ pub spec fn Turbine.named_its_losses(self, free: Wind) -> Bool {
 pub spec fn Turbine.booked_its_reading(self, before: Turbine, hits: [Hit]) -> Bool {
   @account.produced == before.account.produced + @reading.power * @watch.step_seconds
     and @account.lost == before.account.lost + @reading.wake_loss * @watch.step_seconds
+    and @account.possible() == before.account.possible() + @reading.possible * @watch.step_seconds
+    and @account.losses.grew_by(before.account.losses, @reading.losses(), @watch.step_seconds)
     and @account.split_fairly(before.account, @reading.wake_loss, hits, @watch.step_seconds)
 }
 
@@ -244,7 +246,7 @@ pub fn Turbine.step(edit self, free: Wind, hits: [Hit]) -> Marker {
     misalignment_loss: losses.misalignment,
   }
 
-  @account.record(power, @reading.wake_loss, hits, @watch.step_seconds)
+  @account.record(power, @reading.wake_loss, hits, @watch.step_seconds, losses)
   Marker.new(@model.rotor_diameter, thrust, misalignment, wind.turbulence)
 }
 

@@ -51,6 +51,31 @@ test "statements agree with the readings, and blame only turbines within reach" 
   }
 }
 
+test "readings and statements account for all that was possible, and agree on how" (seed: Int) {
+  scenario = Scenario(seed)
+  count = scenario.sites.size
+  seconds = scenario.settings.step_seconds
+  var farm = scenario.farm(), possible = List.filled(count, 0), joules = List.filled(count, [0; 2])
+  for input in scenario.inputs {
+    apply(edit farm, input)
+    for turbine, reading in farm.readings() {
+      watts = [reading.storm_loss, reading.misalignment_loss]
+      expect reading.power + reading.wake_loss + watts.sum() == reading.possible
+
+      total = farm.statement(turbine)
+      watt_hours = [total.storm_loss, total.misalignment_loss]
+      expect total.produced + total.wake_loss + watt_hours.sum() == total.possible
+
+      possible[turbine] += reading.possible * seconds
+      expect (total.possible * 3600 - possible[turbine]).abs() <= 3600
+      for cause, loss in watts {
+        joules[turbine][cause] += loss * seconds
+        expect loss >= 0 and (watt_hours[cause] * 3600 - joules[turbine][cause]).abs() < 3600
+      }
+    }
+  }
+}
+
 test "no turbine turns too fast, runs in a storm, or restarts early" (seed: Int) {
   scenario = Scenario(seed)
   seconds = scenario.settings.step_seconds
