@@ -69,27 +69,57 @@ export fn Farm.fork(self) -> Farm {
   copy self
 }
 
+// Whether a command to this turbine changed nothing else: no other turbine, and no wake in the air.
+spec fn Farm.differs_only_at(self, before: Farm, turbine: Int) -> Bool {
+  identical(self, Farm { ..before, turbines: @turbines })
+    and @turbines.size == before.turbines.size
+    and every at, other in before.turbines { at == turbine or identical(@turbines[at], other) }
+}
+
 // Tells a turbine to face `offset` degrees clockwise from the wind, until it's told otherwise. It
 // turns there at its yaw rate during later steps, and follows the wind as that changes.
 export fn Farm.steer(edit self, turbine: Int, offset: F64) fails Problem {
   claim never panics
   claim succeeds == (0 <= turbine < @turbines.size and -90.0 <= offset <= 90.0)
   claim if fails { identical(self, old self) }
-
-  // The command is kept, and nothing else changes: no other turbine, and no wake in the air.
-  claim identical(self, Farm { ..old self, turbines: @turbines })
-  claim @turbines.size == old @turbines.size
-  claim every at, before in old @turbines {
-    if succeeds and at == turbine {
-      @turbines[at].was_only_steered(before, offset)
-    } else {
-      identical(@turbines[at], before)
-    }
+  claim @differs_only_at(old self, turbine)
+  claim if succeeds {
+    @turbines[turbine].was_only_steered((old @turbines)[turbine], offset)
   }
 
   edit steered = @turbines.get(turbine) else fail :unknown_turbine(turbine)
   if not Field.offset.allows(offset) { fail :bad_argument(:offset) }
   steered.steer(offset)
+}
+
+// Holds a turbine to `power_limit` watts from the next step on, in place of any earlier limit. It's
+// from 0 to 1,000,000,000, and is rounded down. A turbine that's held back leaves a weaker wake,
+// and none at a limit of 0.
+export fn Farm.limit_power(edit self, turbine: Int, power_limit: F64) fails Problem {
+  claim never panics
+  claim succeeds == (0 <= turbine < @turbines.size and 0.0 <= power_limit <= 1e9)
+  claim if fails { identical(self, old self) }
+  claim @differs_only_at(old self, turbine)
+  claim if succeeds {
+    @turbines[turbine].was_only_limited((old @turbines)[turbine], power_limit)
+  }
+
+  edit limited = @turbines.get(turbine) else fail :unknown_turbine(turbine)
+  if not Field.power_limit.allows(power_limit) { fail :bad_argument(:power_limit) }
+  limited.limit_power(power_limit)
+}
+
+// Lifts a turbine's power limit from the next step on, if it has one.
+export fn Farm.lift_limit(edit self, turbine: Int) fails Problem {
+  claim never panics
+  claim succeeds == (0 <= turbine < @turbines.size)
+  claim @differs_only_at(old self, turbine)
+  claim if succeeds {
+    @turbines[turbine].was_only_unlimited((old @turbines)[turbine])
+  }
+
+  edit limited = @turbines.get(turbine) else fail :unknown_turbine(turbine)
+  limited.lift_limit()
 }
 
 // Runs the farm for one step, during which the free wind is `wind`.
@@ -115,6 +145,7 @@ export fn Farm.step(edit self, wind: Wind) fails Problem {
         and turbine.followed_its_command(before, wind)
         and turbine.kept_the_storm_rules(before)
         and turbine.kept_to_its_curve(wind)
+        and turbine.kept_to_its_limit(before)
         and turbine.named_its_losses(wind)
         and turbine.booked_its_reading(before, wakes)
     }

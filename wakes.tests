@@ -99,6 +99,15 @@ test "a bad command is refused, and changes nothing" {
   expect farm.steer(1, 0.0) fails :unknown_turbine(1)
   expect farm.steer(-1, 0.0) fails :unknown_turbine(-1)
   expect farm.steer(0, each(90.1, -90.1, F64.nan())) fails :bad_argument(:offset)
+  for turbine in [-1, 1] {
+    expect farm.limit_power(turbine, 0.0) fails :unknown_turbine(_)
+    expect farm.lift_limit(turbine) fails :unknown_turbine(_)
+  }
+
+  for limit in [-0.5, 1e9 + 0.5, F64.nan(), F64.infinity()] {
+    expect farm.limit_power(0, limit) fails :bad_argument(:power_limit)
+  }
+
   expect behave_alike(farm, before)
 }
 
@@ -275,6 +284,44 @@ test "what a turbine loses by stopping isn't blamed on a wake" {
   expect farm.statement(1) == Statement { ..empty, possible: 8333, storm_loss: 8333 }
   farm.reset_accounts()
   expect farm.statement(1) == empty
+}
+
+test "a limit that takes no power away, or has been lifted, leaves the wake as it is" {
+  var farm = farm_of(pair_of_sites()), limited = copy farm, lifted = copy farm
+  limited.limit_power(0, each(2.5e6, 1e9))
+  lifted.limit_power(0, 0.0)
+  for turbine in [0, 0, 1] { lifted.lift_limit(turbine) }
+  expect behave_alike(limited, farm) and behave_alike(lifted, farm)
+}
+
+test "a rotor that makes no power keeps its wake under any limit but 0" {
+  (limit, has_wake) = each((0.0, false), (0.9, false), (1.0, true))
+  var model = five_megawatts()
+  for edit point in model.curve { point.power = 0.0 }
+  var farm = Farm.new([model], pair_of_sites(), steps_of(10))
+  farm.limit_power(0, limit)
+  farm.run(westerly(8.0), 20)
+  expect (farm.readings()[1].wind_speed < 8.0) == has_wake
+}
+
+test "a limit scales the thrust after it's capped" {
+  var halved = five_megawatts()
+  halved.curve[0].thrust = 0.45  // It was 1.1, which is capped at 0.9.
+  var limited = farm_of(pair_of_sites()), twin = Farm.new([halved], pair_of_sites(), steps_of(1))
+  limited.limit_power(0, 25e3)
+  limited.run(westerly(3.0), 300)
+  twin.run(westerly(3.0), 300)
+  speed = limited.readings()[1].wind_speed
+  expect speed < 3.0 and speed == twin.readings()[1].wind_speed
+}
+
+test "a limit hides what a wake would gain above it, and that isn't limit loss" {
+  var farm = farm_of(pair_of_sites())
+  farm.limit_power(1, 3_800_100.0)
+  farm.run(westerly(23.0), 100)
+  behind = farm.readings()[1]
+  expect (behind.possible, behind.power) == (3_800_000, 3_800_100)
+  expect (behind.wake_loss, behind.limit_loss) == (-100, 0)
 }
 
 test "a fork carries on as its original would, and a trial on it leaves the original alone" {

@@ -24,6 +24,7 @@ pub table Field  | low: F64 | high: F64 {
   wind_speed     | 0.0      | 150.0
   wind_direction | -360.0   | 360.0
   turbulence     | 0.0      | 1.0
+  power_limit    | 0.0      | 1e9
 }
 
 pub fn Field.allows(self, value: F64) -> Bool { @low <= value <= @high }

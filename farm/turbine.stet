@@ -26,7 +26,8 @@ pub data Reading {
   // negative.
   possible: Int = 0,
   storm_loss: Int = 0,         // All of the possible, while a storm holds it.
-  misalignment_loss: Int = 0,  // What its heading would cost it in the free wind, while it runs.
+  limit_loss: Int = 0,         // Otherwise, what of the possible is above its limit.
+  misalignment_loss: Int = 0,  // What its heading would still cost it then, in the free wind.
 }
 
 // Whether every possible watt is accounted for, and only a wake is ever a gain.
@@ -35,14 +36,18 @@ pub spec fn Reading.adds_up(self) -> Bool {
 }
 
 spec fn Reading.losses(self) -> Losses {
-  Losses { storm: @storm_loss, misalignment: @misalignment_loss }
+  Losses { storm: @storm_loss, limit: @limit_loss, misalignment: @misalignment_loss }
 }
+
+// No curve goes above this, so it holds nothing back.
+const no_limit = max_watts
 
 pub type Turbine {
   model: Model,
   yaw_limit: Size,  // The most that it can turn in one step, in thousandths of a degree.
   heading: Bearing,
   offset: Int = 0,  // The misalignment that it's been told to hold, in thousandths of a degree.
+  power_limit: Watts = no_limit,
   watch: StormWatch,
   pub readonly reading: Reading,
   pub readonly account: Account,
@@ -57,18 +62,20 @@ pub type Turbine {
     and yaw.is_most_within(@yaw_limit / @watch.step_seconds, @model.yaw_rate)
   // Only a step turns it, or counts toward a calm.
   claim every method except [step] { @heading == old @heading and identical(@watch, old @watch) }
-  // It keeps its model for good, and its command until the next one.
+  // It keeps its model for good, and each command until the next of its kind.
   claim every method { identical(@model, old @model) }
   claim every method except [steer] { @offset == old @offset }
+  claim every method except [limit_power, lift_limit] { @power_limit == old @power_limit }
 
 pub spec fn Turbine.step_seconds(self) -> Int { @watch.step_seconds }
 
-// Whether it's this model, running and unsteered, and facing as its site says.
+// Whether it's this model, running with no commands, and facing as its site says.
 pub spec fn Turbine.starts_as(self, model: Model, site: Site) -> Bool {
   identical(@model, model)
     and -360.0 <= site.heading <= 360.0
     and @heading == yaw.millidegrees(site.heading).floor_mod(360_000)
     and @offset == 0
+    and @power_limit == max_watts
     and not @reading.is_stopped
     and @watch.winds.size == 0
     and @account.is_empty()
@@ -79,15 +86,37 @@ pub spec fn Turbine.was_only_steered(self, before: Turbine, offset: F64) -> Bool
   yaw.is_nearest(@offset, offset) and identical(self, Turbine { ..before, offset: @offset })
 }
 
+// Whether its limit is this one rounded down, and it's otherwise as it was before.
+pub spec fn Turbine.was_only_limited(self, before: Turbine, limit: F64) -> Bool {
+  F64(@power_limit) <= limit < F64(@power_limit + 1)
+    and identical(self, Turbine { ..before, power_limit: @power_limit })
+}
+
+// Whether any power is within its limit, and it's otherwise as it was before.
+pub spec fn Turbine.was_only_unlimited(self, before: Turbine) -> Bool {
+  identical(self, Turbine { ..before, power_limit: max_watts })
+}
+
 // Whether its account is empty, and it's otherwise as it was before.
 pub spec fn Turbine.was_only_reset(self, before: Turbine) -> Bool {
   @account.is_empty() and identical(self, Turbine { ..before, account: @account })
 }
 
-// The marker that follows from its model and its latest reading.
+// The marker that follows from its model, its limit and its latest reading.
 pub spec fn Turbine.marker(self) -> Marker {
   thrust = if @reading.is_stopped { 0.0 } else { @model.thrust(@reading.wind_speed) }
-  Marker.new(@model.rotor_diameter, thrust, @reading.misalignment, @reading.turbulence)
+  unlimited = @model.misaligned_power(@reading.wind_speed, @reading.misalignment)
+  kept = if @reading.is_stopped {
+    1.0
+  } else if @power_limit == 0 {
+    0.0
+  } else if @reading.power < unlimited {
+    F64(@reading.power) / F64(unlimited)
+  } else {
+    1.0
+  }
+
+  Marker.new(@model.rotor_diameter, thrust, @reading.misalignment, @reading.turbulence, kept)
 }
 
 // These compare a turbine with how it was one step before.
@@ -134,6 +163,14 @@ pub spec fn Turbine.kept_to_its_curve(self, free: Wind) -> Bool {
     and (if @reading.misalignment.abs() >= 90.0 { @reading.power == 0 and @reading.wake_loss == 0 })
 }
 
+// Whether its limit still stands, and it made the lesser of that and what it would without one.
+pub spec fn Turbine.kept_to_its_limit(self, before: Turbine) -> Bool {
+  unlimited = @model.misaligned_power(@reading.wind_speed, @reading.misalignment)
+  @power_limit == before.power_limit
+    and @reading.power <= @power_limit
+    and (@reading.is_stopped or @reading.power == min(unlimited, @power_limit))
+}
+
 // Whether what it would lose even in the free wind is put down to the right causes.
 pub spec fn Turbine.named_its_losses(self, free: Wind) -> Bool {
   possible = @model.power(free.speed)
@@ -141,7 +178,8 @@ pub spec fn Turbine.named_its_losses(self, free: Wind) -> Bool {
   expected = if @reading.is_stopped {
     Losses { storm: possible }
   } else {
-    Losses { misalignment: possible - turned }
+    allowed = min(possible, @power_limit)
+    Losses { limit: possible - allowed, misalignment: allowed - min(turned, @power_limit) }
   }
 
   @reading.possible == possible and @reading.losses() == expected
@@ -186,6 +224,16 @@ pub fn Turbine.steer(edit self, offset: F64) {
   @offset = yaw.millidegrees(offset)
 }
 
+pub fn Turbine.limit_power(edit self, limit: F64) {
+  proved require 0.0 <= limit <= 1e9
+
+  claim @was_only_limited(old self, limit)
+
+  @power_limit = limit.floor().to_int(0, max_watts) else panic("the limit was validated")
+}
+
+pub fn Turbine.lift_limit(edit self) { @power_limit = no_limit }
+
 pub fn Turbine.reset_account(edit self) { @account = Account.new(@account.lost_to.size) }
 
 pub spec fn Turbine.can_step(self, free: Wind, hits: [Hit]) -> Bool {
@@ -205,6 +253,7 @@ pub fn Turbine.step(edit self, free: Wind, hits: [Hit]) -> Marker {
   claim @kept_the_storm_rules(old self)
   claim @felt(free, hits)
   claim @kept_to_its_curve(free)
+  claim @kept_to_its_limit(old self)
   claim @named_its_losses(free)
   claim @booked_its_reading(old self, hits)
   claim @account.grew_by_at_most(old @account, @step_seconds())
@@ -218,19 +267,22 @@ pub fn Turbine.step(edit self, free: Wind, hits: [Hit]) -> Marker {
   @watch.observe(wind.speed)
 
   possible = @model.power(free.speed)
-  var power: Watts = 0, unwaked_power: Watts = 0, thrust = 0.0, losses = Losses {}
+  var power: Watts = 0, unwaked_power: Watts = 0, thrust = 0.0, kept = 1.0, losses = Losses {}
   if @watch.is_stopped {
     losses.storm = possible
   } else {
-    power = @model.misaligned_power(wind.speed, misalignment)
+    unlimited = @model.misaligned_power(wind.speed, misalignment)
+    power = min(unlimited, @power_limit)
     unwaked_power = if hits.is_empty() {
       power
     } else {
-      @model.misaligned_power(free.speed, misalignment)
+      min(@model.misaligned_power(free.speed, misalignment), @power_limit)
     }
 
-    losses.misalignment = possible - unwaked_power
+    losses.limit = max(possible - @power_limit, 0)
+    losses.misalignment = possible - losses.limit - unwaked_power
     thrust = @model.thrust(wind.speed)
+    kept = thrust_kept(@power_limit, unlimited)
   }
 
   @reading = Reading {
@@ -243,11 +295,19 @@ pub fn Turbine.step(edit self, free: Wind, hits: [Hit]) -> Marker {
     wake_loss: unwaked_power - power,
     possible,
     storm_loss: losses.storm,
+    limit_loss: losses.limit,
     misalignment_loss: losses.misalignment,
   }
 
   @account.record(power, @reading.wake_loss, hits, @watch.step_seconds, losses)
-  Marker.new(@model.rotor_diameter, thrust, misalignment, wind.turbulence)
+  Marker.new(@model.rotor_diameter, thrust, misalignment, wind.turbulence, kept)
+}
+
+// Returns the fraction of its thrust that a rotor keeps under this limit. A rotor can have thrust
+// without power, and only a limit of 0 takes that away.
+fn thrust_kept(limit: Watts, unlimited: Watts) -> F64 {
+  if limit == 0 { return 0.0 }
+  if limit < unlimited { F64(limit) / F64(unlimited) } else { 1.0 }
 }
 
 // Returns the turbine as a step would leave it, so that a claim can say what that depends on.

@@ -51,6 +51,16 @@ fn extreme_settings(edit rng: Rng, step_seconds: Int) -> Settings {
   Settings { step_seconds, wake_seconds: 14_400, drift_ratio: extreme(edit rng, :drift_ratio) }
 }
 
+fn sometimes_hold(edit farm: Farm, edit rng: Rng, turbines: Size) {
+  turbine = rng.below(turbines)
+  match rng.below(20) {
+    0 => farm.limit_power(turbine, extreme(edit rng, :power_limit))
+    1 => farm.limit_power(turbine, 1.0)  // This leaves the faintest wake.
+    2..=6 => farm.lift_limit(turbine)
+    else => {}
+  }
+}
+
 fn expect_sane_readings(farm: Farm, wind: Wind) {
   for turbine, reading in farm.readings() {
     expect 0.0 <= reading.wind_speed <= wind.speed and 0.0 <= reading.turbulence < 2.0
@@ -80,6 +90,7 @@ test "a packed row gives sane readings at the ends of every range" (seed: Int) {
       turbulence: extreme(edit rng, :turbulence),
     }
 
+    sometimes_hold(edit farm, edit rng, sites.size)
     if rng.below(10) == 0 { farm.steer(rng.below(8), extreme(edit rng, :offset)) }
     for _ in 0..steps_per_wind {
       farm.step(wind)
@@ -111,6 +122,7 @@ test "a scattered farm gives sane readings in a wind that swings every way" (see
       turbulence: extreme(edit rng, :turbulence),
     }
 
+    sometimes_hold(edit farm, edit rng, sites.size)
     if rng.below(10) == 0 { farm.steer(rng.below(9), extreme(edit rng, :offset)) }
     for _ in 0..steps_per_wind {
       farm.step(wind)

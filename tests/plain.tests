@@ -2,17 +2,38 @@
 // own list of markers at real positions, and each rotor searches all of them in every step. It
 // takes headings and storm stops from the readings, which rules.tests checks.
 
-import ./scenario { Scenario }
+import ./scenario { Command, Scenario, apply }
 import /farm/model { CurvePoint, Model }
 import /farm/turbine { Reading }
 import /farm/wind { Wind }
 import /wakes { Farm }
 
-data Puff { east: F64, north: F64, path: F64, age: Int, thrust: F64, angle: F64, turbulence: F64 }
+data Puff {
+  east: F64,
+  north: F64,
+  path: F64,
+  age: Int,
+  thrust: F64,
+  scale: F64,
+  angle: F64,
+  turbulence: F64,
+}
 
 data Wake { squared_deficit: F64 = 0.0, turbulence: F64 = 0.0 }
 
-type Plain { scenario: Scenario, puffs: List<List<Puff>> }
+type Plain { scenario: Scenario, puffs: List<List<Puff>>, holds: List<Hold> }
+
+// What a turbine has been told.
+data Hold { limit: F64 = F64.infinity() }
+
+fn Plain.obey(edit self, command: Command) {
+  edit hold = @holds[command.turbine]
+  match command.order {
+    :steer(_) => {}
+    :limit(watts) => hold.limit = watts.floor()
+    :lift => hold.limit = F64.infinity()
+  }
+}
 
 fn Plain.model(self, turbine: Int) -> Model { @scenario.models[@scenario.sites[turbine].model] }
 
@@ -53,7 +74,7 @@ fn gaussian(
   y = meters_left / source.rotor_diameter
   z = (target.hub_height - source.hub_height) / source.rotor_diameter
   radius = 0.5 * target.rotor_diameter / source.rotor_diameter
-  thrust = min(puff.thrust, 0.9) * max(puff.angle.cos(), 0.0).powi(2)
+  thrust = min(puff.thrust, 0.9) * max(puff.angle.cos(), 0.0).powi(2) * puff.scale
   if thrust == 0.0 { return Wake {} }
 
   epsilon = 0.2 * (0.5 + 0.5 / (1.0 - thrust).sqrt()).sqrt()
@@ -91,17 +112,33 @@ fn plain_power(model: Model, speed: F64, reading: Reading) -> F64 {
   min(interpolate(model.curve, speed * usable, point => point.power), facing)
 }
 
+fn Plain.power(self, turbine: Int, speed: F64, reading: Reading) -> F64 {
+  min(plain_power(@model(turbine), speed, reading), @holds[turbine].limit)
+}
+
+// What a turbine's thrust is multiplied by because it's held.
+fn Plain.scale(self, turbine: Int, reading: Reading) -> F64 {
+  hold = @holds[turbine]
+  if hold.limit == 0.0 { return 0.0 }
+  otherwise = plain_power(@model(turbine), reading.wind_speed, reading).round()
+  min(hold.limit / otherwise, 1.0)
+}
+
 fn Plain.expect_losses(self, turbine: Int, reading: Reading, wind: Wind) {
   possible = interpolate(@model(turbine).curve, wind.speed, point => point.power)
-  var storm = 0.0, misalignment = 0.0
+  hold = @holds[turbine]
+  var storm = 0.0, limit = 0.0, misalignment = 0.0
   if reading.is_stopped {
     storm = possible
   } else {
-    misalignment = possible - plain_power(@model(turbine), wind.speed, reading)
+    limit = max(possible - hold.limit, 0.0)
+    misalignment = min(possible, hold.limit) - @power(turbine, wind.speed, reading)
   }
 
+  expect F64(reading.power) <= hold.limit
   expect F64(reading.possible).is_near(possible, 1.0)
   expect F64(reading.storm_loss).is_near(storm, 1.0)
+  expect F64(reading.limit_loss).is_near(limit, 1.0)
   expect F64(reading.misalignment_loss).is_near(misalignment, 1.0)
 }
 
@@ -118,6 +155,7 @@ fn Plain.release_and_drift(edit self, readings: [Reading], wind: Wind) {
       path: 0.0,
       age: 0,
       thrust: if reading.is_stopped { 0.0 } else { thrust },
+      scale: @scale(turbine, reading),
       angle: reading.misalignment.to_radians(),
       turbulence: reading.turbulence,
     })
@@ -138,11 +176,11 @@ test "winds, powers and attributed losses agree with the plain version" (seed: I
   count = scenario.sites.size
   hours = F64(scenario.settings.step_seconds) / 3600.0
   var farm = Farm.new(scenario.models, scenario.sites, scenario.settings)
-  var plain = Plain { scenario, puffs: List.filled(count, []) }
+  var plain = Plain { scenario, puffs: List.filled(count, []), holds: List.filled(count, Hold {}) }
   var blame = List.filled(count, List.filled(count, 0.0))
   for input in scenario.inputs {
-    if input.command is some(command) { farm.steer(command.turbine, command.offset) }
-    farm.step(input.wind)
+    for command in input.commands { plain.obey(command) }
+    apply(edit farm, input)
     readings = farm.readings()
     for target, reading in readings {
       wakes = List.filled_by(count, source => plain.wake(source, target))
@@ -152,8 +190,8 @@ test "winds, powers and attributed losses agree with the plain version" (seed: I
       }
 
       speed = input.wind.speed * max(1.0 - squares.sqrt(), 0.0)
-      power = plain_power(plain.model(target), speed, reading)
-      loss = plain_power(plain.model(target), input.wind.speed, reading) - power
+      power = plain.power(target, speed, reading)
+      loss = plain.power(target, input.wind.speed, reading) - power
       expect reading.wind_speed.is_near(speed, 1e-4)
       expect reading.turbulence.is_near(input.wind.turbulence.hypot(added), 1e-6)
       expect F64(reading.power).is_near(power, 20.0) and F64(reading.wake_loss).is_near(loss, 20.0)

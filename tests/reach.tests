@@ -60,14 +60,14 @@ fn widest(path: F64, turbulence: F64) -> F64 {
   4.0 * deviation.hypot(43.0) + 7.0 * path / deviation
 }
 
-type Change = steered | stops_sooner | other_model | starts_facing_away
+type Change = steered | limited | stops_sooner | other_model | starts_facing_away
 
 // Returns the scenario's farm, but for one change at one turbine.
 fn changed_farm(take scenario: Scenario, turbine: Size, change: Change) -> Farm {
   edit site = scenario.sites[turbine]
   var model = scenario.models[site.model]
   match change {
-    :steered => {}
+    :steered | :limited => {}
     :stops_sooner => {
       model.storm = StormLimits { stop_speed: 5.5, restart_speed: 4.0, calm_seconds: 20 }
     }
@@ -79,6 +79,7 @@ fn changed_farm(take scenario: Scenario, turbine: Size, change: Change) -> Farm 
   scenario.models.push(model)
   var farm = scenario.farm()
   if change is :steered { farm.steer(turbine, 35.0) }
+  if change is :limited { farm.limit_power(turbine, 200e3) }
   farm
 }
 
@@ -144,7 +145,7 @@ fn ten_minute_records(seed: Int) -> Scenario {
   var rng = random.new(seed), inputs = List<Input>()
   for _ in 0..6 {
     wind = Wind { ..westerly(4.0 + 2.0 * rng.float()), direction: F64(180 + rng.below(180)) }
-    inputs.grow_by(60, Input { command: none, wind })
+    inputs.grow_by(60, Input { commands: [], wind })
   }
 
   sites = List.filled_by(8, at => site_at(600.0 * F64(at), 4000.0 * rng.float()))

@@ -1,6 +1,6 @@
 // The rules in NOTES.md, tried from outside on random farms.
 
-import ./scenario { Input, Scenario, apply }
+import ./scenario { Input, Order, Scenario, apply, give }
 
 fn Scenario.distance(self, a: Int, b: Int) -> F64 {
   (@sites[a].east - @sites[b].east).hypot(@sites[a].north - @sites[b].north)
@@ -8,17 +8,19 @@ fn Scenario.distance(self, a: Int, b: Int) -> F64 {
 
 test "a command changes nothing elsewhere until the air has had time to get there" (seed: Int) {
   scenario = Scenario(seed)
-  steered = seed.floor_mod(scenario.sites.size)
+  commanded = seed.floor_mod(scenario.sites.size)
   var farm = scenario.farm()
   for input in scenario.inputs[..50] { apply(edit farm, input) }
 
   var trial = farm.fork(), drifted = 0.0
-  trial.steer(steered, 70.0)
+  give(edit trial, commanded, each(Order.steer(70.0), :limit(200e3), :lift))
+  expect trial.readings() == farm.readings()
+  expect trial.statement(commanded) == farm.statement(commanded)
   for input in scenario.inputs[50..] {
     apply(edit farm, input)
     apply(edit trial, input)
     for other in 0..scenario.sites.size {
-      if drifted >= scenario.distance(steered, other) { continue }
+      if drifted >= scenario.distance(commanded, other) { continue }
       expect trial.readings()[other] == farm.readings()[other]
       expect trial.statement(other) == farm.statement(other)
     }
@@ -55,15 +57,15 @@ test "readings and statements account for all that was possible, and agree on ho
   scenario = Scenario(seed)
   count = scenario.sites.size
   seconds = scenario.settings.step_seconds
-  var farm = scenario.farm(), possible = List.filled(count, 0), joules = List.filled(count, [0; 2])
+  var farm = scenario.farm(), possible = List.filled(count, 0), joules = List.filled(count, [0; 3])
   for input in scenario.inputs {
     apply(edit farm, input)
     for turbine, reading in farm.readings() {
-      watts = [reading.storm_loss, reading.misalignment_loss]
+      watts = [reading.storm_loss, reading.limit_loss, reading.misalignment_loss]
       expect reading.power + reading.wake_loss + watts.sum() == reading.possible
 
       total = farm.statement(turbine)
-      watt_hours = [total.storm_loss, total.misalignment_loss]
+      watt_hours = [total.storm_loss, total.limit_loss, total.misalignment_loss]
       expect total.produced + total.wake_loss + watt_hours.sum() == total.possible
 
       possible[turbine] += reading.possible * seconds

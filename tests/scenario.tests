@@ -9,10 +9,12 @@ import /farm/storm { StormLimits }
 import /farm/wind { Wind }
 import /wakes { Farm }
 
-pub data Command { turbine: Int, offset: F64 }
+pub type Order = steer(F64) | limit(F64) | lift
+
+pub data Command { turbine: Int, order: Order }
 
 // What the controller gives the farm in one step.
-pub data Input { command: Command?, wind: Wind }
+pub data Input { commands: List<Command>, wind: Wind }
 
 pub data Scenario {
   models: List<Model>,
@@ -62,8 +64,16 @@ pub fn Scenario.drift(self, input: Input) -> F64 {
   input.wind.speed * @settings.drift_ratio * F64(@settings.step_seconds)
 }
 
+pub fn give(edit farm: Farm, turbine: Int, order: Order) {
+  match order {
+    :steer(offset) => farm.steer(turbine, offset)
+    :limit(watts) => farm.limit_power(turbine, watts)
+    :lift => farm.lift_limit(turbine)
+  }
+}
+
 pub fn apply(edit farm: Farm, input: Input) {
-  if input.command is some(command) { farm.steer(command.turbine, command.offset) }
+  for command in input.commands { give(edit farm, command.turbine, command.order) }
   farm.step(input.wind)
 }
 
@@ -79,8 +89,22 @@ fn inputs(edit rng: Rng, turbines: Size) -> List<Input> {
       else => wind.direction = (wind.direction + F64(rng.below(7) - 3)).floor_mod(360.0)
     }
 
-    command = Command { turbine: rng.below(turbines), offset: F64(rng.below(81) - 40) }
-    all.push(Input { command: if rng.below(8) == 0 { command } else { none }, wind })
+    commands = orders(edit rng).map(order => Command { turbine: rng.below(turbines), order })
+    all.push(Input { commands, wind })
+  }
+
+  all
+}
+
+// Returns one step's orders. Holds end more often than they begin, so most turbines run freely.
+fn orders(edit rng: Rng) -> List<Order> {
+  var all = List<Order>()
+  if rng.below(8) == 0 { all.push(:steer(F64(rng.below(81) - 40))) }
+  match rng.below(50) {
+    0 => all.push(:limit(0.0))
+    1..=3 => all.push(:limit(between(edit rng, 0.0, 4e6)))
+    4..=13 => all.push(:lift)
+    else => {}
   }
 
   all
