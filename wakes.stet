@@ -122,6 +122,34 @@ export fn Farm.lift_limit(edit self, turbine: Int) fails Problem {
   limited.lift_limit()
 }
 
+// Stops a turbine for service from the next step on. Until it's released, it makes no power and no
+// wake, and doesn't turn. It still accepts offsets and limits, and watches for storms and calms.
+export fn Farm.stop_for_service(edit self, turbine: Int) fails Problem {
+  claim never panics
+  claim succeeds == (0 <= turbine < @turbines.size)
+  claim @differs_only_at(old self, turbine)
+  claim if succeeds {
+    @turbines[turbine].only_had_service_set((old @turbines)[turbine], true)
+  }
+
+  edit serviced = @turbines.get(turbine) else fail :unknown_turbine(turbine)
+  serviced.set_service_stop(true)
+}
+
+// Ends a turbine's service stop from the next step on, if it has one. It turns from where it stood,
+// at its yaw rate, and runs unless a storm still holds it.
+export fn Farm.release_from_service(edit self, turbine: Int) fails Problem {
+  claim never panics
+  claim succeeds == (0 <= turbine < @turbines.size)
+  claim @differs_only_at(old self, turbine)
+  claim if succeeds {
+    @turbines[turbine].only_had_service_set((old @turbines)[turbine], false)
+  }
+
+  edit serviced = @turbines.get(turbine) else fail :unknown_turbine(turbine)
+  serviced.set_service_stop(false)
+}
+
 // Runs the farm for one step, during which the free wind is `wind`.
 export fn Farm.step(edit self, wind: Wind) fails Problem {
   // Hit.of checks that a deficit is a fraction, which rests on exp, sin, cos and hypot. The prover
@@ -143,6 +171,7 @@ export fn Farm.step(edit self, wind: Wind) fails Problem {
       turbine.felt(wind, wakes)
         and turbine.kept_its_yaw_rate(before)
         and turbine.followed_its_command(before, wind)
+        and turbine.kept_its_crew_safe(before)
         and turbine.kept_the_storm_rules(before)
         and turbine.kept_to_its_curve(wind)
         and turbine.kept_to_its_limit(before)

@@ -102,6 +102,8 @@ test "a bad command is refused, and changes nothing" {
   for turbine in [-1, 1] {
     expect farm.limit_power(turbine, 0.0) fails :unknown_turbine(_)
     expect farm.lift_limit(turbine) fails :unknown_turbine(_)
+    expect farm.stop_for_service(turbine) fails :unknown_turbine(_)
+    expect farm.release_from_service(turbine) fails :unknown_turbine(_)
   }
 
   for limit in [-0.5, 1e9 + 0.5, F64.nan(), F64.infinity()] {
@@ -322,6 +324,43 @@ test "a limit hides what a wake would gain above it, and that isn't limit loss" 
   behind = farm.readings()[1]
   expect (behind.possible, behind.power) == (3_800_000, 3_800_100)
   expect (behind.wake_loss, behind.limit_loss) == (-100, 0)
+}
+
+test "one release ends any number of service stops, and a needless one changes nothing" {
+  var farm = farm_of(pair_of_sites()), released = copy farm
+  for _ in 0..2 { released.stop_for_service(0) }
+  for turbine in [0, 1] { released.release_from_service(turbine) }
+  expect behave_alike(released, farm)
+}
+
+test "a turbine that's stopped for service is still sheltered from a storm, and blames nobody" {
+  var farm = farm_of(pair_of_sites())
+  farm.stop_for_service(1)
+  farm.run(westerly(8.0), 200)
+  farm.step(westerly(26.0))
+  expect farm.readings()[0].is_stopped and not farm.readings()[1].is_stopped
+  farm.run(westerly(26.0), 40)
+  expect farm.readings()[1].is_stopped and farm.readings()[1].is_stopped_for_service
+
+  statement = farm.statement(1)
+  expect statement.service_loss == statement.possible and statement.shares.is_empty()
+}
+
+test "a fork and a reset keep limits and service stops" {
+  var farm = farm_of(pair_of_sites())
+  farm.stop_for_service(0)
+  farm.limit_power(1, 1e6)
+  farm.run(westerly(8.0), 10)
+
+  var fork = farm.fork()
+  fork.reset_accounts()
+  for turbine in 0..2 {
+    expect fork.statement(turbine)
+      == Statement { produced: 0, wake_loss: 0, shares: [], possible: 0 }
+  }
+
+  fork.step(westerly(8.0))
+  expect fork.readings().map(reading => reading.power) == [0, 1_000_000]
 }
 
 test "a fork carries on as its original would, and a trial on it leaves the original alone" {

@@ -26,6 +26,7 @@ pub data Statement {
   // The readings' figures of the same names, in watt-hours. Each loss is rounded up or down, and
   // possible is within 1 Wh, so that produced, wake_loss and these losses add up to it exactly.
   possible: Int,
+  service_loss: Int = 0,
   storm_loss: Int = 0,
   limit_loss: Int = 0,
   misalignment_loss: Int = 0,
@@ -33,8 +34,10 @@ pub data Statement {
 
 // Whether every possible watt-hour is accounted for, and only a wake is ever a gain.
 pub spec fn Statement.adds_up(self) -> Bool {
-  @produced + @wake_loss + @storm_loss + @limit_loss + @misalignment_loss == @possible
+  @produced + @wake_loss + @service_loss + @storm_loss + @limit_loss + @misalignment_loss
+      == @possible
     and @possible >= 0
+    and @service_loss >= 0
     and @storm_loss >= 0
     and @limit_loss >= 0
     and @misalignment_loss >= 0
@@ -176,6 +179,7 @@ pub spec fn Account.is_listed_in(self, listed: [Share]) -> Bool {
 // within a watt-hour of its own.
 pub spec fn Account.is_explained_by(self, statement: Statement) -> Bool {
   (statement.possible * 3600 - @possible()).abs() <= 3600
+    and (statement.service_loss * 3600 - @losses.service).abs() < 3600
     and (statement.storm_loss * 3600 - @losses.storm).abs() < 3600
     and (statement.limit_loss * 3600 - @losses.limit).abs() < 3600
     and (statement.misalignment_loss * 3600 - @losses.misalignment).abs() < 3600
@@ -200,16 +204,17 @@ pub fn Account.statement(self) -> Statement {
   // These two may be a whole watt-hour off between them, so the rest are rounded the other way.
   (produced, wake_loss) = (nearest_watt_hours(@produced), nearest_watt_hours(@lost))
   left_over = @produced + @lost - (produced + wake_loss) * joules_per_watt_hour
-  joules = [@losses.storm, @losses.limit, @losses.misalignment]
+  joules = [@losses.service, @losses.storm, @losses.limit, @losses.misalignment]
   rest = shares.rounded(joules, joules_per_watt_hour, left_over)
   Statement {
     produced,
     wake_loss,
     shares: listed,
     possible: produced + wake_loss + rest.sum(),
-    storm_loss: rest[0],
-    limit_loss: rest[1],
-    misalignment_loss: rest[2],
+    service_loss: rest[0],
+    storm_loss: rest[1],
+    limit_loss: rest[2],
+    misalignment_loss: rest[3],
   }
 }
 

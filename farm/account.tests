@@ -36,6 +36,7 @@ test "the largest loss and weights don't overflow" {
 test "a statement adds up to within a watt-hour of the possible, however its parts round" {
   (power, loss) = (each(1800, 3600, 5399), each(-1800, 0, 1799, 1800))
   losses = Losses {
+    service: each(0, 1800),
     storm: each(0, 1, 1800, 3599),
     limit: each(0, 1801),
     misalignment: each(0, 1799, 3600),
@@ -47,6 +48,7 @@ test "a statement adds up to within a watt-hour of the possible, however its par
   statement = account.statement()
   var joules = power + loss, watt_hours = statement.produced + statement.wake_loss
   for (exact, rounded) in [
+    (losses.service, statement.service_loss),
     (losses.storm, statement.storm_loss),
     (losses.limit, statement.limit_loss),
     (losses.misalignment, statement.misalignment_loss),

@@ -25,9 +25,11 @@ pub data Reading {
   // loss and the losses below add up to this exactly. All are in watts, and those below are never
   // negative.
   possible: Int = 0,
-  storm_loss: Int = 0,         // All of the possible, while a storm holds it.
-  limit_loss: Int = 0,         // Otherwise, what of the possible is above its limit.
+  service_loss: Int = 0,  // All of the possible, while it's stopped for service.
+  storm_loss: Int = 0,  // Otherwise, all of the possible while a storm holds it.
+  limit_loss: Int = 0,  // Otherwise, what of the possible is above its limit.
   misalignment_loss: Int = 0,  // What its heading would still cost it then, in the free wind.
+  is_stopped_for_service: Bool = false,  // This has no effect on is_stopped.
 }
 
 // Whether every possible watt is accounted for, and only a wake is ever a gain.
@@ -35,8 +37,15 @@ pub spec fn Reading.adds_up(self) -> Bool {
   @power + @wake_loss + @losses().total() == @possible and @losses().are_within(max_watts)
 }
 
+spec fn Reading.is_running(self) -> Bool { not @is_stopped and not @is_stopped_for_service }
+
 spec fn Reading.losses(self) -> Losses {
-  Losses { storm: @storm_loss, limit: @limit_loss, misalignment: @misalignment_loss }
+  Losses {
+    service: @service_loss,
+    storm: @storm_loss,
+    limit: @limit_loss,
+    misalignment: @misalignment_loss,
+  }
 }
 
 // No curve goes above this, so it holds nothing back.
@@ -48,6 +57,7 @@ pub type Turbine {
   heading: Bearing,
   offset: Int = 0,  // The misalignment that it's been told to hold, in thousandths of a degree.
   power_limit: Watts = no_limit,
+  is_stopped_for_service: Bool = false,
   watch: StormWatch,
   pub readonly reading: Reading,
   pub readonly account: Account,
@@ -66,6 +76,9 @@ pub type Turbine {
   claim every method { identical(@model, old @model) }
   claim every method except [steer] { @offset == old @offset }
   claim every method except [limit_power, lift_limit] { @power_limit == old @power_limit }
+  claim every method except [set_service_stop] {
+    @is_stopped_for_service == old @is_stopped_for_service
+  }
 
 pub spec fn Turbine.step_seconds(self) -> Int { @watch.step_seconds }
 
@@ -76,7 +89,8 @@ pub spec fn Turbine.starts_as(self, model: Model, site: Site) -> Bool {
     and @heading == yaw.millidegrees(site.heading).floor_mod(360_000)
     and @offset == 0
     and @power_limit == max_watts
-    and not @reading.is_stopped
+    and not @is_stopped_for_service
+    and @reading.is_running()
     and @watch.winds.size == 0
     and @account.is_empty()
 }
@@ -97,6 +111,11 @@ pub spec fn Turbine.was_only_unlimited(self, before: Turbine) -> Bool {
   identical(self, Turbine { ..before, power_limit: max_watts })
 }
 
+// Whether it's stopped for service or released, as given, and is otherwise as it was before.
+pub spec fn Turbine.only_had_service_set(self, before: Turbine, is_stopped: Bool) -> Bool {
+  identical(self, Turbine { ..before, is_stopped_for_service: is_stopped })
+}
+
 // Whether its account is empty, and it's otherwise as it was before.
 pub spec fn Turbine.was_only_reset(self, before: Turbine) -> Bool {
   @account.is_empty() and identical(self, Turbine { ..before, account: @account })
@@ -104,9 +123,9 @@ pub spec fn Turbine.was_only_reset(self, before: Turbine) -> Bool {
 
 // The marker that follows from its model, its limit and its latest reading.
 pub spec fn Turbine.marker(self) -> Marker {
-  thrust = if @reading.is_stopped { 0.0 } else { @model.thrust(@reading.wind_speed) }
+  thrust = if @reading.is_running() { @model.thrust(@reading.wind_speed) } else { 0.0 }
   unlimited = @model.misaligned_power(@reading.wind_speed, @reading.misalignment)
-  kept = if @reading.is_stopped {
+  kept = if not @reading.is_running() {
     1.0
   } else if @power_limit == 0 {
     0.0
@@ -127,17 +146,25 @@ pub spec fn Turbine.kept_its_yaw_rate(self, before: Turbine) -> Bool {
     and yaw.separation(before.heading, @heading) <= @yaw_limit
 }
 
-// Whether it turned as far as it could toward the wind's direction plus its commanded offset, and
-// reports how far that leaves it from the wind.
+// Whether it turned as far as it could toward the wind's direction plus its commanded offset,
+// unless it's stopped for service, and reports how far that leaves it from the wind.
 pub spec fn Turbine.followed_its_command(self, before: Turbine, free: Wind) -> Bool {
   require free.is_valid()
 
   upwind = yaw.millidegrees(free.direction)
   goal = (upwind + before.offset).floor_mod(360_000)
   misalignment = 180_000 - (180_000 + upwind - @heading).floor_mod(360_000)
+  still_to_turn = max(yaw.separation(before.heading, goal) - @yaw_limit, 0)
   @offset == before.offset
-    and yaw.separation(@heading, goal) == max(yaw.separation(before.heading, goal) - @yaw_limit, 0)
+    and (before.is_stopped_for_service or yaw.separation(@heading, goal) == still_to_turn)
     and identical(@reading.misalignment, F64(misalignment) / 1000.0)
+}
+
+// Whether its reading says if a crew was aboard, and if so, it neither turned nor made power.
+pub spec fn Turbine.kept_its_crew_safe(self, before: Turbine) -> Bool {
+  @is_stopped_for_service == before.is_stopped_for_service
+    and @reading.is_stopped_for_service == before.is_stopped_for_service
+    and (if before.is_stopped_for_service { @heading == before.heading and @reading.power == 0 })
 }
 
 pub spec fn Turbine.kept_the_storm_rules(self, before: Turbine) -> Bool {
@@ -168,14 +195,16 @@ pub spec fn Turbine.kept_to_its_limit(self, before: Turbine) -> Bool {
   unlimited = @model.misaligned_power(@reading.wind_speed, @reading.misalignment)
   @power_limit == before.power_limit
     and @reading.power <= @power_limit
-    and (@reading.is_stopped or @reading.power == min(unlimited, @power_limit))
+    and (if @reading.is_running() { @reading.power == min(unlimited, @power_limit) })
 }
 
 // Whether what it would lose even in the free wind is put down to the right causes.
 pub spec fn Turbine.named_its_losses(self, free: Wind) -> Bool {
   possible = @model.power(free.speed)
   turned = @model.misaligned_power(free.speed, @reading.misalignment)
-  expected = if @reading.is_stopped {
+  expected = if @reading.is_stopped_for_service {
+    Losses { service: possible }
+  } else if @reading.is_stopped {
     Losses { storm: possible }
   } else {
     allowed = min(possible, @power_limit)
@@ -234,6 +263,10 @@ pub fn Turbine.limit_power(edit self, limit: F64) {
 
 pub fn Turbine.lift_limit(edit self) { @power_limit = no_limit }
 
+pub fn Turbine.set_service_stop(edit self, is_stopped: Bool) {
+  @is_stopped_for_service = is_stopped
+}
+
 pub fn Turbine.reset_account(edit self) { @account = Account.new(@account.lost_to.size) }
 
 pub spec fn Turbine.can_step(self, free: Wind, hits: [Hit]) -> Bool {
@@ -243,13 +276,14 @@ pub spec fn Turbine.can_step(self, free: Wind, hits: [Hit]) -> Bool {
     and @account.spans_at_most(account.max_seconds - @step_seconds())
 }
 
-// Turns toward the commanded heading, and then runs for one step in the wakes that reach it.
-// Returns the marker that it releases.
+// Turns toward the commanded heading, and then runs for one step in the wakes that reach it. If
+// it's stopped for service, it only watches for storms. Returns the marker that it releases.
 pub fn Turbine.step(edit self, free: Wind, hits: [Hit]) -> Marker {
   proved require @can_step(free, hits)
 
   claim @kept_its_yaw_rate(old self)
   claim @followed_its_command(old self, free)
+  claim @kept_its_crew_safe(old self)
   claim @kept_the_storm_rules(old self)
   claim @felt(free, hits)
   claim @kept_to_its_curve(free)
@@ -260,7 +294,10 @@ pub fn Turbine.step(edit self, free: Wind, hits: [Hit]) -> Marker {
   claim identical(result, @marker())
 
   upwind = yaw.bearing(yaw.millidegrees(free.direction))
-  @heading = yaw.turned(@heading, yaw.bearing(upwind + @offset), @yaw_limit)
+  if not @is_stopped_for_service {
+    @heading = yaw.turned(@heading, yaw.bearing(upwind + @offset), @yaw_limit)
+  }
+
   misalignment = yaw.degrees(yaw.turn_between(upwind, @heading))
 
   wind = inflow.waked(free, hits)
@@ -268,7 +305,9 @@ pub fn Turbine.step(edit self, free: Wind, hits: [Hit]) -> Marker {
 
   possible = @model.power(free.speed)
   var power: Watts = 0, unwaked_power: Watts = 0, thrust = 0.0, kept = 1.0, losses = Losses {}
-  if @watch.is_stopped {
+  if @is_stopped_for_service {
+    losses.service = possible
+  } else if @watch.is_stopped {
     losses.storm = possible
   } else {
     unlimited = @model.misaligned_power(wind.speed, misalignment)
@@ -294,9 +333,11 @@ pub fn Turbine.step(edit self, free: Wind, hits: [Hit]) -> Marker {
     power,
     wake_loss: unwaked_power - power,
     possible,
+    service_loss: losses.service,
     storm_loss: losses.storm,
     limit_loss: losses.limit,
     misalignment_loss: losses.misalignment,
+    is_stopped_for_service: @is_stopped_for_service,
   }
 
   @account.record(power, @reading.wake_loss, hits, @watch.step_seconds, losses)

@@ -57,6 +57,8 @@ fn sometimes_hold(edit farm: Farm, edit rng: Rng, turbines: Size) {
     0 => farm.limit_power(turbine, extreme(edit rng, :power_limit))
     1 => farm.limit_power(turbine, 1.0)  // This leaves the faintest wake.
     2..=6 => farm.lift_limit(turbine)
+    7 => farm.stop_for_service(turbine)
+    8..=12 => farm.release_from_service(turbine)
     else => {}
   }
 }

@@ -24,7 +24,7 @@ data Wake { squared_deficit: F64 = 0.0, turbulence: F64 = 0.0 }
 type Plain { scenario: Scenario, puffs: List<List<Puff>>, holds: List<Hold> }
 
 // What a turbine has been told.
-data Hold { limit: F64 = F64.infinity() }
+data Hold { limit: F64 = F64.infinity(), has_crew: Bool = false }
 
 fn Plain.obey(edit self, command: Command) {
   edit hold = @holds[command.turbine]
@@ -32,6 +32,8 @@ fn Plain.obey(edit self, command: Command) {
     :steer(_) => {}
     :limit(watts) => hold.limit = watts.floor()
     :lift => hold.limit = F64.infinity()
+    :stop => hold.has_crew = true
+    :release => hold.has_crew = false
   }
 }
 
@@ -113,13 +115,18 @@ fn plain_power(model: Model, speed: F64, reading: Reading) -> F64 {
 }
 
 fn Plain.power(self, turbine: Int, speed: F64, reading: Reading) -> F64 {
-  min(plain_power(@model(turbine), speed, reading), @holds[turbine].limit)
+  hold = @holds[turbine]
+  if hold.has_crew {
+    0.0
+  } else {
+    min(plain_power(@model(turbine), speed, reading), hold.limit)
+  }
 }
 
 // What a turbine's thrust is multiplied by because it's held.
 fn Plain.scale(self, turbine: Int, reading: Reading) -> F64 {
   hold = @holds[turbine]
-  if hold.limit == 0.0 { return 0.0 }
+  if hold.has_crew or hold.limit == 0.0 { return 0.0 }
   otherwise = plain_power(@model(turbine), reading.wind_speed, reading).round()
   min(hold.limit / otherwise, 1.0)
 }
@@ -127,8 +134,10 @@ fn Plain.scale(self, turbine: Int, reading: Reading) -> F64 {
 fn Plain.expect_losses(self, turbine: Int, reading: Reading, wind: Wind) {
   possible = interpolate(@model(turbine).curve, wind.speed, point => point.power)
   hold = @holds[turbine]
-  var storm = 0.0, limit = 0.0, misalignment = 0.0
-  if reading.is_stopped {
+  var service = 0.0, storm = 0.0, limit = 0.0, misalignment = 0.0
+  if hold.has_crew {
+    service = possible
+  } else if reading.is_stopped {
     storm = possible
   } else {
     limit = max(possible - hold.limit, 0.0)
@@ -137,6 +146,7 @@ fn Plain.expect_losses(self, turbine: Int, reading: Reading, wind: Wind) {
 
   expect F64(reading.power) <= hold.limit
   expect F64(reading.possible).is_near(possible, 1.0)
+  expect F64(reading.service_loss).is_near(service, 1.0)
   expect F64(reading.storm_loss).is_near(storm, 1.0)
   expect F64(reading.limit_loss).is_near(limit, 1.0)
   expect F64(reading.misalignment_loss).is_near(misalignment, 1.0)

@@ -60,14 +60,14 @@ fn widest(path: F64, turbulence: F64) -> F64 {
   4.0 * deviation.hypot(43.0) + 7.0 * path / deviation
 }
 
-type Change = steered | limited | stops_sooner | other_model | starts_facing_away
+type Change = steered | limited | serviced | stops_sooner | other_model | starts_facing_away
 
 // Returns the scenario's farm, but for one change at one turbine.
 fn changed_farm(take scenario: Scenario, turbine: Size, change: Change) -> Farm {
   edit site = scenario.sites[turbine]
   var model = scenario.models[site.model]
   match change {
-    :steered | :limited => {}
+    :steered | :limited | :serviced => {}
     :stops_sooner => {
       model.storm = StormLimits { stop_speed: 5.5, restart_speed: 4.0, calm_seconds: 20 }
     }
@@ -80,6 +80,7 @@ fn changed_farm(take scenario: Scenario, turbine: Size, change: Change) -> Farm 
   var farm = scenario.farm()
   if change is :steered { farm.steer(turbine, 35.0) }
   if change is :limited { farm.limit_power(turbine, 200e3) }
+  if change is :serviced { farm.stop_for_service(turbine) }
   farm
 }
 

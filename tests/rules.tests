@@ -13,7 +13,7 @@ test "a command changes nothing elsewhere until the air has had time to get ther
   for input in scenario.inputs[..50] { apply(edit farm, input) }
 
   var trial = farm.fork(), drifted = 0.0
-  give(edit trial, commanded, each(Order.steer(70.0), :limit(200e3), :lift))
+  give(edit trial, commanded, each(Order.steer(70.0), :limit(200e3), :lift, :stop, :release))
   expect trial.readings() == farm.readings()
   expect trial.statement(commanded) == farm.statement(commanded)
   for input in scenario.inputs[50..] {
@@ -57,15 +57,20 @@ test "readings and statements account for all that was possible, and agree on ho
   scenario = Scenario(seed)
   count = scenario.sites.size
   seconds = scenario.settings.step_seconds
-  var farm = scenario.farm(), possible = List.filled(count, 0), joules = List.filled(count, [0; 3])
+  var farm = scenario.farm(), possible = List.filled(count, 0), joules = List.filled(count, [0; 4])
   for input in scenario.inputs {
     apply(edit farm, input)
     for turbine, reading in farm.readings() {
-      watts = [reading.storm_loss, reading.limit_loss, reading.misalignment_loss]
+      watts = [
+        reading.service_loss,
+        reading.storm_loss,
+        reading.limit_loss,
+        reading.misalignment_loss,
+      ]
       expect reading.power + reading.wake_loss + watts.sum() == reading.possible
 
       total = farm.statement(turbine)
-      watt_hours = [total.storm_loss, total.limit_loss, total.misalignment_loss]
+      watt_hours = [total.service_loss, total.storm_loss, total.limit_loss, total.misalignment_loss]
       expect total.produced + total.wake_loss + watt_hours.sum() == total.possible
 
       possible[turbine] += reading.possible * seconds
@@ -98,6 +103,25 @@ test "no turbine turns too fast, runs in a storm, or restarts early" (seed: Int)
         and step * seconds - last_rough_end[turbine] < model.storm.calm_seconds
       expect reading.is_stopped == (reading.wind_speed > model.storm.stop_speed or is_waiting)
       expect not reading.is_stopped or reading.power == 0
+    }
+  }
+}
+
+test "no turbine makes power or turns between a service stop and its release" (seed: Int) {
+  scenario = Scenario(seed)
+  var farm = scenario.farm(), has_crew = List.filled(scenario.sites.size, false)
+  for input in scenario.inputs {
+    for command in input.commands {
+      if command.order is :stop | :release { has_crew[command.turbine] = command.order is :stop }
+    }
+
+    before = farm.readings()
+    apply(edit farm, input)
+    for turbine, reading in farm.readings() {
+      expect reading.is_stopped_for_service == has_crew[turbine]
+      if has_crew[turbine] {
+        expect reading.power == 0 and reading.heading == before[turbine].heading
+      }
     }
   }
 }

@@ -9,7 +9,7 @@ import /farm/storm { StormLimits }
 import /farm/wind { Wind }
 import /wakes { Farm }
 
-pub type Order = steer(F64) | limit(F64) | lift
+pub type Order = steer(F64) | limit(F64) | lift | stop | release
 
 pub data Command { turbine: Int, order: Order }
 
@@ -69,6 +69,8 @@ pub fn give(edit farm: Farm, turbine: Int, order: Order) {
     :steer(offset) => farm.steer(turbine, offset)
     :limit(watts) => farm.limit_power(turbine, watts)
     :lift => farm.lift_limit(turbine)
+    :stop => farm.stop_for_service(turbine)
+    :release => farm.release_from_service(turbine)
   }
 }
 
@@ -104,6 +106,8 @@ fn orders(edit rng: Rng) -> List<Order> {
     0 => all.push(:limit(0.0))
     1..=3 => all.push(:limit(between(edit rng, 0.0, 4e6)))
     4..=13 => all.push(:lift)
+    14..=15 => all.push(:stop)
+    16..=30 => all.push(:release)
     else => {}
   }
 
