@@ -119,6 +119,7 @@ static void a_century_at_the_highest_power_fits_and_no_more_is_taken(void) {
   const int64_t lost = ((minutes - 2) * 1000000000 + 30) / 60;
   wakes_StatementOrProblem behind = wakes_Farm_statement(&made.ok, 1);
   EXPECT(behind.kind == wakes_StatementOrProblem_ok && behind.ok.wake_loss == lost);
+  EXPECT(behind.ok.possible == minutes / 60 * 1000000000);
   wakes_drop_Statement(&behind.ok);
   wakes_drop_Farm(&made.ok);
 }
@@ -210,6 +211,199 @@ static void a_broken_anemometer_does_not_end_the_process(void) {
   wakes_drop_Farm(&farm);
 }
 
+static void run(wakes_Farm *farm, wakes_Wind wind, int steps) {
+  for (int step = 0; step < steps; step++) must(wakes_Farm_step(farm, &wind));
+}
+
+// This farm and the next take steps of 10 s.
+static wakes_Farm lone_turbine(void) {
+  wakes_Settings settings = {.step_seconds = 10, .wake_seconds = 1800, .drift_ratio = 0.85};
+  wakes_FarmOrProblem made =
+    wakes_Farm_new((wakes_ModelSlice){&sample_model, 1}, (wakes_SiteSlice){row, 1}, &settings);
+  EXPECT(made.kind == wakes_FarmOrProblem_ok);
+  return made.ok;
+}
+
+static wakes_Farm waked_pair(void) {
+  wakes_FarmOrProblem made = pair_of(840, 0, 10, 1800);
+  EXPECT(made.kind == wakes_FarmOrProblem_ok);
+  run(&made.ok, westerly, 30);
+  EXPECT(reading_of(&made.ok, 1).power == 776113);
+  return made.ok;
+}
+
+// It checks that the figures add up, so a test needn't name the losses that are 0.
+static wakes_Statement statement_of(const wakes_Farm *farm, int64_t turbine) {
+  wakes_StatementOrProblem result = wakes_Farm_statement(farm, turbine);
+  EXPECT(result.kind == wakes_StatementOrProblem_ok);
+  wakes_Statement s = result.ok;
+  EXPECT(s.service_loss >= 0 && s.storm_loss >= 0 && s.limit_loss >= 0 && s.misalignment_loss >= 0);
+  EXPECT(s.produced + s.wake_loss + s.service_loss + s.storm_loss + s.limit_loss + s.misalignment_loss
+         == s.possible);
+  return s;
+}
+
+static wakes_Statement next_hour(wakes_Farm *farm, int64_t turbine) {
+  wakes_Farm_reset_accounts(farm);
+  run(farm, westerly, 360);
+  wakes_Statement hour = statement_of(farm, turbine);
+  EXPECT(hour.possible == 1650000);
+  return hour;
+}
+
+static void a_hold_is_felt_behind_once_its_wake_arrives(void) {
+  const struct { bool is_service; double limit; int64_t first, second; } cases[] = {
+    {.limit = 825000.9, .first = 825000, .second = 1128314},
+    {.limit = 0, .first = 0, .second = 1650000},
+    {.is_service = true, .first = 0, .second = 1650000},
+  };
+  for (size_t i = 0; i < COUNT(cases); i++) {
+    wakes_Farm farm = waked_pair();
+    must(cases[i].is_service ? wakes_Farm_stop_for_service(&farm, 0)
+                             : wakes_Farm_limit_power(&farm, 0, cases[i].limit));
+    EXPECT(reading_of(&farm, 0).power == 1650000 && !reading_of(&farm, 0).is_stopped_for_service);
+    for (int step = 1; step <= 30; step++) {
+      run(&farm, westerly, 1);
+      wakes_Reading first = reading_of(&farm, 0), second = reading_of(&farm, 1);
+      EXPECT(first.power == cases[i].first);
+      EXPECT((cases[i].is_service ? first.service_loss : first.limit_loss) == 1650000 - first.power);
+      EXPECT(second.power == (step < 14 ? 776113 : cases[i].second));
+      EXPECT(second.wake_loss == 1650000 - second.power);
+    }
+    wakes_drop_Farm(&farm);
+  }
+}
+
+static void wake_loss_is_measured_under_the_limit(void) {
+  wakes_Farm farm = waked_pair();
+  must(wakes_Farm_limit_power(&farm, 1, 1000000));
+  wakes_Statement hour = next_hour(&farm, 1);
+  EXPECT(hour.produced == 776113 && hour.limit_loss == 650000 && hour.wake_loss == 223887);
+  EXPECT(hour.shares.size == 1);
+  EXPECT(hour.shares.data[0].source == 0 && hour.shares.data[0].watt_hours == 223887);
+  wakes_drop_Statement(&hour);
+
+  must(wakes_Farm_limit_power(&farm, 1, 500000));
+  hour = next_hour(&farm, 1);
+  EXPECT(hour.produced == 500000 && hour.limit_loss == 1150000 && hour.shares.size == 0);
+  wakes_drop_Statement(&hour);
+  wakes_drop_Farm(&farm);
+}
+
+static void misalignment_loss_is_measured_under_the_limit(void) {
+  const struct { double limit; int64_t produced, limit_loss, misalignment_loss; } cases[] = {
+    {INFINITY, 1481787, 0, 168213}, {1600000, 1481787, 50000, 118213}, {1000000, 1000000, 650000, 0},
+  };
+  for (size_t i = 0; i < COUNT(cases); i++) {
+    wakes_Farm farm = lone_turbine();
+    must(wakes_Farm_steer(&farm, 0, 20));
+    if (isfinite(cases[i].limit)) must(wakes_Farm_limit_power(&farm, 0, cases[i].limit));
+    run(&farm, westerly, 30);
+    wakes_Statement hour = next_hour(&farm, 0);
+    EXPECT(hour.produced == cases[i].produced && hour.limit_loss == cases[i].limit_loss);
+    EXPECT(hour.misalignment_loss == cases[i].misalignment_loss);
+    wakes_drop_Statement(&hour);
+    wakes_drop_Farm(&farm);
+  }
+}
+
+static void commands_during_service_apply_after_it(void) {
+  const wakes_Wind veered = {8, 290, 0.06};
+  wakes_Farm farm = lone_turbine();
+  must(wakes_Farm_stop_for_service(&farm, 0));
+  must(wakes_Farm_steer(&farm, 0, 10));
+  must(wakes_Farm_limit_power(&farm, 0, 1000000));
+  run(&farm, veered, 360);
+  wakes_Reading reading = reading_of(&farm, 0);
+  EXPECT(reading.heading == 270 && reading.is_stopped_for_service && !reading.is_stopped);
+  wakes_Statement hour = statement_of(&farm, 0);
+  EXPECT(hour.service_loss == 1650000 && hour.possible == 1650000);
+  wakes_drop_Statement(&hour);
+
+  must(wakes_Farm_release_from_service(&farm, 0));
+  for (int step = 1; step <= 10; step++) {
+    run(&farm, veered, 1);
+    reading = reading_of(&farm, 0);
+    EXPECT(reading.heading == 270 + 3 * step && !reading.is_stopped_for_service);
+    EXPECT(reading.power == 1000000 && reading.limit_loss == 650000 && reading.misalignment_loss == 0);
+  }
+  wakes_drop_Farm(&farm);
+}
+
+static void service_does_not_move_a_restart(void) {
+  for (int begins_early = 0; begins_early <= 1; begins_early++) {
+    wakes_Farm farm = lone_turbine();
+    if (begins_early) must(wakes_Farm_stop_for_service(&farm, 0));
+    run(&farm, (wakes_Wind){26, 270, 0.06}, 18);
+    must(wakes_Farm_stop_for_service(&farm, 0));
+    for (int step = 1; step <= 66; step++) {
+      run(&farm, westerly, 1);
+      EXPECT((reading_of(&farm, 0).power > 0) == (step >= 61));
+      if (step == 18) must(wakes_Farm_release_from_service(&farm, 0));
+    }
+
+    wakes_Statement total = statement_of(&farm, 0);
+    EXPECT(total.possible == 552500 && total.produced == 27500);
+    EXPECT(total.service_loss == (begins_early ? 332500 : 82500));
+    EXPECT(total.storm_loss == (begins_early ? 192500 : 442500));
+    wakes_drop_Statement(&total);
+    wakes_drop_Farm(&farm);
+  }
+}
+
+static void losses_are_rounded_so_that_they_add_up(void) {
+  const wakes_Wind light = {7, 270, 0.06};
+  wakes_Farm farm = lone_turbine();
+  must(wakes_Farm_stop_for_service(&farm, 0));
+  run(&farm, light, 1);
+  must(wakes_Farm_release_from_service(&farm, 0));
+  must(wakes_Farm_limit_power(&farm, 0, 0));
+  run(&farm, light, 1);
+  must(wakes_Farm_lift_limit(&farm, 0));
+  run(&farm, light, 1);
+  run(&farm, (wakes_Wind){7, 90, 0.06}, 1);
+
+  wakes_Statement total = statement_of(&farm, 0);
+  EXPECT(total.produced == 3056 && total.wake_loss == 0 && total.storm_loss == 0);
+  const int64_t losses[] = {total.service_loss, total.limit_loss, total.misalignment_loss};
+  for (size_t i = 0; i < COUNT(losses); i++) EXPECT(losses[i] == 3055 || losses[i] == 3056);
+  EXPECT(total.possible == 12222 || total.possible == 12223);
+  wakes_drop_Statement(&total);
+  wakes_drop_Farm(&farm);
+}
+
+static bool fails_with(wakes_NothingOrProblem result, const char *expected) {
+  return result.kind == wakes_NothingOrProblem_failed && says(result.failed, expected);
+}
+
+static void a_bad_limit_or_an_unknown_turbine_is_refused(void) {
+  wakes_Farm farm = waked_pair();
+  must(wakes_Farm_limit_power(&farm, 0, 1000000));
+  const char *out_of_range = "power_limit must be from 0 to 1000000000";
+  EXPECT(fails_with(wakes_Farm_limit_power(&farm, 0, -1), out_of_range));
+  EXPECT(fails_with(wakes_Farm_limit_power(&farm, 0, 1000000001), out_of_range));
+  EXPECT(fails_with(wakes_Farm_limit_power(&farm, 0, NAN), out_of_range));
+  EXPECT(fails_with(wakes_Farm_limit_power(&farm, 2, 0), "there's no turbine 2"));
+  EXPECT(fails_with(wakes_Farm_lift_limit(&farm, 2), "there's no turbine 2"));
+  EXPECT(fails_with(wakes_Farm_stop_for_service(&farm, 2), "there's no turbine 2"));
+  EXPECT(fails_with(wakes_Farm_release_from_service(&farm, 2), "there's no turbine 2"));
+  run(&farm, westerly, 1);
+  EXPECT(reading_of(&farm, 0).power == 1000000);
+  wakes_drop_Farm(&farm);
+}
+
+static void a_release_in_a_fork_leaves_the_original_stopped(void) {
+  wakes_Farm farm = waked_pair(), fork;
+  must(wakes_Farm_stop_for_service(&farm, 0));
+  wakes_Farm_fork(&farm, &fork);
+  must(wakes_Farm_release_from_service(&fork, 0));
+  run(&farm, westerly, 1);
+  run(&fork, westerly, 1);
+  EXPECT(reading_of(&fork, 0).power == 1650000 && reading_of(&farm, 0).power == 0);
+  wakes_drop_Farm(&fork);
+  wakes_drop_Farm(&farm);
+}
+
 int main(void) {
   a_turbine_follows_its_curve();
   a_wake_takes_time_to_arrive();
@@ -221,5 +415,13 @@ int main(void) {
   a_step_is_from_a_second_to_a_minute();
   a_bad_layout_is_refused();
   a_broken_anemometer_does_not_end_the_process();
+  a_hold_is_felt_behind_once_its_wake_arrives();
+  wake_loss_is_measured_under_the_limit();
+  misalignment_loss_is_measured_under_the_limit();
+  commands_during_service_apply_after_it();
+  service_does_not_move_a_restart();
+  losses_are_rounded_so_that_they_add_up();
+  a_bad_limit_or_an_unknown_turbine_is_refused();
+  a_release_in_a_fork_leaves_the_original_stopped();
   puts("The C tests passed.");
 }
