@@ -40,21 +40,29 @@ static void print_power_change(int minute, const wakes_Farm *straight, const wak
   wakes_drop_ReadingList(&after);
 }
 
-// Prints each turbine's statement, and returns the farm's energy in watt-hours.
-static int64_t print_statements(const char *title, const wakes_Farm *farm) {
+// The whole farm's figures, in watt-hours.
+typedef struct { int64_t produced, wake_loss, misalignment_loss; } Totals;
+
+// Prints each turbine's statement, and adds them up. Nothing here is stopped or limited, so those
+// losses are 0.
+static Totals print_statements(const char *title, const wakes_Farm *farm) {
   printf("\n%s\n", title);
-  int64_t total = 0;
+  Totals total = {0};
   for (size_t i = 0; i < COUNT(row); i++) {
     wakes_StatementOrProblem result = wakes_Farm_statement(farm, (int64_t)i);
     if (result.kind == wakes_StatementOrProblem_failed) stop_at(result.failed);
 
-    printf("  T%zu made %7" PRId64 " Wh and lost %6" PRId64, i, result.ok.produced, result.ok.wake_loss);
+    printf("  T%zu made %6" PRId64 " of %6" PRId64 " Wh,", i, result.ok.produced, result.ok.possible);
+    printf(" and lost %6" PRId64 " to misalignment and %6" PRId64 " to wakes",
+           result.ok.misalignment_loss, result.ok.wake_loss);
     for (size_t k = 0; k < result.ok.shares.size; k++) {
       wakes_Share share = result.ok.shares.data[k];
       printf("%s %" PRId64 " to T%" PRId64, k ? "," : ":", share.watt_hours, share.source);
     }
     printf("\n");
-    total += result.ok.produced;
+    total.produced += result.ok.produced;
+    total.wake_loss += result.ok.wake_loss;
+    total.misalignment_loss += result.ok.misalignment_loss;
     wakes_drop_Statement(&result.ok);
   }
   return total;
@@ -85,10 +93,13 @@ int main(int argc, char **argv) {
     if (minute < 6) print_power_change(minute + 1, &straight, &steered);
   }
 
-  int64_t without = print_statements("Half an hour facing the wind", &straight);
-  int64_t with = print_statements("Half an hour with T0 turned", &steered);
-  printf("\nSteering %s: %+" PRId64 " Wh (%+.1f%%).\n", with > without ? "helps" : "doesn't help",
-         with - without, 100.0 * (double)(with - without) / (double)without);
+  Totals without = print_statements("Half an hour facing the wind", &straight);
+  Totals with = print_statements("Half an hour with T0 turned", &steered);
+  printf("\nSteering cost %" PRId64 " Wh in misalignment, and changed the wake loss by %+" PRId64 " Wh.\n",
+         with.misalignment_loss - without.misalignment_loss, with.wake_loss - without.wake_loss);
+  int64_t gain = with.produced - without.produced;
+  printf("Steering %s: %+" PRId64 " Wh (%+.1f%%).\n", gain > 0 ? "helps" : "doesn't help", gain,
+         100.0 * (double)gain / (double)without.produced);
 
   wakes_drop_Farm(&straight);
   wakes_drop_Farm(&steered);

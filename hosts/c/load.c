@@ -53,6 +53,12 @@ int main(int argc, char **argv) {
       fprintf(stderr, "Turbine %d's shares don't add up.\n", i);
       return 1;
     }
+    int64_t own_losses =
+      result.ok.service_loss + result.ok.storm_loss + result.ok.limit_loss + result.ok.misalignment_loss;
+    if (result.ok.produced + result.ok.wake_loss + own_losses != result.ok.possible) {
+      fprintf(stderr, "Turbine %d's energy and losses don't add up to its possible.\n", i);
+      return 1;
+    }
     produced += result.ok.produced;
     lost += result.ok.wake_loss;
     wakes_drop_Statement(&result.ok);
