@@ -258,7 +258,7 @@ pub fn Turbine.limit_power(edit self, limit: F64) {
 
   claim @was_only_limited(old self, limit)
 
-  @power_limit = limit.floor().to_int(0, max_watts) else panic("the limit was validated")
+  @power_limit = limit.to_int(0, max_watts) else panic("the limit was validated")
 }
 
 pub fn Turbine.lift_limit(edit self) { @power_limit = no_limit }
