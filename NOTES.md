@@ -1,7 +1,11 @@
 # Notes
 
 ## Open questions about the spec
-None.
+- **Should a slight limit ever be able to hurt the turbine behind?** A held turbine is meant to leave
+  a weaker wake, and its thrust is scaled as asked. But less thrust also starts a wake narrower, so
+  near the cap of 0.9 it can be deeper a few diameters behind. If the demo's turbine had a thrust of
+  0.9 at 8 m/s, holding it to 92% of its power would cost a neighbor 420 m behind 9.7%. That wasn't
+  seen at its real 0.8. It's left so, since other wake formulas would change today's figures.
 
 ## Rules that must always hold
 1. A change at one turbine affects another only after its wake has traveled there. That goes for a

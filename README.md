@@ -1,5 +1,5 @@
 # Wakes across a wind farm
-A library for a control program in C, which tests whether turning one rotor aside helps those behind it. You give it the layout, the power curves, the wind and steering commands. In each step, every turbine releases a wake marker, which drifts with the wind, widens and fades. You get back each turbine's power, and its wake loss attributed to the turbines that caused it. Choosing the commands is up to you.
+A library for a control program in C, which tests whether turning one rotor aside helps those behind it. You give it the layout, the power curves, the wind, and commands to steer a turbine, limit its power or stop it for service. In each step, every turbine releases a wake marker, which drifts with the wind, widens and fades. You get back each turbine's power and where the rest went, with its wake loss attributed to the turbines that caused it. Choosing the commands is up to you.
 
 ## Try it
 ```sh
@@ -16,10 +16,11 @@ minute        T0        T1        T2
      3      -195      +383        +0
 ...
 Half an hour with T0 turned
-  T0 made  862661 Wh and lost      0
-  T1 made  623553 Wh and lost 340822: 340822 to T0
-  T2 made  525766 Wh and lost 438609: 76956 to T0, 361653 to T1
+  T0 made 862661 of 964375 Wh, and lost 101714 to misalignment and      0 to wakes
+  T1 made 623553 of 964375 Wh, and lost      0 to misalignment and 340822 to wakes: 340822 to T0
+  T2 made 525766 of 964375 Wh, and lost      0 to misalignment and 438609 to wakes: 76956 to T0, 361653 to T1
 
+Steering cost 101714 Wh in misalignment, and changed the wake loss by -139185 Wh.
 Steering helps: +37471 Wh (+1.9%).
 ```
 Start your own program from hosts/c/demo.c, and from hosts/c/sample.h, which describes a turbine. To ship the library, build it with `release` in place of `build`.
@@ -31,9 +32,13 @@ dist/c/wakes.h documents each call and field.
 |-|-|-|
 | `wakes_Farm_new` | Makes a farm from models, sites and settings, with no wakes in the air yet | `wakes_drop_Farm` |
 | `wakes_Farm_steer` | Tells a turbine to hold an offset from the wind | |
+| `wakes_Farm_limit_power` | Gives a turbine a limit in watts, or replaces it | |
+| `wakes_Farm_lift_limit` | Lifts that limit | |
+| `wakes_Farm_stop_for_service` | Stops a turbine for service | |
+| `wakes_Farm_release_from_service` | Ends that stop | |
 | `wakes_Farm_step` | Runs one step in the given wind | |
-| `wakes_Farm_readings` | Gives each turbine's wind, heading, storm state, power and wake loss in that step | `wakes_drop_ReadingList` |
-| `wakes_Farm_statement` | Gives one turbine's energy, its wake loss and who caused that, in watt-hours | `wakes_drop_Statement` |
+| `wakes_Farm_readings` | Gives each turbine's wind, heading, storm and service stops, power, possible power and losses in that step | `wakes_drop_ReadingList` |
+| `wakes_Farm_statement` | Gives one turbine's energy, possible energy and losses, and who caused its wake loss, in watt-hours | `wakes_drop_Statement` |
 | `wakes_Farm_reset_accounts` | Starts the statements again from zero | |
 | `wakes_Farm_fork` | Copies a farm, so that you can try a command on the copy | `wakes_drop_Farm` |
 | `wakes_Problem_message` | Says why a call was refused | `wakes_drop_Text` |
@@ -41,6 +46,27 @@ dist/c/wakes.h documents each call and field.
 Units are meters, seconds, watts and degrees. **Angles are clockwise from above,** as on a compass, so a positive offset sends the wake to the left, looking downwind. Some other wake tools use the opposite sign. A bad number, such as a NaN, is refused with a `wakes_Problem`, and farm/problem.stet has the ranges. Forks can run on separate threads, but nothing else may use a farm during a call that changes it.
 
 With 100 turbines and one-second steps, a step takes about 0.09 ms, so a day takes 8 seconds, and a fork takes 3 ms. A step's time grows with the square of the number of turbines, to tens of milliseconds at the limit of 2,000. That many turbines take 1.2 GB with the longest `wake_seconds` in one-second steps, and each fork takes as much again. Each turbine also keeps its own copy of its power curve.
+
+## Power limits and service stops
+**A limit** is from 0 to 1,000,000,000 W, and is rounded down to whole watts. The turbine makes the lesser of its limit and what it would otherwise make, and still follows the wind. Its wake's thrust, after the cap of 0.9, is multiplied by its power divided by what it would otherwise make. A limit of 0 always leaves no wake, and any other limit that takes no power away leaves the wake as it is.
+
+**A turbine that's stopped for service** makes no power and no wake, and doesn't turn at all. It still accepts offsets and limits, which apply once it's released. It then turns from where it stood, at its yaw rate. Storms and calms are still judged at its rotor, so service neither shortens nor lengthens a calm period, and it runs only when neither holds it. In a reading, `is_stopped_for_service` means service alone, and `is_stopped` a storm alone.
+
+A new farm has no limits and no service stops. These commands take full effect in the next step, and change no reading, statement or wake in the air. Repeating one, or lifting what isn't there, is accepted and changes nothing. A fork keeps limits and service stops, and so does resetting the accounts.
+
+## Where the energy went
+Readings have these figures in watts, and statements in watt-hours. **What was produced and the five losses add up exactly to `possible`.**
+
+| Figure | What it is |
+|-|-|
+| `possible` | What the curve gives for the free wind, facing it, whatever the stop speed |
+| `service_loss` | All of the possible while the turbine is stopped for service, even in a storm |
+| `storm_loss` | Otherwise, all of the possible while a storm holds it |
+| `limit_loss` | Otherwise, whatever of the possible is above its limit |
+| `misalignment_loss` | What its heading would then still cost it, in the free wind and under that limit, whether it's steered or just lags the wind |
+| `wake_loss` | How much more it would make in the free wind, with the same heading, limit and stops. So a turbine that reaches its limit either way blames nobody |
+
+Only the wake loss can be negative. In a statement, the energy produced and the wake loss are rounded to the nearest watt-hour. Each other loss is its exact total rounded up or down, and the possible is within 1 Wh of its own.
 
 ## Choosing a step
 `step_seconds` is from 1 to 60, and `wakes_Farm_new` refuses anything else. **To run a ten-minute record, hold its wind for 60 steps of 10 s.**
@@ -56,23 +82,27 @@ A marker is a slice of a Gaussian wake. It widens faster in turbulent air, inclu
 These hold for the exported calls, on every input. The claims are in wakes.stet and delay.stet.
 
 **Wakes**
-- A change at one turbine affects another only after its wake has traveled there. Take two farms with the same sites, rotors and settings, which have had the same winds. A turbine that's the same in both stays the same, step after step, until a marker that differs reaches it.
+- A change at one turbine affects another only after its wake has traveled there. Take two farms with the same sites, rotors and settings, which have had the same winds. A turbine that's the same in both stays the same, step after step, until a marker that differs reaches it. That covers limits and service stops.
 - A marker reaches a rotor only if it has drifted as far as the two sites are apart, and the rotor is downwind (farm/reach.stet). A rotor's wind is slowed by all the wakes that have reached it, at most one from each other turbine, and by nothing else. How wide and how deep a wake is when it gets there is only tested, so whether it misses a rotor that's off to one side is too.
-- In a step, each turbine releases one marker, made from its own model and reading. Every marker moves downwind by the wind's speed times the drift ratio and the step's length. It's otherwise unchanged, and is only dropped once it's older than `wake_seconds`, rounded up to whole steps.
+- In a step, each turbine releases one marker, made from its own model, limit and reading. It's made with no thrust if the turbine is stopped, and otherwise with the fraction that its limit leaves. What those do to the wake is only tested. Every marker moves downwind by the wind's speed times the drift ratio and the step's length. It's otherwise unchanged, and is only dropped once it's older than `wake_seconds`, rounded up to whole steps.
 
 **Accounts**
-- A statement's shares add up exactly to its wake loss. Its totals are what the readings add up to, to the nearest watt-hour.
+- In every reading and statement, what was produced and the five losses add up exactly to the possible, and no loss but the wake loss is negative.
+- A reading's possible and losses are as the table above says, given what the turbine would make in each wind and at each heading. Working that out from the curve is only tested.
+- A statement's shares add up exactly to its wake loss. Its figures are what the readings add up to: the energy produced and the wake loss to the nearest watt-hour, each other loss rounded up or down, and the possible to within 1 Wh.
 - A step's loss is charged only to the turbines whose wakes have reached that rotor, and to each in proportion to its wake's weight, to within a watt. Each share in a statement is within a watt-hour of what was charged, and none of a watt-hour or more is left out. That a wake's weight is the square of its deficit is only tested.
-- A turbine that no wake has reached has no wake loss in that step. No turbine makes more than its curve gives for its wind, or anything while it's 90 degrees or more off the wind. Reading the curve, and the size of a power or a loss otherwise, are only tested.
+- A turbine that no wake has reached has no wake loss in that step. No turbine makes more than its curve gives for its wind, or anything while it's 90 degrees or more off the wind. Reading the curve, and what a smaller misalignment costs, are only tested.
 
 **Turbines**
-- A turbine stops when the wind in its reading is above its stop speed, and for no other reason, and makes no power while it's stopped. It restarts in the first calm step after that wind has been calm for the full period without a break, no sooner and no later.
-- In a step, a turbine turns toward the wind's direction plus its latest command, the short way, as far as its yaw rate allows and no further. Angles are rounded to the nearest 0.001 degrees, and that rate is rounded down to 0.001 degrees a second.
+- A storm stop begins when the wind in a turbine's reading is above its stop speed, and for no other reason, and the turbine makes no power while it lasts. It ends in the first calm step after that wind has been calm for the full period without a break, no sooner and no later, with or without service.
+- From a service stop until its release, a turbine makes no power and doesn't turn. Its reading says so in just those steps.
+- No turbine exceeds its limit. If neither service nor a storm holds it, it makes the lesser of its limit and what it would otherwise make.
+- In a step, a turbine that isn't stopped for service turns toward the wind's direction plus its latest offset, the short way, as far as its yaw rate allows and no further. Angles are rounded to the nearest 0.001 degrees, and that rate is rounded down to 0.001 degrees a second.
 
 **Calls**
 - No farm is made with a step longer than 60 s.
-- A new farm has nothing in the air. Each turbine has its own site's place, heading and model, and starts out running, with no offset and an empty account.
-- An accepted command sets that turbine's offset, and a reset empties the accounts. Neither changes anything else, in any turbine or in the air. A fork starts out identical to its original.
+- A new farm has nothing in the air. Each turbine has its own site's place, heading and model, and starts out running, with no offset, no limit and an empty account.
+- An accepted command sets that turbine's offset, limit or service stop, and a reset empties the accounts. Neither changes anything else, in any turbine or in the air. A fork starts out identical to its original.
 - A farm is made exactly when its settings, models and sites are valid, and no two sites are closer than the sum of their rotors' radii. A step or a command is refused only for a number that's out of range, or a century of full accounts, and then it changes nothing.
 - No input can make an index go out of range, a sum overflow or a contract fail. No call can panic, apart from the one check below.
 
@@ -80,4 +110,4 @@ These hold for the exported calls, on every input. The claims are in wakes.stet 
 A step checks that each wake's deficit is a number, and no more than the whole wind (`Hit.of`). That this never fails is only tested, on packed and scattered farms at the ends of every range, because the prover can't follow `exp`, `sin`, `cos` or `hypot`. A failure there, or running out of memory in any call, aborts the process unless the call is inside `wakes_TRY`. The proofs assume that C passes valid pointers and handles, and only a `wakes_Problem` that the library made.
 
 ## What's only tested
-The wake formulas are tested against worked values and a momentum balance, and for never getting stronger with distance or having a jump anywhere around a turbine. On random farms in changing weather, the winds, turbulence, powers and shares are compared with a plain version, and the rules in NOTES.md are tried from outside. tests/reach.tests follows the air by itself, and checks that steering, an early stop, another rotor or another heading is never felt or blamed upwind, off to one side or too soon. After sharp turns, it checks that a turbine is only blamed if the widest wake that it could make is within a step's drift of the rotor. The programs in hosts/c test the C interface, forks on several threads, and large farms.
+The wake formulas are tested against worked values and a momentum balance, and for never getting stronger with distance or having a jump anywhere around a turbine. On random farms in changing weather, with random offsets, limits and service stops, the winds, turbulence, powers, losses and shares are compared with a plain version, and the rules in NOTES.md are tried from outside. tests/reach.tests follows the air by itself, and checks that steering, a limit, a service stop, an early storm stop, another rotor or another heading is never felt or blamed upwind, off to one side or too soon. After sharp turns, it checks that a turbine is only blamed if the widest wake that it could make is within a step's drift of the rotor. The programs in hosts/c test the C interface, forks on several threads, and large farms.
