@@ -1,17 +1,13 @@
 # Notes
 
 ## Open questions about the spec
-- **Should a slight limit ever be able to hurt the turbine behind?** A held turbine is meant to leave
-  a weaker wake, and its thrust is scaled as asked. But less thrust also starts a wake narrower, so
-  near the cap of 0.9 it can be deeper a few diameters behind. If the demo's turbine had a thrust of
-  0.9 at 8 m/s, holding it to 92% of its power would cost a neighbor 420 m behind 9.7%. That wasn't
-  seen at its real 0.8. It's left so, since other wake formulas would change today's figures.
+None.
 
 ## Rules that must always hold
 1. A change at one turbine affects another only after its wake has traveled there. That goes for a
    power limit and a service stop too.
-2. The losses attributed to other turbines add up exactly to my turbine's wake loss, in whole
-   watt-hours.
+2. The losses attributed to turbines add up exactly to the wake loss of my turbine, or of my group,
+   in whole watt-hours.
 3. A turbine is never blamed for a loss unless its wake reached the rotor that lost.
 4. A turbine stopped by a storm makes no power, and restarts after the full calm period, no sooner
    and no later. Service doesn't change that period, but a turbine runs only when neither holds it.
@@ -25,6 +21,8 @@
 12. In every reading and statement, what was produced, the wake loss and the service, storm, limit and
     misalignment losses add up exactly to the possible. Those four are never negative.
 13. No turbine exceeds its limit, or produces or turns while it's stopped for service.
+14. A group of one gives exactly that turbine's own statement.
+15. The same turbines give the same statement, in any order and however often each is named.
 
 ## Other rules
 - Each step has one free wind for the whole farm, the same at every turbine and height, so a front
@@ -41,6 +39,8 @@
   1,000,000,000.5 is refused, and 0.9 is a limit of 0.
 - A limit scales a wake's thrust, after the cap of 0.9, by the power that's made over the power that
   would be without it. A limit of 0 leaves no wake, even if it takes no power away.
+- Less thrust also starts a wake narrower. So with a thrust near the cap of 0.9, a slight limit can
+  deepen the wake a few diameters behind, and cost the turbine there.
 - A turbine that's stopped for service accepts offsets and limits, which apply once it's released. Its
   reading still gives the wind at its rotor, and how far it faces from the wind.
 - A wake loss can be negative. If a power curve falls in high winds, slower air raises the power, and
@@ -72,4 +72,9 @@
   that wake is elsewhere. To get a period's own shares, reset the accounts at its start.
 - A statement's service, storm, limit and misalignment losses are each rounded up or down, so that its
   possible is within 1 Wh. So one may move by 1 Wh, either way, while nothing is added to it.
+- A group's statement is rounded once, from the group's exact totals, so it may differ from the sum of
+  its turbines' own statements. Asking for it changes nothing.
+- A group's share is what that turbine cost all of its members, less what it gained them. So a loss
+  and a gain that cancel leave no share, and a cost of under 1 Wh may leave none.
+- A group's list may be any length, and is refused only for an unknown turbine, the first in the list.
 - Two sites can't be closer than the sum of their rotors' radii.
