@@ -50,6 +50,8 @@ With 100 turbines and one-second steps, a step takes about 0.09 ms, so a day tak
 ## Power limits and service stops
 **A limit** is from 0 to 1,000,000,000 W, and is rounded down to whole watts. The turbine makes the lesser of its limit and what it would otherwise make, and still follows the wind. Its wake's thrust, after the cap of 0.9, is multiplied by its power divided by what it would otherwise make. A limit of 0 always leaves no wake, and any other limit that takes no power away leaves the wake as it is.
 
+**With a thrust near the cap of 0.9, a slight limit can deepen the wake, and so cost the turbine behind.** Less thrust usually weakens a wake, but it also starts it narrower. If the demo's turbine had a thrust of 0.9 at 8 m/s, holding it to 92% of its power would cost a neighbor 420 m behind 9.7%.
+
 **A turbine that's stopped for service** makes no power and no wake, and doesn't turn at all. It still accepts offsets and limits, which apply once it's released. It then turns from where it stood, at its yaw rate. Storms and calms are still judged at its rotor, so service neither shortens nor lengthens a calm period, and it runs only when neither holds it. In a reading, `is_stopped_for_service` means service alone, and `is_stopped` a storm alone.
 
 A new farm has no limits and no service stops. These commands take full effect in the next step, and change no reading, statement or wake in the air. Repeating one, or lifting what isn't there, is accepted and changes nothing. A fork keeps limits and service stops, and so does resetting the accounts.

@@ -93,8 +93,9 @@ export fn Farm.steer(edit self, turbine: Int, offset: F64) fails Problem {
 }
 
 // Holds a turbine to `power_limit` watts from the next step on, in place of any earlier limit. It's
-// from 0 to 1,000,000,000, and is rounded down. A turbine that's held back leaves a weaker wake,
-// and none at a limit of 0.
+// from 0 to 1,000,000,000, and is rounded down. A turbine that's held back usually leaves a weaker
+// wake, and none at a limit of 0. But with a thrust near the cap of 0.9, a slight limit can deepen
+// the wake, and so cost the turbine behind.
 export fn Farm.limit_power(edit self, turbine: Int, power_limit: F64) fails Problem {
   claim never panics
   claim succeeds == (0 <= turbine < @turbines.size and 0.0 <= power_limit <= 1e9)

@@ -317,6 +317,18 @@ test "a limit scales the thrust after it's capped" {
   expect speed < 3.0 and speed == twin.readings()[1].wind_speed
 }
 
+test "near the thrust cap, a slight limit can cost the turbine behind" {
+  (thrust, is_worse) = each((0.9, true), (0.8, false))
+  var model = five_megawatts()
+  model.curve[3].thrust = thrust  // This is at 8 m/s.
+  var free = Farm.new([model], [site_at(0.0, 0.0), site_at(420.0, 0.0)], steps_of(10))
+  var limited = copy free
+  limited.limit_power(0, 0.92 * 1700e3)
+  free.run(westerly(8.0), 10)
+  limited.run(westerly(8.0), 10)
+  expect (limited.readings()[1].power < free.readings()[1].power) == is_worse
+}
+
 test "a limit hides what a wake would gain above it, and that isn't limit loss" {
   var farm = farm_of(pair_of_sites())
   farm.limit_power(1, 3_800_100.0)
