@@ -5,13 +5,14 @@ must only panic explicitly
 
 part delay
 
-import ./farm/account { Statement }
+import ./farm/account
 import ./farm/inflow { Hit }
 import ./farm/layout { Layout, Site, are_valid, have_room }
 import ./farm/marker { Marker }
 import ./farm/model { Model }
 import ./farm/problem { Field, Problem }
 import ./farm/settings { Settings, StepSeconds }
+import ./farm/statement { Statement, Totals }
 import ./farm/trail { Trail }
 import ./farm/turbine { Reading, Turbine }
 import ./farm/wind { Wind }
@@ -227,14 +228,11 @@ export fn Farm.statement(self, turbine: Int) -> Statement fails Problem {
   }
 
   claim if succeeds {
-    spec books = @turbines[turbine].account
-    (result.produced * 3600 - books.produced).abs() <= 1800
-      and (result.wake_loss * 3600 - books.lost).abs() <= 1800
-      and books.is_listed_in(result.shares)
-      and books.is_explained_by(result)
+    spec books = [@turbines[turbine].account]
+    result.is_rounded_from(books) and result.lists_the_charges_of(books, @turbines.size)
   }
 
-  (@turbines.get(turbine) else fail :unknown_turbine(turbine)).account.statement()
+  Totals.of((@turbines.get(turbine) else fail :unknown_turbine(turbine)).account).statement()
 }
 
 // Starts every turbine's statement again from zero. The wakes in the air stay as they are.

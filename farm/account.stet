@@ -10,38 +10,8 @@ import ./problem { max_turbines }
 import ./settings { StepSeconds }
 import ./shares
 
-const joules_per_watt_hour = 3600
-
 // A century. At the highest power that a curve may have, an Int holds 292 years of joules.
 pub const max_seconds = 36_525 * 24 * 3600
-
-// The part of a turbine's wake loss that one other turbine caused.
-pub data Share { source: Int, watt_hours: Int }
-
-// A turbine's energy since the farm was made, or since its accounts were last reset.
-pub data Statement {
-  produced: Int,        // In watt-hours.
-  wake_loss: Int,       // In watt-hours.
-  shares: List<Share>,  // In the order of the sites, without zeros. They add up to wake_loss.
-  // The readings' figures of the same names, in watt-hours. Each loss is rounded up or down, and
-  // possible is within 1 Wh, so that produced, wake_loss and these losses add up to it exactly.
-  possible: Int,
-  service_loss: Int = 0,
-  storm_loss: Int = 0,
-  limit_loss: Int = 0,
-  misalignment_loss: Int = 0,
-}
-
-// Whether every possible watt-hour is accounted for, and only a wake is ever a gain.
-pub spec fn Statement.adds_up(self) -> Bool {
-  @produced + @wake_loss + @service_loss + @storm_loss + @limit_loss + @misalignment_loss
-      == @possible
-    and @possible >= 0
-    and @service_loss >= 0
-    and @storm_loss >= 0
-    and @limit_loss >= 0
-    and @misalignment_loss >= 0
-}
 
 // All of these are in joules.
 pub type Account {
@@ -159,67 +129,4 @@ pub fn Account.record(
 
     @lost_to[hits[at].source] += part * seconds
   }
-}
-
-// Whether the list has each turbine that was charged a watt-hour or more, once and to within one,
-// and none that wasn't charged.
-pub spec fn Account.is_listed_in(self, listed: [Share]) -> Bool {
-  every share in listed {
-    0 <= share.source < @lost_to.size
-      and @lost_to[share.source] != 0
-      and (share.watt_hours * 3600 - @lost_to[share.source]).abs() < 3600
-  }
-    and every at in 1..listed.size { listed[at - 1].source < listed[at].source }
-    and every source, joules in @lost_to {
-      joules.abs() < 3600 or listed.any(share => share.source == source)
-    }
-}
-
-// Whether each loss that no wake caused is its exact total rounded up or down, and the possible is
-// within a watt-hour of its own.
-pub spec fn Account.is_explained_by(self, statement: Statement) -> Bool {
-  (statement.possible * 3600 - @possible()).abs() <= 3600
-    and (statement.service_loss * 3600 - @losses.service).abs() < 3600
-    and (statement.storm_loss * 3600 - @losses.storm).abs() < 3600
-    and (statement.limit_loss * 3600 - @losses.limit).abs() < 3600
-    and (statement.misalignment_loss * 3600 - @losses.misalignment).abs() < 3600
-}
-
-pub fn Account.statement(self) -> Statement {
-  proved require @spans_at_most(max_seconds)
-
-  claim result.shares.sum(share => share.watt_hours) == result.wake_loss
-
-  // The totals are right to the nearest watt-hour, and each share to within one.
-  claim (result.produced * 3600 - @produced).abs() <= 1800
-  claim (result.wake_loss * 3600 - @lost).abs() <= 1800
-  claim @is_listed_in(result.shares)
-  claim result.adds_up() and @is_explained_by(result)
-
-  var listed = List<Share>()
-  for source, watt_hours in shares.rounded(@lost_to, joules_per_watt_hour) {
-    if watt_hours != 0 { listed.push(Share { source, watt_hours }) }
-  }
-
-  // These two may be a whole watt-hour off between them, so the rest are rounded the other way.
-  (produced, wake_loss) = (nearest_watt_hours(@produced), nearest_watt_hours(@lost))
-  left_over = @produced + @lost - (produced + wake_loss) * joules_per_watt_hour
-  joules = [@losses.service, @losses.storm, @losses.limit, @losses.misalignment]
-  rest = shares.rounded(joules, joules_per_watt_hour, left_over)
-  Statement {
-    produced,
-    wake_loss,
-    shares: listed,
-    possible: produced + wake_loss + rest.sum(),
-    service_loss: rest[0],
-    storm_loss: rest[1],
-    limit_loss: rest[2],
-    misalignment_loss: rest[3],
-  }
-}
-
-fn nearest_watt_hours(joules: Int) -> Int {
-  proved require joules <= max_watts * max_seconds
-
-  (joules + joules_per_watt_hour / 2).floor_div(joules_per_watt_hour)
 }

@@ -1,4 +1,8 @@
+import ./statement { Share, Statement, Totals }
+
 fn hit(source: Size, weight: inflow.Weight) -> Hit { Hit { source, weight, turbulence: 0.0 } }
+
+fn Account.statement(self) -> Statement { Totals.of(self).statement() }
 
 test "a loss is shared by the wakes' weights, among just the turbines that made them" {
   var account = Account.new(4)

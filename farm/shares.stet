@@ -5,7 +5,7 @@
 //
 // `left_over` is what was lost in rounding other parts of a larger total. Up to half of the divisor
 // of it is made up for, as any more could move a result by a whole 1.
-pub fn rounded(amounts: [Int], divisor: Int, left_over: Int = 0) -> List<Int> {
+pub fn rounded(amounts: [i128], divisor: Int, left_over: Int = 0) -> List<Int> {
   require divisor > 0
   proved require every amount in amounts { amount + divisor <= Int.max_value() }
 
@@ -17,14 +17,15 @@ pub fn rounded(amounts: [Int], divisor: Int, left_over: Int = 0) -> List<Int> {
   claim every at, amount in amounts { (result[at] * divisor - amount).abs() < divisor }
 
   first_carry = divisor / 2 + left_over.clamp(-(divisor / 2), (divisor - 1) / 2)
-  var shares = List<Int>(), carry = first_carry
+  var shares = List.filled(amounts.size, 0), carry = first_carry
   for at, amount in amounts {
     invariant 0 <= carry < divisor
     invariant shares.sum() * divisor + carry == amounts[..at].sum() + first_carry
 
+    if amount == 0 { continue }  // Most are in a large farm, and dividing an i128 is slow.
     due = amount + carry
-    shares.push(due.floor_div(divisor))
-    carry = due.floor_mod(divisor)
+    shares[at] = Int(due.floor_div(divisor))
+    carry = Int(due.floor_mod(divisor))
   }
 
   shares
@@ -43,5 +44,5 @@ pub fn split(total: Int, weights: [Int]) -> List<Int> {
 
   claim every share in result { share.abs() <= total.abs() }
 
-  rounded(weights.map(weight => total * weight), weights.sum())
+  rounded(weights.map(weight => i128(total * weight)), weights.sum())
 }

@@ -1,0 +1,125 @@
+// Rounds exact totals in joules to a statement in watt-hours.
+
+import ./account { Account }
+import ./shares
+
+const joules_per_watt_hour = 3600
+
+// The part of a turbine's wake loss that one other turbine caused.
+pub data Share { source: Int, watt_hours: Int }
+
+// A turbine's energy since the farm was made, or since its accounts were last reset.
+pub data Statement {
+  produced: Int,        // In watt-hours.
+  wake_loss: Int,       // In watt-hours.
+  shares: List<Share>,  // In the order of the sites, without zeros. They add up to wake_loss.
+  // The readings' figures of the same names, in watt-hours. Each loss is rounded up or down, and
+  // possible is within 1 Wh, so that produced, wake_loss and these losses add up to it exactly.
+  possible: Int,
+  service_loss: Int = 0,
+  storm_loss: Int = 0,
+  limit_loss: Int = 0,
+  misalignment_loss: Int = 0,
+}
+
+// Whether every possible watt-hour is accounted for, and only a wake is ever a gain.
+pub spec fn Statement.adds_up(self) -> Bool {
+  @produced + @wake_loss + @service_loss + @storm_loss + @limit_loss + @misalignment_loss
+      == @possible
+    and @possible >= 0
+    and @service_loss >= 0
+    and @storm_loss >= 0
+    and @limit_loss >= 0
+    and @misalignment_loss >= 0
+}
+
+// Whether it gives these accounts' exact totals, rounded once. The energy produced and the wake
+// loss are to the nearest watt-hour, each other loss is rounded up or down, and the possible is
+// within one.
+pub spec fn Statement.is_rounded_from(self, accounts: [Account]) -> Bool {
+  (@produced * 3600 - accounts.sum(each => each.produced)).abs() <= 1800
+    and (@wake_loss * 3600 - accounts.sum(each => each.lost)).abs() <= 1800
+    and (@possible * 3600 - accounts.sum(each => each.possible())).abs() <= 3600
+    and (@service_loss * 3600 - accounts.sum(each => each.losses.service)).abs() < 3600
+    and (@storm_loss * 3600 - accounts.sum(each => each.losses.storm)).abs() < 3600
+    and (@limit_loss * 3600 - accounts.sum(each => each.losses.limit)).abs() < 3600
+    and (@misalignment_loss * 3600 - accounts.sum(each => each.losses.misalignment)).abs() < 3600
+}
+
+// Whether its shares have each turbine that these accounts charged a watt-hour or more in all, once
+// and to within one, and none that they didn't charge.
+pub spec fn Statement.lists_the_charges_of(self, accounts: [Account], turbines: Int) -> Bool {
+  every share in @shares {
+    0 <= share.source < turbines
+      and share.watt_hours != 0
+      and charged(accounts, share.source) != 0
+      and (share.watt_hours * 3600 - charged(accounts, share.source)).abs() < 3600
+  }
+    and every at in 1..@shares.size { @shares[at - 1].source < @shares[at].source }
+    and every source in 0..turbines {
+      charged(accounts, source).abs() < 3600 or @shares.any(share => share.source == source)
+    }
+}
+
+spec fn charged(accounts: [Account], source: Int) -> Int {
+  accounts.sum(each => each.lost_to.get(source) else 0)
+}
+
+// The joules in some accounts together. An Int holds a century of them for one turbine, but not for
+// three.
+pub type Totals {
+  produced: i128,
+  lost: i128,
+  lost_to: List<i128>,  // By the turbine that caused it.
+  service: i128,
+  storm: i128,
+  limit: i128,
+  misalignment: i128,
+  pub readonly accounts: ProofOnly<List<Account>>,
+}
+
+pub fn Totals.of(account: Account) -> Totals {
+  Totals {
+    produced: account.produced,
+    lost: account.lost,
+    lost_to: account.lost_to.map(joules => i128(joules)),
+    service: account.losses.service,
+    storm: account.losses.storm,
+    limit: account.losses.limit,
+    misalignment: account.losses.misalignment,
+    accounts: proof_only([account]),
+  }
+}
+
+pub fn Totals.statement(self) -> Statement {
+  claim result.shares.sum(share => share.watt_hours) == result.wake_loss and result.adds_up()
+  claim result.is_rounded_from(@accounts)
+  claim result.lists_the_charges_of(@accounts, @lost_to.size)
+
+  charges = shares.rounded(@lost_to, joules_per_watt_hour)
+  var listed = List<Share>()
+  listed.reserve(charges.count(watt_hours => watt_hours != 0))
+  for source, watt_hours in charges {
+    if watt_hours != 0 { listed.push(Share { source, watt_hours }) }
+  }
+
+  // These two may be a whole watt-hour off between them, so the rest are rounded the other way.
+  (produced, wake_loss) = (nearest_watt_hours(@produced), nearest_watt_hours(@lost))
+  left_over = Int(@produced + @lost - i128(produced + wake_loss) * joules_per_watt_hour)
+  joules = [@service, @storm, @limit, @misalignment]
+  rest = shares.rounded(joules, joules_per_watt_hour, left_over)
+  Statement {
+    produced,
+    wake_loss,
+    shares: listed,
+    possible: produced + wake_loss + rest.sum(),
+    service_loss: rest[0],
+    storm_loss: rest[1],
+    limit_loss: rest[2],
+    misalignment_loss: rest[3],
+  }
+}
+
+fn nearest_watt_hours(joules: i128) -> Int {
+  Int((joules + joules_per_watt_hour / 2).floor_div(joules_per_watt_hour))
+}
