@@ -235,6 +235,25 @@ export fn Farm.statement(self, turbine: Int) -> Statement fails Problem {
   Totals.of((@turbines.get(turbine) else fail :unknown_turbine(turbine)).account).statement()
 }
 
+// Returns one statement for these turbines together, rounded once from their exact totals. Its
+// shares are what each turbine cost the group, whether it's in the group or not. The list's order
+// doesn't matter, a turbine that's named twice counts once, and an empty list gives all zeros. A
+// refusal names the first unknown turbine in the list. The caller frees the statement.
+export fn Farm.group_statement(self, group: [Int]) -> Statement fails Problem {
+  var is_member = List.filled(@turbines.size, false)
+  for turbine in group {
+    if not (0 <= turbine < @turbines.size) { fail :unknown_turbine(turbine) }
+    is_member[turbine] = true
+  }
+
+  var totals = Totals.new(@turbines.size)
+  for at, turbine in @turbines {
+    if is_member[at] { totals.add(turbine.account) }
+  }
+
+  totals.statement()
+}
+
 // Starts every turbine's statement again from zero. The wakes in the air stay as they are.
 export fn Farm.reset_accounts(edit self) {
   claim never panics

@@ -276,6 +276,32 @@ test "where the power curve falls, a wake is a gain, and it's credited" {
     == [(0, statement.wake_loss)]
 }
 
+test "a group's shares name turbines inside it and outside it, but none that cost it nothing" {
+  var farm = farm_of([site_at(0.0, 2000.0)] + pair_of_sites() + [site_at(1608.0, 0.0)])
+  farm.run(westerly(8.0), 400)
+  farm.reset_accounts()
+  farm.run(westerly(8.0), 3600)
+  (middle, last) = (farm.statement(2), farm.statement(3))
+  group = farm.group_statement([3, 0, 2])
+  expect group.produced == 1_700_000 + middle.produced + last.produced
+  expect group.shares.map(share => (share.source, share.watt_hours))
+    == [(1, middle.wake_loss + last.shares[0].watt_hours), (2, last.shares[1].watt_hours)]
+}
+
+test "an empty group has all zeros, even in an empty farm" {
+  var farm = farm_of(each(pair_of_sites(), []))
+  farm.run(westerly(8.0), 200)
+  expect farm.group_statement([])
+    == Statement { produced: 0, wake_loss: 0, shares: [], possible: 0 }
+}
+
+test "a group is refused for the first unknown turbine in its list" {
+  farm = farm_of(pair_of_sites())
+  expect farm.group_statement([0, 2, -1]) fails :unknown_turbine(2)
+  expect farm.group_statement([1, 1, -1, 2]) fails :unknown_turbine(-1)
+  expect farm_of([]).group_statement([0]) fails :unknown_turbine(0)
+}
+
 test "what a turbine loses by stopping isn't blamed on a wake" {
   var farm = farm_of(pair_of_sites())
   farm.run(westerly(8.0), 200)

@@ -63,3 +63,28 @@ test "a statement adds up to within a watt-hour of the possible, however its par
 
   expect statement.possible == watt_hours and (watt_hours * 3600 - joules).abs() <= 3600
 }
+
+test "the largest farm's accounts add up, even after a century at the highest power" {
+  joules = max_watts * max_seconds
+  watt_hours = max_watts * 36_525 * 24 * max_turbines
+  nothing = Statement { produced: 0, wake_loss: 0, shares: [], possible: 0 }
+  (full, expected) = each(
+    (
+      Account { lost_to: [0], losses: Losses { storm: joules } },
+      Statement { ..nothing, possible: watt_hours, storm_loss: watt_hours },
+    ),
+    (
+      Account { produced: joules, lost: -joules, lost_to: [-joules] },
+      Statement {
+        produced: watt_hours,
+        wake_loss: -watt_hours,
+        shares: [Share { source: 0, watt_hours: -watt_hours }],
+        possible: 0,
+      },
+    ),
+  )
+
+  var totals = Totals.new(1)
+  for _ in 0..max_turbines { totals.add(full) }
+  expect totals.statement() == expected
+}

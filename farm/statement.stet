@@ -5,10 +5,10 @@ import ./shares
 
 const joules_per_watt_hour = 3600
 
-// The part of a turbine's wake loss that one other turbine caused.
+// The part of a wake loss that one turbine caused.
 pub data Share { source: Int, watt_hours: Int }
 
-// A turbine's energy since the farm was made, or since its accounts were last reset.
+// A turbine's or a group's energy since the farm was made, or since its accounts were last reset.
 pub data Statement {
   produced: Int,        // In watt-hours.
   wake_loss: Int,       // In watt-hours.
@@ -68,14 +68,18 @@ spec fn charged(accounts: [Account], source: Int) -> Int {
 // The joules in some accounts together. An Int holds a century of them for one turbine, but not for
 // three.
 pub type Totals {
-  produced: i128,
-  lost: i128,
+  produced: i128 = 0,
+  lost: i128 = 0,
   lost_to: List<i128>,  // By the turbine that caused it.
-  service: i128,
-  storm: i128,
-  limit: i128,
-  misalignment: i128,
+  service: i128 = 0,
+  storm: i128 = 0,
+  limit: i128 = 0,
+  misalignment: i128 = 0,
   pub readonly accounts: ProofOnly<List<Account>>,
+}
+
+pub fn Totals.new(turbines: Size) -> Totals {
+  Totals { lost_to: List.filled(turbines, 0), accounts: proof_only([]) }
 }
 
 pub fn Totals.of(account: Account) -> Totals {
@@ -89,6 +93,17 @@ pub fn Totals.of(account: Account) -> Totals {
     misalignment: account.losses.misalignment,
     accounts: proof_only([account]),
   }
+}
+
+pub fn Totals.add(edit self, account: Account) {
+  @produced += account.produced
+  @lost += account.lost
+  for source, joules in account.lost_to { @lost_to[source] += joules }
+  @service += account.losses.service
+  @storm += account.losses.storm
+  @limit += account.losses.limit
+  @misalignment += account.losses.misalignment
+  @accounts = proof_only(@accounts + [account])
 }
 
 pub fn Totals.statement(self) -> Statement {

@@ -223,4 +223,12 @@ test "winds, powers and attributed losses agree with the plain version" (seed: I
       expect F64(reported).is_near(blame[target][source], 2.0)
     }
   }
+
+  for group in scenario.groups() {
+    shares = farm.group_statement(group).shares
+    for source in 0..count {
+      reported = shares.sum(share => if share.source == source { share.watt_hours } else { 0 })
+      expect F64(reported).is_near(group.sum(target => blame[target][source]), 2.0)
+    }
+  }
 }

@@ -1,6 +1,8 @@
 // The rules in NOTES.md, tried from outside on random farms.
 
+import random
 import ./scenario { Input, Order, Scenario, apply, give }
+import /farm/turbine { Reading }
 
 fn Scenario.distance(self, a: Int, b: Int) -> F64 {
   (@sites[a].east - @sites[b].east).hypot(@sites[a].north - @sites[b].north)
@@ -80,6 +82,54 @@ test "readings and statements account for all that was possible, and agree on ho
         expect loss >= 0 and (watt_hours[cause] * 3600 - joules[turbine][cause]).abs() < 3600
       }
     }
+  }
+}
+
+test "every group's statement is what its turbines' readings add up to, rounded once" (seed: Int) {
+  scenario = Scenario(seed)
+  var farm = scenario.farm(), readings = List<List<Reading>>()
+  for input in scenario.inputs {
+    apply(edit farm, input)
+    readings.push(farm.readings())
+  }
+
+  seconds = scenario.settings.step_seconds
+  for group in scenario.groups() {
+    theirs = readings.flat_map(step => group.map(turbine => step[turbine]))
+    total = farm.group_statement(group)
+    for (watt_hours, watts, most_off) in [
+      (total.produced, theirs.sum(reading => reading.power), 1800),
+      (total.wake_loss, theirs.sum(reading => reading.wake_loss), 1800),
+      (total.possible, theirs.sum(reading => reading.possible), 3600),
+      (total.service_loss, theirs.sum(reading => reading.service_loss), 3599),
+      (total.storm_loss, theirs.sum(reading => reading.storm_loss), 3599),
+      (total.limit_loss, theirs.sum(reading => reading.limit_loss), 3599),
+      (total.misalignment_loss, theirs.sum(reading => reading.misalignment_loss), 3599),
+    ] {
+      expect (watt_hours * 3600 - watts * seconds).abs() <= most_off
+    }
+
+    own_losses = total.service_loss + total.storm_loss + total.limit_loss + total.misalignment_loss
+    expect total.produced + total.wake_loss + own_losses == total.possible
+    expect total.shares.sum(share => share.watt_hours) == total.wake_loss
+    expect total.shares.all(share => share.watt_hours != 0)
+    expect total.shares.map(share => share.source).is_sorted()
+  }
+}
+
+test "a group of one is that turbine, and a list's order and repeats don't matter" (seed: Int) {
+  scenario = Scenario(seed)
+  var farm = scenario.farm(), rng = random.new(seed)
+  for input in scenario.inputs { apply(edit farm, input) }
+
+  for group in scenario.groups() {
+    if group is [turbine] {
+      expect farm.group_statement(group) == farm.statement(turbine)
+    }
+
+    var jumbled = group.flat_map(turbine => List.filled(1 + rng.below(3), turbine))
+    rng.shuffle(edit jumbled)
+    expect farm.group_statement(jumbled) == farm.group_statement(group)
   }
 }
 

@@ -59,6 +59,13 @@ pub fn Scenario.new(seed: Int) -> Scenario {
 
 pub fn Scenario.farm(self) -> Farm { Farm.new(@models, @sites, @settings) }
 
+// Every set of its turbines.
+pub fn Scenario.groups(self) -> List<List<Int>> {
+  var all: List<List<Int>> = [[]]
+  for turbine in 0..@sites.size { all += all.map(group => group + [turbine]) }
+  all
+}
+
 // How far the markers drift in a step.
 pub fn Scenario.drift(self, input: Input) -> F64 {
   input.wind.speed * @settings.drift_ratio * F64(@settings.step_seconds)
