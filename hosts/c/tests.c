@@ -404,6 +404,131 @@ static void a_release_in_a_fork_leaves_the_original_stopped(void) {
   wakes_drop_Farm(&farm);
 }
 
+// Three turbines with steps of 10 s, each this far from the one before.
+static wakes_Farm trio(double east, double north) {
+  wakes_Site sites[3];
+  for (int i = 0; i < 3; i++) sites[i] = (wakes_Site){.east = east * i, .north = north * i, .heading = 270};
+  wakes_Settings settings = {.step_seconds = 10, .wake_seconds = 1800, .drift_ratio = 0.85};
+  wakes_FarmOrProblem made =
+    wakes_Farm_new((wakes_ModelSlice){&sample_model, 1}, (wakes_SiteSlice){sites, 3}, &settings);
+  EXPECT(made.kind == wakes_FarmOrProblem_ok);
+  return made.ok;
+}
+
+// Lets the wakes fill the farm, and then accounts for an hour.
+static void run_settled_hour(wakes_Farm *farm) {
+  run(farm, westerly, 60);
+  wakes_Farm_reset_accounts(farm);
+  run(farm, westerly, 360);
+}
+
+#define GROUP(...) ((wakes_IntSlice){(int64_t[]){__VA_ARGS__}, COUNT(((int64_t[]){__VA_ARGS__}))})
+
+// Whether the call gave exactly this statement. It frees the result.
+static bool gives(wakes_StatementOrProblem result, wakes_Statement expected) {
+  if (result.kind != wakes_StatementOrProblem_ok) return false;
+  wakes_Statement s = result.ok;
+  bool is_same = s.produced == expected.produced && s.wake_loss == expected.wake_loss
+                 && s.possible == expected.possible && s.service_loss == expected.service_loss
+                 && s.storm_loss == expected.storm_loss && s.limit_loss == expected.limit_loss
+                 && s.misalignment_loss == expected.misalignment_loss && s.shares.size == expected.shares.size;
+  for (size_t k = 0; is_same && k < s.shares.size; k++) {
+    is_same = s.shares.data[k].source == expected.shares.data[k].source
+              && s.shares.data[k].watt_hours == expected.shares.data[k].watt_hours;
+  }
+  wakes_drop_Statement(&s);
+  return is_same;
+}
+
+static void a_group_has_the_totals_of_the_turbines_that_it_names(void) {
+  wakes_Farm farm = trio(840, 0);
+  run_settled_hour(&farm);
+
+  wakes_Share shares[] = {{0, 1185064}, {1, 411359}};
+  wakes_Statement total = {
+    .produced = 3353577, .possible = 4950000, .wake_loss = 1596423, .shares = {.data = shares, .size = 2},
+  };
+  EXPECT(gives(wakes_Farm_group_statement(&farm, GROUP(0, 1, 2)), total));
+
+  total.produced = 1703577;
+  total.possible = 3300000;
+  EXPECT(gives(wakes_Farm_group_statement(&farm, GROUP(2, 1, 2)), total));
+  EXPECT(gives(wakes_Farm_group_statement(&farm, GROUP(1, 2)), total));
+
+  total.produced = 2577464;
+  total.wake_loss = 722536;
+  shares[0].watt_hours = 311177;
+  EXPECT(gives(wakes_Farm_group_statement(&farm, GROUP(0, 2)), total));
+
+  total.produced = 927464;
+  total.possible = 1650000;
+  EXPECT(gives(wakes_Farm_group_statement(&farm, GROUP(2)), total));
+  EXPECT(gives(wakes_Farm_statement(&farm, 2), total));
+  wakes_drop_Farm(&farm);
+}
+
+static void a_group_shows_what_steering_and_limits_cost(void) {
+  wakes_Farm farm = trio(840, 0);
+  must(wakes_Farm_steer(&farm, 0, 20));
+  must(wakes_Farm_limit_power(&farm, 2, 1000000));
+  run_settled_hour(&farm);
+
+  wakes_Share shares[] = {{0, 583671}, {1, 94394}};
+  wakes_Statement total = {
+    .produced = 3453722, .possible = 4950000, .limit_loss = 650000, .misalignment_loss = 168213,
+    .wake_loss = 678065, .shares = {.data = shares, .size = 2},
+  };
+  EXPECT(gives(wakes_Farm_group_statement(&farm, GROUP(0, 1, 2)), total));
+  wakes_drop_Farm(&farm);
+}
+
+static void a_group_shows_a_service_stop_until_a_reset(void) {
+  wakes_Farm farm = trio(840, 0);
+  must(wakes_Farm_stop_for_service(&farm, 1));
+  run_settled_hour(&farm);
+
+  wakes_Share shares[] = {{0, 512832}};
+  wakes_Statement total = {
+    .produced = 2787168, .possible = 4950000, .service_loss = 1650000,
+    .wake_loss = 512832, .shares = {.data = shares, .size = 1},
+  };
+  EXPECT(gives(wakes_Farm_group_statement(&farm, GROUP(0, 1, 2)), total));
+  wakes_Farm_reset_accounts(&farm);
+  EXPECT(gives(wakes_Farm_group_statement(&farm, GROUP(0, 1, 2)), (wakes_Statement){0}));
+  wakes_drop_Farm(&farm);
+}
+
+static void a_group_is_rounded_once(void) {
+  wakes_Farm farm = trio(0, 840);
+  run(&farm, (wakes_Wind){7, 270, 0.06}, 1);
+  wakes_Statement one = {.produced = 3056, .possible = 3056}, all = {.produced = 9167, .possible = 9167};
+  for (int i = 0; i < 3; i++) EXPECT(gives(wakes_Farm_statement(&farm, i), one));
+  EXPECT(gives(wakes_Farm_group_statement(&farm, GROUP(0, 1, 2)), all));
+  wakes_drop_Farm(&farm);
+}
+
+static void a_group_in_a_storm_loses_all_that_was_possible(void) {
+  wakes_Farm farm = trio(0, 840);
+  run(&farm, (wakes_Wind){26, 270, 0.06}, 360);
+  wakes_Statement total = {.possible = 10000000, .storm_loss = 10000000};
+  EXPECT(gives(wakes_Farm_group_statement(&farm, GROUP(0, 2)), total));
+  wakes_drop_Farm(&farm);
+}
+
+static bool group_is_refused(const wakes_Farm *farm, wakes_IntSlice group, const char *expected) {
+  wakes_StatementOrProblem result = wakes_Farm_group_statement(farm, group);
+  return result.kind == wakes_StatementOrProblem_failed && says(result.failed, expected);
+}
+
+static void a_group_may_be_empty_but_not_name_an_unknown_turbine(void) {
+  wakes_Farm farm = trio(840, 0);
+  run_settled_hour(&farm);
+  EXPECT(gives(wakes_Farm_group_statement(&farm, (wakes_IntSlice){NULL, 0}), (wakes_Statement){0}));
+  EXPECT(group_is_refused(&farm, GROUP(0, 3, -1), "there's no turbine 3"));
+  EXPECT(group_is_refused(&farm, GROUP(-1), "there's no turbine -1"));
+  wakes_drop_Farm(&farm);
+}
+
 int main(void) {
   a_turbine_follows_its_curve();
   a_wake_takes_time_to_arrive();
@@ -423,5 +548,11 @@ int main(void) {
   losses_are_rounded_so_that_they_add_up();
   a_bad_limit_or_an_unknown_turbine_is_refused();
   a_release_in_a_fork_leaves_the_original_stopped();
+  a_group_has_the_totals_of_the_turbines_that_it_names();
+  a_group_shows_what_steering_and_limits_cost();
+  a_group_shows_a_service_stop_until_a_reset();
+  a_group_is_rounded_once();
+  a_group_in_a_storm_loses_all_that_was_possible();
+  a_group_may_be_empty_but_not_name_an_unknown_turbine();
   puts("The C tests passed.");
 }
