@@ -14,6 +14,7 @@ dist/tests
 compile demo
 dist/demo | grep "^Steering helps"
 dist/demo | grep "^Steering cost 101714 Wh"  # T0 makes 862,661 Wh, down from 964,375.
+dist/demo | grep "^  All made 1974508 of"  # The three turbines' own figures add up to 1,974,509.
 dist/demo 60 | grep "^Steering doesn't help"
 
 compile load

@@ -40,32 +40,36 @@ static void print_power_change(int minute, const wakes_Farm *straight, const wak
   wakes_drop_ReadingList(&after);
 }
 
-// The whole farm's figures, in watt-hours.
-typedef struct { int64_t produced, wake_loss, misalignment_loss; } Totals;
-
-// Prints each turbine's statement, and adds them up. Nothing here is stopped or limited, so those
-// losses are 0.
-static Totals print_statements(const char *title, const wakes_Farm *farm) {
-  printf("\n%s\n", title);
-  Totals total = {0};
-  for (size_t i = 0; i < COUNT(row); i++) {
-    wakes_StatementOrProblem result = wakes_Farm_statement(farm, (int64_t)i);
-    if (result.kind == wakes_StatementOrProblem_failed) stop_at(result.failed);
-
-    printf("  T%zu made %6" PRId64 " of %6" PRId64 " Wh,", i, result.ok.produced, result.ok.possible);
-    printf(" and lost %6" PRId64 " to misalignment and %6" PRId64 " to wakes",
-           result.ok.misalignment_loss, result.ok.wake_loss);
-    for (size_t k = 0; k < result.ok.shares.size; k++) {
-      wakes_Share share = result.ok.shares.data[k];
-      printf("%s %" PRId64 " to T%" PRId64, k ? "," : ":", share.watt_hours, share.source);
-    }
-    printf("\n");
-    total.produced += result.ok.produced;
-    total.wake_loss += result.ok.wake_loss;
-    total.misalignment_loss += result.ok.misalignment_loss;
-    wakes_drop_Statement(&result.ok);
+// Prints the rest of a line. Nothing here is stopped or limited, so those losses are 0.
+static void print_statement(const wakes_Statement *statement) {
+  printf(" made %7" PRId64 " of %7" PRId64 " Wh,", statement->produced, statement->possible);
+  printf(" and lost %6" PRId64 " to misalignment and %6" PRId64 " to wakes",
+         statement->misalignment_loss, statement->wake_loss);
+  for (size_t k = 0; k < statement->shares.size; k++) {
+    wakes_Share share = statement->shares.data[k];
+    printf("%s %" PRId64 " to T%" PRId64, k ? "," : ":", share.watt_hours, share.source);
   }
-  return total;
+  printf("\n");
+}
+
+// Prints each turbine's statement, and then the whole farm's, which it returns for the caller to free.
+static wakes_Statement print_statements(const char *title, const wakes_Farm *farm) {
+  printf("\n%s\n", title);
+  int64_t all[COUNT(row)];
+  for (size_t i = 0; i < COUNT(row); i++) {
+    all[i] = (int64_t)i;
+    wakes_StatementOrProblem own = wakes_Farm_statement(farm, all[i]);
+    if (own.kind == wakes_StatementOrProblem_failed) stop_at(own.failed);
+    printf("  T%zu ", i);
+    print_statement(&own.ok);
+    wakes_drop_Statement(&own.ok);
+  }
+
+  wakes_StatementOrProblem total = wakes_Farm_group_statement(farm, (wakes_IntSlice){all, COUNT(all)});
+  if (total.kind == wakes_StatementOrProblem_failed) stop_at(total.failed);
+  printf("  All");
+  print_statement(&total.ok);
+  return total.ok;
 }
 
 int main(int argc, char **argv) {
@@ -93,14 +97,16 @@ int main(int argc, char **argv) {
     if (minute < 6) print_power_change(minute + 1, &straight, &steered);
   }
 
-  Totals without = print_statements("Half an hour facing the wind", &straight);
-  Totals with = print_statements("Half an hour with T0 turned", &steered);
+  wakes_Statement without = print_statements("Half an hour facing the wind", &straight);
+  wakes_Statement with = print_statements("Half an hour with T0 turned", &steered);
   printf("\nSteering cost %" PRId64 " Wh in misalignment, and changed the wake loss by %+" PRId64 " Wh.\n",
          with.misalignment_loss - without.misalignment_loss, with.wake_loss - without.wake_loss);
   int64_t gain = with.produced - without.produced;
   printf("Steering %s: %+" PRId64 " Wh (%+.1f%%).\n", gain > 0 ? "helps" : "doesn't help", gain,
          100.0 * (double)gain / (double)without.produced);
 
+  wakes_drop_Statement(&without);
+  wakes_drop_Statement(&with);
   wakes_drop_Farm(&straight);
   wakes_drop_Farm(&steered);
 }

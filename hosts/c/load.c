@@ -12,6 +12,14 @@ static double seconds_now(void) {
   return (double)now.tv_sec + (double)now.tv_nsec / 1e9;
 }
 
+// Whether its shares add up to its wake loss, and its energy and losses to its possible.
+static bool adds_up(const wakes_Statement *s) {
+  int64_t attributed = 0;
+  for (size_t k = 0; k < s->shares.size; k++) attributed += s->shares.data[k].watt_hours;
+  int64_t own_losses = s->service_loss + s->storm_loss + s->limit_loss + s->misalignment_loss;
+  return attributed == s->wake_loss && s->produced + s->wake_loss + own_losses == s->possible;
+}
+
 int main(int argc, char **argv) {
   int count = argc > 2 ? atoi(argv[1]) : 0, steps = argc > 2 ? atoi(argv[2]) : 0;
   if (count < 1 || steps < 1) {
@@ -43,20 +51,14 @@ int main(int argc, char **argv) {
   wakes_Farm_fork(&made.ok, &fork);
   double forked = seconds_now();
 
-  int64_t produced = 0, lost = 0;
+  int64_t *all = calloc((size_t)count, sizeof *all), produced = 0, lost = 0;
+  if (!all) return 1;
   for (int i = 0; i < count; i++) {
+    all[i] = i;
     wakes_StatementOrProblem result = wakes_Farm_statement(&fork, i);
     if (result.kind == wakes_StatementOrProblem_failed) stop_at(result.failed);
-    int64_t attributed = 0;
-    for (size_t k = 0; k < result.ok.shares.size; k++) attributed += result.ok.shares.data[k].watt_hours;
-    if (attributed != result.ok.wake_loss) {
-      fprintf(stderr, "Turbine %d's shares don't add up.\n", i);
-      return 1;
-    }
-    int64_t own_losses =
-      result.ok.service_loss + result.ok.storm_loss + result.ok.limit_loss + result.ok.misalignment_loss;
-    if (result.ok.produced + result.ok.wake_loss + own_losses != result.ok.possible) {
-      fprintf(stderr, "Turbine %d's energy and losses don't add up to its possible.\n", i);
+    if (!adds_up(&result.ok)) {
+      fprintf(stderr, "Turbine %d's statement doesn't add up.\n", i);
       return 1;
     }
     produced += result.ok.produced;
@@ -64,8 +66,24 @@ int main(int argc, char **argv) {
     wakes_drop_Statement(&result.ok);
   }
 
-  printf("%d turbines made %" PRId64 " Wh and lost %" PRId64 " Wh. A step took %.1f us, and a fork %.1f ms.\n",
-         count, produced, lost, 1e6 * (stepped - start) / steps, 1e3 * (forked - stepped));
+  double asked = seconds_now();
+  wakes_StatementOrProblem total = wakes_Farm_group_statement(&fork, (wakes_IntSlice){all, (size_t)count});
+  double answered = seconds_now();
+  free(all);
+  if (total.kind == wakes_StatementOrProblem_failed) stop_at(total.failed);
+
+  // Each of the turbines' statements, and the farm's, may be half a watt-hour off.
+  int64_t most_off = (count + 1) / 2;
+  if (!adds_up(&total.ok) || llabs(total.ok.produced - produced) > most_off
+      || llabs(total.ok.wake_loss - lost) > most_off) {
+    fprintf(stderr, "The whole farm's statement doesn't add up.\n");
+    return 1;
+  }
+
+  printf("%d turbines made %" PRId64 " Wh and lost %" PRId64 " Wh.", count, total.ok.produced, total.ok.wake_loss);
+  printf(" A step took %.1f us, a fork %.1f ms, and the farm's statement %.2f ms.\n",
+         1e6 * (stepped - start) / steps, 1e3 * (forked - stepped), 1e3 * (answered - asked));
+  wakes_drop_Statement(&total.ok);
   wakes_drop_Farm(&fork);
   wakes_drop_Farm(&made.ok);
 }
