@@ -14,8 +14,12 @@ pub fn is_unaffected(take a: Farm, take b: Farm, wind: Wind, target: Size) -> Pr
   claim if succeeds { result }
 
   proof trail.bring_the_same_wakes(a.trail, b.trail, target, a.layout)
+  (before, wakes) = (copy a.turbines[target], a.trail.hits(a.layout)[target])
   a.step(wind)
   b.step(wind)
+
+  // Farm.step's claim says that both turbines are now this, but only where this call returns.
+  _ = before.stepped(wind, wakes)
   proof_only(
     identical(a.turbines[target], b.turbines[target])
       and identical(a.trail.newest_marker(target), b.trail.newest_marker(target))

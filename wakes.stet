@@ -3,9 +3,9 @@
 // A failed guard would abort the control program, so every index, sum and contract is proved.
 must only panic explicitly
 
-part delay
+part delay, groups
 
-import ./farm/account
+import ./farm/account { Account }
 import ./farm/inflow { Hit }
 import ./farm/layout { Layout, Site, are_valid, have_room }
 import ./farm/marker { Marker }
@@ -240,18 +240,55 @@ export fn Farm.statement(self, turbine: Int) -> Statement fails Problem {
 // doesn't matter, a turbine that's named twice counts once, and an empty list gives all zeros. A
 // refusal names the first unknown turbine in the list. The caller frees the statement.
 export fn Farm.group_statement(self, group: [Int]) -> Statement fails Problem {
+  claim never panics
+  claim if group.first_where(turbine => not (0 <= turbine < @turbines.size)) is some(unknown) {
+    fails :unknown_turbine(named) and named == unknown
+  } else {
+    succeeds
+  }
+
+  claim if succeeds {
+    result.shares.sum(share => share.watt_hours) == result.wake_loss and result.adds_up()
+  }
+
+  claim if succeeds {
+    spec books = @accounts_of(group, @turbines.size)
+    result.is_rounded_from(books) and result.lists_the_charges_of(books, @turbines.size)
+  }
+
+  @totals_of(group).statement()
+}
+
+// The accounts of the group's turbines among the first `count`, each once.
+spec fn Farm.accounts_of(self, group: [Int], count: Int) -> List<Account> {
+  decreases count
+
+  if not (0 < count <= @turbines.size) { return [] }
+  earlier = @accounts_of(group, count - 1)
+  if group.has(count - 1) { earlier + [@turbines[count - 1].account] } else { earlier }
+}
+
+fn Farm.totals_of(self, group: [Int]) -> Totals fails Problem {
+  claim if succeeds {
+    result.are_of(@accounts_of(group, @turbines.size), @turbines.size)
+  }
+
   var is_member = List.filled(@turbines.size, false)
-  for turbine in group {
+  for at, turbine in group {
+    invariant every other, is_named in is_member { is_named == group[..at].has(other) }
+
     if not (0 <= turbine < @turbines.size) { fail :unknown_turbine(turbine) }
     is_member[turbine] = true
   }
 
   var totals = Totals.new(@turbines.size)
   for at, turbine in @turbines {
+    invariant totals.are_of(@accounts_of(group, at), @turbines.size) and totals.accounts.size <= at
+
     if is_member[at] { totals.add(turbine.account) }
   }
 
-  totals.statement()
+  totals
 }
 
 // Starts every turbine's statement again from zero. The wakes in the air stay as they are.

@@ -40,6 +40,7 @@ pub spec fn Account.spans_at_most(self, seconds: Int) -> Bool {
   0 <= @produced <= most
     and @lost.abs() <= most
     and @losses.are_within(most)
+    and @possible() <= most
     and every joules in @lost_to { joules.abs() <= most }
 }
 
@@ -99,6 +100,7 @@ pub fn Account.record(
   proved require loss == 0 or not hits.is_empty(), power + loss >= 0
   proved require inflow.are_separate(hits, @lost_to.size), hits.size <= max_turbines
   proved require loss.abs() <= max_watts, losses.are_within(max_watts)
+  proved require power + loss + losses.total() <= max_watts
   proved require @spans_at_most(max_seconds - seconds)
 
   claim @produced == old @produced + power * seconds and @lost == old @lost + loss * seconds

@@ -7,19 +7,21 @@
 // of it is made up for, as any more could move a result by a whole 1.
 pub fn rounded(amounts: [i128], divisor: Int, left_over: Int = 0) -> List<Int> {
   require divisor > 0
-  proved require every amount in amounts { amount + divisor <= Int.max_value() }
+  proved require every amount in amounts { -(1 << 62) * divisor <= amount <= (1 << 62) * divisor }
 
   claim result.size == amounts.size
   spec made_up = left_over.clamp(-(divisor / 2), (divisor - 1) / 2)
-  claim result.sum() == (amounts.sum() + made_up + divisor / 2).floor_div(divisor)
+  claim 0 <= amounts.sum() + made_up + divisor / 2 - result.sum() * divisor < divisor
 
   // Each is less than 1 from its exact value, so 0 stays 0 and no sign is reversed.
-  claim every at, amount in amounts { (result[at] * divisor - amount).abs() < divisor }
+  claim every at, amount in amounts { -divisor < result[at] * divisor - amount < divisor }
 
   first_carry = divisor / 2 + left_over.clamp(-(divisor / 2), (divisor - 1) / 2)
   var shares = List.filled(amounts.size, 0), carry = first_carry
   for at, amount in amounts {
     invariant 0 <= carry < divisor
+    invariant every later in at..shares.size { shares[later] == 0 }
+    invariant every done in 0..at { -divisor < shares[done] * divisor - amounts[done] < divisor }
     invariant shares.sum() * divisor + carry == amounts[..at].sum() + first_carry
 
     if amount == 0 { continue }  // Most are in a large farm, and dividing an i128 is slow.

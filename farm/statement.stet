@@ -1,9 +1,12 @@
 // Rounds exact totals in joules to a statement in watt-hours.
 
-import ./account { Account }
+import ./account { Account, max_seconds }
+import ./model { max_watts }
+import ./problem { max_turbines }
 import ./shares
 
 const joules_per_watt_hour = 3600
+const max_joules = i128(max_watts) * max_seconds * max_turbines
 
 // The part of a wake loss that one turbine caused.
 pub data Share { source: Int, watt_hours: Int }
@@ -77,12 +80,50 @@ pub type Totals {
   misalignment: i128 = 0,
   pub readonly accounts: ProofOnly<List<Account>>,
 }
+  claim @produced == @accounts.sum(each => each.produced)
+    and @lost == @accounts.sum(each => each.lost)
+    and @service == @accounts.sum(each => each.losses.service)
+    and @storm == @accounts.sum(each => each.losses.storm)
+    and @limit == @accounts.sum(each => each.losses.limit)
+    and @misalignment == @accounts.sum(each => each.losses.misalignment)
+    and @produced + @lost + @service + @storm + @limit + @misalignment
+      == @accounts.sum(each => each.possible())
+  claim every source, joules in @lost_to { joules == charged(@accounts, source) }
+  claim @lost_to.sum() == @lost and @produced + @lost >= 0
+  claim @accounts.size <= max_turbines and @are_within(max_watts * max_seconds * @accounts.size)
+
+spec fn Totals.are_within(self, most: Int) -> Bool {
+  0 <= @produced <= most
+    and -most <= @lost <= most
+    and 0 <= @service <= most
+    and 0 <= @storm <= most
+    and 0 <= @limit <= most
+    and 0 <= @misalignment <= most
+    and @produced + @lost + @service + @storm + @limit + @misalignment <= most
+    and every joules in @lost_to { -most <= joules <= most }
+}
+
+pub spec fn Totals.are_of(self, accounts: [Account], turbines: Int) -> Bool {
+  identical(@accounts, accounts) and @lost_to.size == turbines
+}
+
+pub proof fn depend_only_on_their_accounts(a: Totals, b: Totals, turbines: Int) {
+  require a.are_of(b.accounts, turbines), b.are_of(a.accounts, turbines)
+
+  claim identical(a, b)
+}
 
 pub fn Totals.new(turbines: Size) -> Totals {
+  claim result.are_of([], turbines)
+
   Totals { lost_to: List.filled(turbines, 0), accounts: proof_only([]) }
 }
 
 pub fn Totals.of(account: Account) -> Totals {
+  proved require account.spans_at_most(max_seconds)
+
+  claim result.are_of([account], account.lost_to.size)
+
   Totals {
     produced: account.produced,
     lost: account.lost,
@@ -96,9 +137,22 @@ pub fn Totals.of(account: Account) -> Totals {
 }
 
 pub fn Totals.add(edit self, account: Account) {
+  proved require account.spans_at_most(max_seconds), account.lost_to.size == @lost_to.size
+  proved require @accounts.size < max_turbines
+
+  claim @are_of(old @accounts + [account], account.lost_to.size)
+
   @produced += account.produced
   @lost += account.lost
-  for source, joules in account.lost_to { @lost_to[source] += joules }
+  for source, joules in account.lost_to {
+    invariant @lost_to.sum() == old @lost + account.lost_to[..source].sum()
+    invariant every other, total in @lost_to {
+      total == (old @lost_to)[other] + if other < source { account.lost_to[other] } else { 0 }
+    }
+
+    @lost_to[source] += joules
+  }
+
   @service += account.losses.service
   @storm += account.losses.storm
   @limit += account.losses.limit
@@ -115,6 +169,18 @@ pub fn Totals.statement(self) -> Statement {
   var listed = List<Share>()
   listed.reserve(charges.count(watt_hours => watt_hours != 0))
   for source, watt_hours in charges {
+    invariant listed.sum(share => share.watt_hours) == charges[..source].sum()
+    invariant every share in listed {
+      0 <= share.source < source
+        and share.watt_hours == charges[share.source]
+        and share.watt_hours != 0
+    }
+
+    invariant every at in 1..listed.size { listed[at - 1].source < listed[at].source }
+    invariant every done in 0..source {
+      charges[done] == 0 or listed.any(share => share.source == done)
+    }
+
     if watt_hours != 0 { listed.push(Share { source, watt_hours }) }
   }
 
@@ -123,6 +189,7 @@ pub fn Totals.statement(self) -> Statement {
   left_over = Int(@produced + @lost - i128(produced + wake_loss) * joules_per_watt_hour)
   joules = [@service, @storm, @limit, @misalignment]
   rest = shares.rounded(joules, joules_per_watt_hour, left_over)
+  prove every watt_hours in rest { 0 <= watt_hours < 1 << 61 }
   Statement {
     produced,
     wake_loss,
@@ -136,5 +203,7 @@ pub fn Totals.statement(self) -> Statement {
 }
 
 fn nearest_watt_hours(joules: i128) -> Int {
+  proved require -max_joules <= joules <= max_joules
+
   Int((joules + joules_per_watt_hour / 2).floor_div(joules_per_watt_hour))
 }

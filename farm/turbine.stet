@@ -355,6 +355,9 @@ fn thrust_kept(limit: Watts, unlimited: Watts) -> F64 {
 pub fn Turbine.stepped(self, free: Wind, hits: [Hit]) -> Turbine {
   proved require @can_step(free, hits)
 
+  claim never panics
+  claim terminates
+
   var next = copy self
   _ = next.step(free, hits)
   next
