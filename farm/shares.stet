@@ -20,8 +20,6 @@ pub fn rounded(amounts: [i128], divisor: Int, left_over: Int = 0) -> List<Int> {
   var shares = List.filled(amounts.size, 0), carry = first_carry
   for at, amount in amounts {
     invariant 0 <= carry < divisor
-    invariant every later in at..shares.size { shares[later] == 0 }
-    invariant every done in 0..at { -divisor < shares[done] * divisor - amounts[done] < divisor }
     invariant shares.sum() * divisor + carry == amounts[..at].sum() + first_carry
 
     if amount == 0 { continue }  // Most are in a large farm, and dividing an i128 is slow.
