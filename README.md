@@ -16,12 +16,13 @@ minute        T0        T1        T2
      3      -195      +383        +0
 ...
 Half an hour with T0 turned
-  T0 made 862661 of 964375 Wh, and lost 101714 to misalignment and      0 to wakes
-  T1 made 623553 of 964375 Wh, and lost      0 to misalignment and 340822 to wakes: 340822 to T0
-  T2 made 525766 of 964375 Wh, and lost      0 to misalignment and 438609 to wakes: 76956 to T0, 361653 to T1
+  T0  made  862661 of  964375 Wh, and lost 101714 to misalignment and      0 to wakes
+  T1  made  623553 of  964375 Wh, and lost      0 to misalignment and 340822 to wakes: 340822 to T0
+  T2  made  525766 of  964375 Wh, and lost      0 to misalignment and 438609 to wakes: 76956 to T0, 361653 to T1
+  All made 2011980 of 2893125 Wh, and lost 101714 to misalignment and 779431 to wakes: 417778 to T0, 361653 to T1
 
 Steering cost 101714 Wh in misalignment, and changed the wake loss by -139185 Wh.
-Steering helps: +37471 Wh (+1.9%).
+Steering helps: +37472 Wh (+1.9%).
 ```
 Start your own program from hosts/c/demo.c, and from hosts/c/sample.h, which describes a turbine. To ship the library, build it with `release` in place of `build`.
 
@@ -39,6 +40,7 @@ dist/c/wakes.h documents each call and field.
 | `wakes_Farm_step` | Runs one step in the given wind | |
 | `wakes_Farm_readings` | Gives each turbine's wind, heading, storm and service stops, power, possible power and losses in that step | `wakes_drop_ReadingList` |
 | `wakes_Farm_statement` | Gives one turbine's energy, possible energy and losses, and who caused its wake loss, in watt-hours | `wakes_drop_Statement` |
+| `wakes_Farm_group_statement` | Gives one such statement for a list of turbines together | `wakes_drop_Statement` |
 | `wakes_Farm_reset_accounts` | Starts the statements again from zero | |
 | `wakes_Farm_fork` | Copies a farm, so that you can try a command on the copy | `wakes_drop_Farm` |
 | `wakes_Problem_message` | Says why a call was refused | `wakes_drop_Text` |
@@ -70,6 +72,21 @@ Readings have these figures in watts, and statements in watt-hours. **What was p
 
 Only the wake loss can be negative. In a statement, the energy produced and the wake loss are rounded to the nearest watt-hour. Each other loss is its exact total rounded up or down, and the possible is within 1 Wh of its own.
 
+## One statement for a group
+To see whether a row or the whole farm gained, give its turbines to `wakes_Farm_group_statement`:
+```c
+int64_t row[] = {0, 1, 2};
+wakes_StatementOrProblem total = wakes_Farm_group_statement(&farm, (wakes_IntSlice){row, 3});
+```
+It has the same form as one turbine's statement, and covers the same period. Asking changes nothing in the farm.
+
+- Each figure is the group's total, **rounded once from the exact totals,** so it may differ from the sum of the turbines' own statements. However large the group, the energy produced and the wake loss are to the nearest watt-hour, and every other figure and each share is within 1 Wh.
+- There's one share for each turbine that cost the group something, whether it's in the group or not. Shares are in the order of the sites, without zeros, and may be negative.
+- The list's order doesn't matter, and a turbine that's named twice counts once. A group of one gives exactly that turbine's own statement, and an empty list gives all zeros and no shares.
+- A list with an unknown turbine is refused, and the problem names the first one.
+
+A statement for all of 2,000 turbines takes about 10 ms.
+
 ## Choosing a step
 `step_seconds` is from 1 to 60, and `wakes_Farm_new` refuses anything else. **To run a ten-minute record, hold its wind for 60 steps of 10 s.**
 
@@ -81,7 +98,7 @@ A marker is a slice of a Gaussian wake. It widens faster in turbulent air, inclu
 **Blade loads aren't modeled, so your control program has to limit its own offsets in strong winds.** There a rotor can turn aside and still make its full power, so steering looks free, and an optimizer will steer hard.
 
 ## What's proved
-These hold for the exported calls, on every input. The claims are in wakes.stet and delay.stet.
+These hold for the exported calls, on every input. The claims are in wakes.stet, delay.stet and groups.stet.
 
 **Wakes**
 - A change at one turbine affects another only after its wake has traveled there. Take two farms with the same sites, rotors and settings, which have had the same winds. A turbine that's the same in both stays the same, step after step, until a marker that differs reaches it. That covers limits and service stops.
@@ -93,6 +110,8 @@ These hold for the exported calls, on every input. The claims are in wakes.stet 
 - A reading's possible and losses are as the table above says, given what the turbine would make in each wind and at each heading. Working that out from the curve is only tested.
 - A statement's shares add up exactly to its wake loss. Its figures are what the readings add up to: the energy produced and the wake loss to the nearest watt-hour, each other loss rounded up or down, and the possible to within 1 Wh.
 - A step's loss is charged only to the turbines whose wakes have reached that rotor, and to each in proportion to its wake's weight, to within a watt. Each share in a statement is within a watt-hour of what was charged, and none of a watt-hour or more is left out. That a wake's weight is the square of its deficit is only tested.
+- A group's statement adds up in the same ways, and is as close to the exact totals of the turbines that it names, each counted once. So is each share, to what those turbines were charged in all, and none of a watt-hour or more is left out. Shares are in the order of the sites, and none is zero.
+- A group of one gives exactly that turbine's own statement. The same turbines give the same statement, in any order and however often each is named.
 - A turbine that no wake has reached has no wake loss in that step. No turbine makes more than its curve gives for its wind, or anything while it's 90 degrees or more off the wind. Reading the curve, and what a smaller misalignment costs, are only tested.
 
 **Turbines**
@@ -106,10 +125,11 @@ These hold for the exported calls, on every input. The claims are in wakes.stet 
 - A new farm has nothing in the air. Each turbine has its own site's place, heading and model, and starts out running, with no offset, no limit and an empty account.
 - An accepted command sets that turbine's offset, limit or service stop, and a reset empties the accounts. Neither changes anything else, in any turbine or in the air. A fork starts out identical to its original.
 - A farm is made exactly when its settings, models and sites are valid, and no two sites are closer than the sum of their rotors' radii. A step or a command is refused only for a number that's out of range, or a century of full accounts, and then it changes nothing.
+- A group is refused exactly when its list has an unknown turbine, and the problem names the first.
 - No input can make an index go out of range, a sum overflow or a contract fail. No call can panic, apart from the one check below.
 
 ## What's checked at run time
 A step checks that each wake's deficit is a number, and no more than the whole wind (`Hit.of`). That this never fails is only tested, on packed and scattered farms at the ends of every range, because the prover can't follow `exp`, `sin`, `cos` or `hypot`. A failure there, or running out of memory in any call, aborts the process unless the call is inside `wakes_TRY`. The proofs assume that C passes valid pointers and handles, and only a `wakes_Problem` that the library made.
 
 ## What's only tested
-The wake formulas are tested against worked values and a momentum balance, and for never getting stronger with distance or having a jump anywhere around a turbine. On random farms in changing weather, with random offsets, limits and service stops, the winds, turbulence, powers, losses and shares are compared with a plain version, and the rules in NOTES.md are tried from outside. tests/reach.tests follows the air by itself, and checks that steering, a limit, a service stop, an early storm stop, another rotor or another heading is never felt or blamed upwind, off to one side or too soon. After sharp turns, it checks that a turbine is only blamed if the widest wake that it could make is within a step's drift of the rotor. The programs in hosts/c test the C interface, forks on several threads, and large farms.
+The wake formulas are tested against worked values and a momentum balance, and for never getting stronger with distance or having a jump anywhere around a turbine. On random farms in changing weather, with random offsets, limits and service stops, the winds, turbulence, powers, losses and shares are compared with a plain version, as are the shares of every group, and the rules in NOTES.md are tried from outside. tests/reach.tests follows the air by itself, and checks that steering, a limit, a service stop, an early storm stop, another rotor or another heading is never felt or blamed upwind, off to one side or too soon. After sharp turns, it checks that a turbine is only blamed if the widest wake that it could make is within a step's drift of the rotor. The programs in hosts/c test the C interface, forks on several threads, and large farms.

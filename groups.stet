@@ -1,5 +1,5 @@
 // The rules that compare a group's statement with another. Nothing calls these functions, which are
-// here to be proved.
+// here to be proved. Each shows that the two statements are rounded from identical totals.
 
 part of wakes
 
