@@ -90,7 +90,7 @@ A statement for all of 2,000 turbines takes about 10 ms.
 ## Choosing a step
 `step_seconds` is from 1 to 60, and `wakes_Farm_new` refuses anything else. **To run a ten-minute record, hold its wind for 60 steps of 10 s.**
 
-Two errors remain. A step uses the wakes as they are at its start, so a wake can be felt up to a step late. And one marker stands for a whole step's air, so after a sharp turn of the wind a wake can be misplaced by up to about a step's drift. At 10 m/s with a `drift_ratio` of 0.85, that's 85 m in steps of 10 s, and 510 m in steps of 60 s. Shorter steps shrink both.
+Three errors remain. A step uses the wakes as they are at its start, so a wake can be felt up to a step late. And one marker stands for a whole step's air, so after a sharp turn of the wind a wake can be misplaced by up to about a step's drift. At 10 m/s with a `drift_ratio` of 0.85, that's 85 m in steps of 10 s, and 510 m in steps of 60 s. Last, a turbine runs a whole step at the heading that it reaches by the end of it. So a turn takes effect up to a step early, and lagging the wind costs too little: in steps of 60 s, the demo's turbine follows a shift of 18 degrees for free. Shorter steps shrink all three.
 
 ## The model
 A marker is a slice of a Gaussian wake. It widens faster in turbulent air, including the turbulence that other wakes add, and moves sideways if its rotor was misaligned. farm/marker.stet names the sources. The wakes at a rotor combine as the root of the sum of their squares, and the loss is split by those squares. The constants come from the literature, and haven't been fitted to any farm's measurements.
@@ -100,33 +100,39 @@ A marker is a slice of a Gaussian wake. It widens faster in turbulent air, inclu
 ## What's proved
 These hold for the exported calls, on every input. The claims are in wakes.stet, delay.stet and groups.stet.
 
+**The physics is only tested.** The proofs take as given what a turbine would make in each wind and at each heading, and how wide, deep and turbulent a wake is. So it isn't proved that the curve is read correctly, that a wake hits or misses the right rotors, or that steering, a limit or a stop changes a wake as it should.
+
 **Wakes**
-- A change at one turbine affects another only after its wake has traveled there. Take two farms with the same sites, rotors and settings, which have had the same winds. A turbine that's the same in both stays the same, step after step, until a marker that differs reaches it. That covers limits and service stops.
-- A marker reaches a rotor only if it has drifted as far as the two sites are apart, and the rotor is downwind (farm/reach.stet). A rotor's wind is slowed by all the wakes that have reached it, at most one from each other turbine, and by nothing else. How wide and how deep a wake is when it gets there is only tested, so whether it misses a rotor that's off to one side is too.
-- In a step, each turbine releases one marker, made from its own model, limit and reading. It's made with no thrust if the turbine is stopped, and otherwise with the fraction that its limit leaves. What those do to the wake is only tested. Every marker moves downwind by the wind's speed times the drift ratio and the step's length. It's otherwise unchanged, and is only dropped once it's older than `wake_seconds`, rounded up to whole steps.
+- A change at one turbine affects another only after its wake has traveled there. Take two farms with the same sites, rotors, settings and winds, but different commands. A turbine that's the same in both stays the same until a marker that differs reaches it.
+- A marker reaches a rotor only if it has drifted as far as the two sites are apart, and toward that rotor's side (farm/reach.stet). So just after the wind reverses, a wake that blows back can reach a rotor that's now upwind.
+- A rotor's wind is slowed by each marker that reaches it, and by nothing else. But only one marker of each other turbine counts: the newest that has drifted far enough. So after a turn of more than 90 degrees, an older stretch of the same wake can cross the rotor without being felt.
+- In a step, each turbine releases one marker, which depends only on its own model, limit and reading.
+- In a step, every marker moves downwind by the wind's speed times the drift ratio and the step's length, and is otherwise unchanged. It's dropped once it's older than `wake_seconds`, rounded up to whole steps, so a wake that needs longer never arrives.
 
 **Accounts**
-- In every reading and statement, what was produced and the five losses add up exactly to the possible, and no loss but the wake loss is negative.
-- A reading's possible and losses are as the table above says, given what the turbine would make in each wind and at each heading. Working that out from the curve is only tested.
-- A statement's shares add up exactly to its wake loss. Its figures are what the readings add up to: the energy produced and the wake loss to the nearest watt-hour, each other loss rounded up or down, and the possible to within 1 Wh.
-- A step's loss is charged only to the turbines whose wakes have reached that rotor, and to each in proportion to its wake's weight, to within a watt. Each share in a statement is within a watt-hour of what was charged, and none of a watt-hour or more is left out. That a wake's weight is the square of its deficit is only tested.
-- A group's statement adds up in the same ways, and is as close to the exact totals of the turbines that it names, each counted once. So is each share, to what those turbines were charged in all, and none of a watt-hour or more is left out. Shares are in the order of the sites, and none is zero.
+- In every reading and statement, what was produced and the five losses add up exactly to the possible, and only the wake loss can be negative.
+- A reading's possible and losses are as the table above says.
+- A step's wake loss is charged only to the turbines whose wakes have reached that rotor. If none has, there's no wake loss.
+- That loss is split by the same weights that combine the wakes, to within a watt. That a weight is the square of the wake's deficit is only tested.
+- A statement's figures are what its readings add up to: the energy produced and the wake loss to the nearest watt-hour, and the rest to within 1 Wh. For a group, each turbine counts once.
+- A statement's shares add up exactly to its wake loss. Each is within 1 Wh of what that turbine was charged, and no charge of 1 Wh or more is left out. They're in the order of the sites, and none is zero. That goes for a group too.
 - A group of one gives exactly that turbine's own statement. The same turbines give the same statement, in any order and however often each is named.
-- A turbine that no wake has reached has no wake loss in that step. No turbine makes more than its curve gives for its wind, or anything while it's 90 degrees or more off the wind. Reading the curve, and what a smaller misalignment costs, are only tested.
 
 **Turbines**
 - A storm stop begins when the wind in a turbine's reading is above its stop speed, and for no other reason, and the turbine makes no power while it lasts. It ends in the first calm step after that wind has been calm for the full period without a break, no sooner and no later, with or without service.
 - From a service stop until its release, a turbine makes no power and doesn't turn. Its reading says so in just those steps.
+- No turbine makes more than its curve gives for its wind, or anything while it's 90 degrees or more off the wind.
 - No turbine exceeds its limit. If neither service nor a storm holds it, it makes the lesser of its limit and what it would otherwise make.
-- In a step, a turbine that isn't stopped for service turns toward the wind's direction plus its latest offset, the short way, as far as its yaw rate allows and no further. Angles are rounded to the nearest 0.001 degrees, and that rate is rounded down to 0.001 degrees a second.
+- In a step, a turbine that isn't stopped for service turns toward the wind's direction plus its latest offset, the short way, as far as its yaw rate allows and no further. It runs the whole step at that new heading. Angles are rounded to the nearest 0.001 degrees, and that rate is rounded down to 0.001 degrees a second.
 
 **Calls**
 - No farm is made with a step longer than 60 s.
 - A new farm has nothing in the air. Each turbine has its own site's place, heading and model, and starts out running, with no offset, no limit and an empty account.
 - An accepted command sets that turbine's offset, limit or service stop, and a reset empties the accounts. Neither changes anything else, in any turbine or in the air. A fork starts out identical to its original.
-- A farm is made exactly when its settings, models and sites are valid, and no two sites are closer than the sum of their rotors' radii. A step or a command is refused only for a number that's out of range, or a century of full accounts, and then it changes nothing.
-- A group is refused exactly when its list has an unknown turbine, and the problem names the first.
-- No input can make an index go out of range, a sum overflow or a contract fail. No call can panic, apart from the one check below.
+- A farm is made exactly when its settings, models and sites are valid, and no two sites are closer than the sum of their rotors' radii.
+- A step or a command is refused only for a number that's out of range, an unknown turbine, or accounts that hold a century. A refused call changes nothing.
+- A group is refused exactly when its list has an unknown turbine, and the problem names the first. That other refusals give the right reason is only tested.
+- No input can make a sum overflow or a call panic, apart from the one check below.
 
 ## What's checked at run time
 A step checks that each wake's deficit is a number, and no more than the whole wind (`Hit.of`). That this never fails is only tested, on packed and scattered farms at the ends of every range, because the prover can't follow `exp`, `sin`, `cos` or `hypot`. A failure there, or running out of memory in any call, aborts the process unless the call is inside `wakes_TRY`. The proofs assume that C passes valid pointers and handles, and only a `wakes_Problem` that the library made.
