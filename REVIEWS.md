@@ -57,3 +57,67 @@ with turbulence 0.06.
 
 The owner has already settled two other gaps, which behave as documented: a slight limit near the thrust
 cap can cost the turbine behind, and steering is free in strong winds.
+
+## 2027-01-08, at c0e4a13: a second review
+**One small bug found,** in farms that mix sizes of rotor. This review looked where the one above
+didn't, and uses the same defaults.
+
+### The bug
+**A large rotor blames a smaller turbine whose wake passes clear of it.**
+- **Input.** Make two models from the demo's turbine: one with a rotor of 80 m on a hub of 70 m, and one
+  with 236 m on 150 m. Put the small one at (0, 0) and the large one at (400, 240). Run 60 steps, reset
+  the accounts, and run 360.
+- **The right answer** is no wake loss and no shares. NOTES.md says that a wake ends four standard
+  deviations from its center, and its rule 3 that a turbine is never blamed unless its wake reached the
+  rotor. The standard deviation there is 32.8 m, so the wake ends 131 m from its center, and the nearest
+  blade tip is 135 m from it.
+- **What it did.** Turbine 1 lost 1,766 Wh, all to turbine 0. At (400, 300), where the wake ends 58 m
+  short of the blades, it still lost 134 Wh. With the demo's own turbine at (0, 0), that site is 12 m
+  clear, and lost 585 Wh.
+
+The false charges that were seen are under 0.2% of the possible, and there were none between equal
+rotors. Question 1 below has larger errors in the same kind of farm.
+
+### What was tried
+All of it went through the C library from `stet release`, with callers that aren't committed.
+- Rotors of 80 to 236 m were moved across a wake, and compared with a numerical average over the disc.
+  Equal rotors, and a small one behind a large one, were within 0.5% of the wind.
+- 1,500 random farms, with commands and changing weather, were rotated, halved in size, given a twin farm
+  far away, given a turbine that's stopped or limited to 0, given a finer curve, and given negative
+  directions. No power changed by a watt. Four changed when mirrored, each after a tie that turns clockwise.
+- A full century of four 1 GW turbines, whose joules together pass `int64_t`. The group's possible and
+  wake loss were right, the next step was refused, and a reset let it run again.
+- Eight threads with small stacks forked and questioned one farm at once. They agreed with each other and
+  with `stet build`'s library, and valgrind found no leak, bad access or race, in refused calls either.
+- A bad value in each field of a model, a site, the settings and the wind gave the right message. The
+  demo took or refused 15 odd arguments as it should, and the header compiles as C99 and as C++.
+- 2,000 turbines with the longest `wake_seconds` took 1.27 GB, and a list of ten million turbines 22 ms.
+- Winds around the curve's first speed, and slight limits on the demo's turbine from 4 to 11 m/s, which
+  never cost the turbine behind.
+
+### For the owner to decide
+These break no written rule, but could mislead a user. "The row" is at 0, 840 and 1,680 m. Figures in
+watt-hours are for an hour, after ten minutes of wind and a reset, unless another time is given.
+
+1. **How close should a large rotor's wind be to the true average over it?** Take the bug's two models.
+   At (500, 0) the large one loses 161,001 Wh, where the same wake averaged over its disc gives about
+   202,000. At (500, 180) it loses 12,593 Wh, against about 2,000. So moving a wake off a large rotor
+   looks less useful than it is. README.md doesn't say that the average is an approximation.
+2. **Should README.md warn that a share isn't what acting on that turbine would win back?** In the row,
+   turbine 2 makes 927,464 Wh, and charges 311,177 to turbine 0. Stop turbine 0 for service, and turbine 2
+   makes **less**, 776,113 Wh. Steer turbine 0 by 20 instead, and its share falls to 91,215 Wh, while
+   turbine 2 again makes less, 892,680 Wh. Only comparing forks tells what a command gains.
+3. **Should it also warn that the wake loss can fall when no wake has moved?** Steer the row's last
+   turbine by 30. The farm's wake loss falls by 146,754 Wh, and 379,267 Wh go to misalignment, though the
+   turn really cost 232,513. The demo's line on what steering cost and changed would mislead for any
+   turbine that's in a wake.
+4. **Should a curve that ends below the stop speed be refused?** Its last thrust is kept, as well as its
+   last power. End the demo's curve at 12 m/s, where it reaches full power. In 14 m/s the row then loses
+   217,060 Wh to wakes, and with the whole curve nothing. After ten minutes of 24 m/s, a gust of 28 stops
+   only turbine 0, and with the whole curve all three.
+5. **Should very low turbulence be refused, or warned of?** A C caller that leaves out `.turbulence` gets
+   0. Steering the row's first turbine by 20 then gains **34%**, against 21% at 0.02 and 3.0% at 0.06. A
+   lone turbine 10 km downwind loses 37% of its power, against 2.2% at 0.06.
+6. **Should the caller be able to start a turbine in a storm stop?** After a gust of 26 m/s, an hour of
+   24 m/s makes nothing. A control program that restarts just after the gust has to make a new farm,
+   whose turbine makes 5,000,000 Wh in that hour, unless the gust is replayed first.
