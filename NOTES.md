@@ -32,6 +32,8 @@ None.
 - Wake loss is measured against the same turbine, with the same heading, storm state, limit and
   service stop, in the free wind. What it gives up by turning aside, stopping or being held back
   isn't wake loss.
+- A share says whose wake it was, and not what a command would win back. Wake loss can also fall just
+  because the waked turbine turned aside. Only comparing what forks produce gives a command's gain.
 - The possible is what the curve gives for the free wind, whatever the stop speed. Service takes all
   of it, or else a storm does. Otherwise a limit takes what's above it, and misalignment is what the
   heading still costs in the free wind under that limit.
@@ -52,7 +54,10 @@ None.
 - `Hit.of` checks at run time that each wake's deficit is a number, and no more than the whole wind.
   A failure there is a panic, and not a `wakes_Problem`.
 - A rotor feels one marker of each other turbine: the newest that's at least as far from that turbine
-  as the rotor is. If the wind reverses, an older stretch of the same wake isn't counted as well.
+  as the rotor is. So after any turn of more than 90 degrees, an older stretch of the same wake can go
+  unfelt.
+- "Downwind" goes by where a marker has drifted, and not by the present wind. So a wake that blows
+  back can be blamed by a turbine that's now in front.
 - A wake only reaches a rotor that's more than a millimeter downwind. If the rotor is further to one
   side than downwind, the wake is scaled by that ratio, so it dies away as the two come abreast.
 - A marker waits out a dead calm where it is. It's dropped once it's older than `wake_seconds`,
@@ -60,9 +65,13 @@ None.
 - A wake ends four standard deviations from its center, or where it's under 0.003% of the wind.
 - A wake keeps its first width and depth for some way, about 4 diameters in usual offshore air and
   longer in smoother air, before it widens and fades. It never gets stronger.
+- A wake fades only with distance, and not with time. It takes a fraction of the present wind,
+  whatever wind it was made in.
 - A thrust coefficient above 0.9 makes the same wake as 0.9.
 - A turbine follows the free wind's direction plus its offset, with no dead band, even while a storm
-  or a limit holds it. It turns the short way, and clockwise in a tie. Cable twist isn't modeled.
+  or a limit holds it. It turns the short way, and clockwise in a tie, even from an offset of 90 to
+  -90. Cable twist isn't modeled.
+- A turbine runs a whole step at the heading that it ends with.
 - A turbine that's stopped, below its curve's first speed, or 90 degrees or more off the wind makes no
   power and no wake. Above its curve's last speed it keeps the last values, until its stop speed.
 - Just above its curve's first speed, a misaligned rotor may make no power and still leave a wake.
