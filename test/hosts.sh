@@ -18,5 +18,5 @@ dist/demo | grep "^  All made 1974508 of"  # The three turbines' own figures add
 dist/demo 60 | grep "^Steering doesn't help"
 
 compile load
-dist/load 100 20000
-dist/load 2000 600
+dist/load 100 20000 | grep "made 1351716925 Wh and lost 154954159 Wh"
+dist/load 2000 600 | grep "made 787276200 Wh and lost 274378509 Wh"

@@ -405,15 +405,17 @@ static void a_release_in_a_fork_leaves_the_original_stopped(void) {
 }
 
 // Three turbines with steps of 10 s, each this far from the one before.
-static wakes_Farm trio(double east, double north) {
+static wakes_Farm trio_of(const wakes_Model *model, double east, double north, int wake_seconds) {
   wakes_Site sites[3];
   for (int i = 0; i < 3; i++) sites[i] = (wakes_Site){.east = east * i, .north = north * i, .heading = 270};
-  wakes_Settings settings = {.step_seconds = 10, .wake_seconds = 1800, .drift_ratio = 0.85};
+  wakes_Settings settings = {.step_seconds = 10, .wake_seconds = wake_seconds, .drift_ratio = 0.85};
   wakes_FarmOrProblem made =
-    wakes_Farm_new((wakes_ModelSlice){&sample_model, 1}, (wakes_SiteSlice){sites, 3}, &settings);
+    wakes_Farm_new((wakes_ModelSlice){model, 1}, (wakes_SiteSlice){sites, 3}, &settings);
   EXPECT(made.kind == wakes_FarmOrProblem_ok);
   return made.ok;
 }
+
+static wakes_Farm trio(double east, double north) { return trio_of(&sample_model, east, north, 1800); }
 
 // Lets the wakes fill the farm, and then accounts for an hour.
 static void run_settled_hour(wakes_Farm *farm) {
@@ -529,6 +531,83 @@ static void a_group_may_be_empty_but_not_name_an_unknown_turbine(void) {
   wakes_drop_Farm(&farm);
 }
 
+typedef struct { double diameter, hub_height; } Rotor;
+
+static const Rotor small = {80, 70}, large = {236, 150};
+
+// Two of the demo's turbines, with these rotors. The first is at the origin, and holds the offset.
+typedef struct { Rotor first, second; double east, north, offset; } MixedPair;
+
+static wakes_Farm after_settled_hour(MixedPair pair) {
+  wakes_Model models[] = {sample_model, sample_model};
+  models[0].rotor_diameter = pair.first.diameter;
+  models[0].hub_height = pair.first.hub_height;
+  models[1].rotor_diameter = pair.second.diameter;
+  models[1].hub_height = pair.second.hub_height;
+  wakes_Site sites[] = {{.heading = 270}, {.east = pair.east, .north = pair.north, .model = 1, .heading = 270}};
+  wakes_Settings settings = {.step_seconds = 10, .wake_seconds = 1800, .drift_ratio = 0.85};
+  wakes_FarmOrProblem made = wakes_Farm_new((wakes_ModelSlice){models, 2}, (wakes_SiteSlice){sites, 2}, &settings);
+  EXPECT(made.kind == wakes_FarmOrProblem_ok);
+  must(wakes_Farm_steer(&made.ok, 0, pair.offset));
+  run_settled_hour(&made.ok);
+  return made.ok;
+}
+
+// Whether the second turbine lost just this of its hour, and all of it to the first.
+static bool second_lost(const wakes_Farm *farm, int64_t loss) {
+  wakes_Share share = {0, loss};
+  wakes_Statement hour = {
+    .produced = 1650000 - loss, .possible = 1650000, .wake_loss = loss, .shares = {.data = &share, .size = loss != 0},
+  };
+  return gives(wakes_Farm_statement(farm, 1), hour);
+}
+
+static void a_large_wake_slows_a_smaller_or_an_equal_rotor(void) {
+  const struct { MixedPair pair; int64_t loss; } cases[] = {
+    {{large, small, 1200, 0, 0}, 1022844},
+    {{large, large, 1650, 100, 0}, 661664},
+  };
+  for (size_t i = 0; i < COUNT(cases); i++) {
+    wakes_Farm farm = after_settled_hour(cases[i].pair);
+    EXPECT(second_lost(&farm, cases[i].loss));
+    wakes_drop_Farm(&farm);
+  }
+}
+
+static void wakes_that_are_dropped_too_soon_cost_nothing(void) {
+  wakes_Farm farm = trio_of(&sample_model, 840, 0, 120);
+  run_settled_hour(&farm);
+  wakes_Statement total = {.produced = 4950000, .possible = 4950000};
+  EXPECT(gives(wakes_Farm_group_statement(&farm, GROUP(0, 1, 2)), total));
+  wakes_drop_Farm(&farm);
+}
+
+static double row_power(double offset, double turbulence) {
+  wakes_Farm farm = trio(840, 0);
+  must(wakes_Farm_steer(&farm, 0, offset));
+  run(&farm, (wakes_Wind){8, 270, turbulence}, 60);
+  int64_t power = reading_of(&farm, 0).power + reading_of(&farm, 1).power + reading_of(&farm, 2).power;
+  wakes_drop_Farm(&farm);
+  return (double)power;
+}
+
+static void low_turbulence_flatters_steering(void) {
+  EXPECT(round(100 * row_power(20, 0) / row_power(0, 0)) == 134);
+  EXPECT(round(100 * row_power(20, 0.06) / row_power(0, 0.06)) == 103);
+}
+
+static void a_curve_that_ends_at_full_power_shelters_the_row_from_a_gust(void) {
+  for (int is_cut_off = 0; is_cut_off <= 1; is_cut_off++) {
+    wakes_Model model = sample_model;
+    while (is_cut_off && model.curve.data[model.curve.size - 1].speed > 12) model.curve.size--;
+    wakes_Farm farm = trio_of(&model, 840, 0, 1800);
+    run(&farm, (wakes_Wind){24, 270, 0.06}, 60);
+    run(&farm, (wakes_Wind){28, 270, 0.06}, 1);
+    for (size_t i = 0; i < 3; i++) EXPECT(reading_of(&farm, i).is_stopped == (i == 0 || !is_cut_off));
+    wakes_drop_Farm(&farm);
+  }
+}
+
 int main(void) {
   a_turbine_follows_its_curve();
   a_wake_takes_time_to_arrive();
@@ -554,5 +633,9 @@ int main(void) {
   a_group_is_rounded_once();
   a_group_in_a_storm_loses_all_that_was_possible();
   a_group_may_be_empty_but_not_name_an_unknown_turbine();
+  a_large_wake_slows_a_smaller_or_an_equal_rotor();
+  wakes_that_are_dropped_too_soon_cost_nothing();
+  low_turbulence_flatters_steering();
+  a_curve_that_ends_at_full_power_shelters_the_row_from_a_gust();
   puts("The C tests passed.");
 }
