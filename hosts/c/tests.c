@@ -533,7 +533,7 @@ static void a_group_may_be_empty_but_not_name_an_unknown_turbine(void) {
 
 typedef struct { double diameter, hub_height; } Rotor;
 
-static const Rotor small = {80, 70}, large = {236, 150};
+static const Rotor small = {80, 70}, medium = {120, 90}, large = {236, 150};
 
 // Two of the demo's turbines, with these rotors. The first is at the origin, and holds the offset.
 typedef struct { Rotor first, second; double east, north, offset; } MixedPair;
@@ -570,6 +570,19 @@ static void a_large_wake_slows_a_smaller_or_an_equal_rotor(void) {
   for (size_t i = 0; i < COUNT(cases); i++) {
     wakes_Farm farm = after_settled_hour(cases[i].pair);
     EXPECT(second_lost(&farm, cases[i].loss));
+    wakes_drop_Farm(&farm);
+  }
+}
+
+static void a_wake_that_ends_short_of_the_blades_does_nothing(void) {
+  const MixedPair cases[] = {
+    {small, large, 400, 240, 0},   {small, large, 400, 300, 0},    {medium, large, 400, 300, 0},
+    {small, large, 400, 220, -20}, {small, {236, 330}, 400, 0, 0},
+  };
+  for (size_t i = 0; i < COUNT(cases); i++) {
+    wakes_Farm farm = after_settled_hour(cases[i]);
+    EXPECT(second_lost(&farm, 0));
+    EXPECT(reading_of(&farm, 1).wind_speed == 8 && reading_of(&farm, 1).turbulence == 0.06);
     wakes_drop_Farm(&farm);
   }
 }
@@ -634,6 +647,7 @@ int main(void) {
   a_group_in_a_storm_loses_all_that_was_possible();
   a_group_may_be_empty_but_not_name_an_unknown_turbine();
   a_large_wake_slows_a_smaller_or_an_equal_rotor();
+  a_wake_that_ends_short_of_the_blades_does_nothing();
   wakes_that_are_dropped_too_soon_cost_nothing();
   low_turbulence_flatters_steering();
   a_curve_that_ends_at_full_power_shelters_the_row_from_a_gust();
