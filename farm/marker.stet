@@ -73,9 +73,19 @@ pub fn Marker.section(self, traveled: F64) -> Section {
   Section { shift, width, depth: 1.0 - (1.0 - @thrust / spread).sqrt() }
 }
 
+// Whether no part of a rotor's disc is within four standard deviations of the wake's center.
+spec fn Section.misses(self, left: F64, above: F64, diameter: F64) -> Bool {
+  aside = left - @shift
+  furthest = 4.0 * @width + diameter / 2.0
+  aside * aside + above * above >= furthest * furthest
+}
+
 // Returns the marker's effect on a rotor of this diameter, or none if it passes by. The rotor's hub
 // is `left` and `above` where the marker would be without steering, in meters.
 pub fn Marker.effect(self, traveled: F64, left: F64, above: F64, diameter: F64) -> Effect? {
+  // A wake without an effect gives no slowing, no turbulence and no share.
+  claim if @section(traveled).misses(left, above, diameter) { result is none }
+
   if @thrust == 0.0 { return none }
   Section { shift, width, depth } = @section(traveled)
 
