@@ -8,7 +8,8 @@ None.
    power limit and a service stop too.
 2. The losses attributed to turbines add up exactly to the wake loss of my turbine, or of my group,
    in whole watt-hours.
-3. A turbine is never blamed for a loss unless its wake reached the rotor that lost.
+3. A turbine is never blamed unless its wake touched the disc of the rotor that lost, whatever their
+   sizes.
 4. A turbine stopped by a storm makes no power, and restarts after the full calm period, no sooner
    and no later. Service doesn't change that period, but a turbine runs only when neither holds it.
 5. No turbine turns faster than its yaw rate.
@@ -62,7 +63,10 @@ None.
   side than downwind, the wake is scaled by that ratio, so it dies away as the two come abreast.
 - A marker waits out a dead calm where it is. It's dropped once it's older than `wake_seconds`,
   rounded up to whole steps, so a wake that needs longer than that never arrives.
-- A wake ends four standard deviations from its center, or where it's under 0.003% of the wind.
+- A wake ends four of its own standard deviations from its center. If no part of a rotor's disc is
+  inside that, the wake gives it no slowing, no turbulence and no share. Hub heights and the wake's
+  steering count. The disc is taken as square to the wake, however its own turbine is turned.
+- A wake that would slow a rotor by under 0.003% of the wind doesn't count at all.
 - A wake keeps its first width and depth for some way, about 4 diameters in usual offshore air and
   longer in smoother air, before it widens and fades. It never gets stronger.
 - A wake fades only with distance, and not with time. It takes a fraction of the present wind,

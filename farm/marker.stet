@@ -89,8 +89,12 @@ pub fn Marker.effect(self, traveled: F64, left: F64, above: F64, diameter: F64) 
   if @thrust == 0.0 { return none }
   Section { shift, width, depth } = @section(traveled)
 
-  variance = width * width + blur(width, diameter / 2.0)
+  radius = diameter / 2.0
+  reach = edge * width + radius
   squared_miss = (left - shift) * (left - shift) + above * above
+  if squared_miss >= reach * reach { return none }
+
+  variance = width * width + blur(width, radius)
   if squared_miss > edge * edge * variance { return none }
   overlap = (-0.5 * squared_miss / variance).exp() * width * width / variance
   Effect {

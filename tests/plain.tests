@@ -84,10 +84,13 @@ fn gaussian(
   sigma = max(far_sigma, 0.125.sqrt())
   depth = 1.0 - (1.0 - thrust / (8.0 * sigma.powi(2))).sqrt()
   center = 0.5 * thrust * puff.angle.sin() * x * epsilon / far_sigma
+  miss = (y - center).hypot(z)
+  if miss - radius >= 4.0 * sigma { return Wake {} }
+
   blurred = sigma.powi(2)
     + radius.powi(2) / 4.0
     + radius.powi(4) / (4.0 * radius.powi(2) + 48.0 * sigma.powi(2))
-  deviations = (y - center).hypot(z) / blurred.sqrt()
+  deviations = miss / blurred.sqrt()
   average = taper * sigma.powi(2) / blurred * (-deviations.powi(2) / 2.0).exp()
   squared_deficit = (depth * average).powi(2).ldexp(30).floor().ldexp(-30)
   if deviations > 4.0 or squared_deficit == 0.0 { return Wake {} }
