@@ -587,6 +587,32 @@ static void a_wake_that_ends_short_of_the_blades_does_nothing(void) {
   }
 }
 
+static void a_larger_rotor_is_slowed_by_the_average_over_its_disc(void) {
+  // A wind or a turbulence that's left out isn't checked.
+  const struct { MixedPair pair; int64_t loss; double wind, turbulence; } cases[] = {
+    {{small, large, 500, 0, 0}, .loss = 201974, .wind = 7.6328, .turbulence = 0.0630},
+    {{small, large, 500, 90, 0}, .loss = 100652, .wind = 7.8170},
+    {{small, large, 500, 180, 0}, .loss = 1959, .wind = 7.9964},
+    {{medium, large, 840, 0, 0}, .loss = 416479, .wind = 7.2428, .turbulence = 0.0723},
+    {{medium, large, 600, 90, 0}, .loss = 286689, .wind = 7.4787},
+    {{{80, 150}, large, 500, 0, 0}, .loss = 243028, .wind = 7.5581},
+    {{small, large, 500, 90, 20}, .loss = 146556},
+    {{small, large, 500, 90, -20}, .loss = 29756},
+  };
+  for (size_t i = 0; i < COUNT(cases); i++) {
+    wakes_Farm farm = after_settled_hour(cases[i].pair);
+    wakes_Statement hour = statement_of(&farm, 1);
+    EXPECT(llabs(hour.wake_loss - cases[i].loss) <= 2200);
+    EXPECT(hour.wake_loss > 0 && second_lost(&farm, hour.wake_loss));
+
+    wakes_Reading reading = reading_of(&farm, 1);
+    if (cases[i].wind) EXPECT(fabs(reading.wind_speed - cases[i].wind) <= 0.004);
+    if (cases[i].turbulence) EXPECT(fabs(reading.turbulence - cases[i].turbulence) <= 0.0003);
+    wakes_drop_Statement(&hour);
+    wakes_drop_Farm(&farm);
+  }
+}
+
 static void wakes_that_are_dropped_too_soon_cost_nothing(void) {
   wakes_Farm farm = trio_of(&sample_model, 840, 0, 120);
   run_settled_hour(&farm);
@@ -648,6 +674,7 @@ int main(void) {
   a_group_may_be_empty_but_not_name_an_unknown_turbine();
   a_large_wake_slows_a_smaller_or_an_equal_rotor();
   a_wake_that_ends_short_of_the_blades_does_nothing();
+  a_larger_rotor_is_slowed_by_the_average_over_its_disc();
   wakes_that_are_dropped_too_soon_cost_nothing();
   low_turbulence_flatters_steering();
   a_curve_that_ends_at_full_power_shelters_the_row_from_a_gust();
