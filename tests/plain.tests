@@ -2,6 +2,7 @@
 // own list of markers at real positions, and each rotor searches all of them in every step. It
 // takes headings and storm stops from the readings, which rules.tests checks.
 
+import math { pi }
 import ./scenario { Command, Scenario, apply }
 import /farm/model { CurvePoint, Model }
 import /farm/turbine { Reading }
@@ -87,14 +88,34 @@ fn gaussian(
   miss = (y - center).hypot(z)
   if miss - radius >= 4.0 * sigma { return Wake {} }
 
-  blurred = sigma.powi(2)
+  is_larger = target.rotor_diameter > source.rotor_diameter
+  average = taper
+    * if is_larger { over_disc(sigma, miss, radius) } else { blurred(sigma, miss, radius) }
+  squared_deficit = (depth * average).powi(2).ldexp(30).floor().ldexp(-30)
+  if squared_deficit == 0.0 { return Wake {} }
+  Wake { squared_deficit, turbulence: average / (1.5 + 0.8 * x / thrust.sqrt()) }
+}
+
+// A Gaussian's average over a disc, strip by strip. Along a strip, its integral is an erf.
+fn over_disc(sigma: F64, miss: F64, radius: F64) -> F64 {
+  var total = 0.0
+  for strip in 1..32 {
+    angle = pi * F64(strip) / 32.0
+    (across, half_length) = (miss + radius * angle.cos(), radius * angle.sin())
+    along = sigma * (2.0 * pi).sqrt() * (half_length / sigma / 2.0.sqrt()).erf()
+    total += (-(across / sigma).powi(2) / 2.0).exp() * along * half_length * pi / 32.0
+  }
+
+  total / (pi * radius.powi(2))
+}
+
+// The wider Gaussian that stands in for that average, if the rotor is no larger than the source's.
+fn blurred(sigma: F64, miss: F64, radius: F64) -> F64 {
+  variance = sigma.powi(2)
     + radius.powi(2) / 4.0
     + radius.powi(4) / (4.0 * radius.powi(2) + 48.0 * sigma.powi(2))
-  deviations = miss / blurred.sqrt()
-  average = taper * sigma.powi(2) / blurred * (-deviations.powi(2) / 2.0).exp()
-  squared_deficit = (depth * average).powi(2).ldexp(30).floor().ldexp(-30)
-  if deviations > 4.0 or squared_deficit == 0.0 { return Wake {} }
-  Wake { squared_deficit, turbulence: average / (1.5 + 0.8 * x / thrust.sqrt()) }
+  deviations = miss / variance.sqrt()
+  if deviations > 4.0 { 0.0 } else { sigma.powi(2) / variance * (-deviations.powi(2) / 2.0).exp() }
 }
 
 fn interpolate(curve: [CurvePoint], speed: F64, value: fn(CurvePoint) -> F64) -> F64 {

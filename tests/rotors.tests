@@ -2,7 +2,7 @@
 // take the wake's shape from the library, and work out for themselves how it lies on the rotor's
 // disc.
 
-import math { tau }
+import math { pi, tau }
 import random { Rng }
 import /farm/layout { Site }
 import /farm/marker { Marker, Section }
@@ -44,13 +44,33 @@ fn Encounter.new(edit rng: Rng) -> Encounter {
   drawn
 }
 
+fn Encounter.thrust(self) -> F64 { five_megawatts().thrust(@wind.speed) }
+
 fn Encounter.section(self) -> Section {
-  thrust = five_megawatts().thrust(@wind.speed)
-  Marker.new(@first_diameter, thrust, @offset, @wind.turbulence).section(@gap)
+  Marker.new(@first_diameter, @thrust(), @offset, @wind.turbulence).section(@gap)
 }
+
+fn Encounter.downwind(self) -> F64 { (@gap * @gap - @left * @left).sqrt() }
 
 // How far the second hub is from the wake's center.
 fn Encounter.miss(self) -> F64 { (@left - @section().shift).hypot(@above) }
+
+// The wake's average over the second rotor's disc, as a fraction of its strength at its center. It
+// cuts the wake into thin rings, out to its edge, and adds up the arc of each that's on the disc.
+fn Encounter.true_average(self) -> F64 {
+  (width, miss, radius) = (@section().width, @miss(), @second_diameter / 2.0)
+  inner = max(miss - radius, 0.0)
+  thickness = max(min(miss + radius, 4.0 * width) - inner, 0.0) / 2000.0
+  var total = 0.0
+  for at in 0..2000 {
+    ring = inner + (F64(at) + 0.5) * thickness
+    cosine = (ring * ring + miss * miss - radius * radius) / (2.0 * ring * miss)
+    arc = 2.0 * ring * cosine.clamp(-1.0, 1.0).acos()
+    total += (-0.5 * (ring / width).powi(2)).exp() * arc * thickness
+  }
+
+  total / (pi * radius * radius)
+}
 
 // Returns the farm once the first turbine has turned, and that wake has arrived. The accounts hold
 // only the last step.
@@ -68,7 +88,7 @@ fn Encounter.settled(self) -> Farm {
     },
   ]
 
-  behind = Site { ..site_at((@gap * @gap - @left * @left).sqrt(), @left), model: 1 }
+  behind = Site { ..site_at(@downwind(), @left), model: 1 }
   settings = Settings { ..steps_of(60), wake_seconds: 14_400 }
   var farm = Farm.new(models, [site_at(0.0, 0.0), behind], settings)
   travel_steps = (@gap / (60.0 * @wind.speed)).ceil().to_int() else panic("the wind blows")
@@ -93,5 +113,46 @@ test "a wake that touches no part of a rotor doesn't slow it, roughen its air or
     expect reading.wind_speed == encounter.wind.speed
     expect reading.turbulence == encounter.wind.turbulence
     expect reading.wake_loss == 0 and farm.statement(1).shares.is_empty()
+  }
+}
+
+// `tolerance` is a fraction of the free wind, as a turbulence intensity is.
+fn Encounter.expect_true_average(self, tolerance: F64) {
+  felt = @true_average() * min(@downwind() / @left.abs(), 1.0)
+  thrust = min(@thrust(), 0.9) * @offset.to_radians().cos().powi(2)
+  added = felt / (1.5 + 0.8 * @gap / @first_diameter / thrust.sqrt())
+  deficit = felt * @section().depth
+
+  reading = @settled().readings()[1]
+  expect (1.0 - reading.wind_speed / @wind.speed).is_near(deficit, tolerance)
+
+  // A wake that's too faint to slow the rotor adds no turbulence either.
+  expected = if reading.wind_speed == @wind.speed { 0.0 } else { added }
+  expect (reading.turbulence.powi(2) - @wind.turbulence.powi(2)).sqrt().is_near(expected, tolerance)
+}
+
+test "a rotor feels the average over its disc, to 0.05% of the wind if it's larger" (seed: Int) {
+  var rng = random.new(seed)
+  for _ in 0..50 {
+    encounter = Encounter.new(edit rng)
+    is_larger = encounter.second_diameter > encounter.first_diameter
+    encounter.expect_true_average(if is_larger { 0.0005 } else { 0.0065 })
+  }
+}
+
+test "and so it does all across the deepest and narrowest wake" {
+  (ratio, tolerance) =
+    each((0.5, 0.0065), (1.0, 0.0065), (1.001, 0.0005), (2.0, 0.0005), (6.0, 0.0005))
+  for meters in 0..500 by 4 {
+    encounter = Encounter {
+      wind: Wind { ..westerly(3.0), turbulence: 0.0 },
+      offset: 0.0,
+      first_diameter: 100.0,
+      second_diameter: 100.0 * ratio,
+      gap: 51.0 * (1.0 + ratio),
+      above: F64(meters),
+    }
+
+    encounter.expect_true_average(tolerance)
   }
 }
