@@ -24,6 +24,8 @@ None.
 13. No turbine exceeds its limit, or produces or turns while it's stopped for service.
 14. A group of one gives exactly that turbine's own statement.
 15. The same turbines give the same statement, in any order and however often each is named.
+16. In a farm whose rotors are all one size, every answer is as it was before larger rotors were
+    given the true average.
 
 ## Other rules
 - Each step has one free wind for the whole farm, the same at every turbine and height, so a front
@@ -66,6 +68,9 @@ None.
 - A wake ends four of its own standard deviations from its center. If no part of a rotor's disc is
   inside that, the wake gives it no slowing, no turbulence and no share. Hub heights and the wake's
   steering count. The disc is taken as square to the wake, however its own turbine is turned.
+- A rotor that's larger than the one that made a wake is slowed by that wake's true average over its
+  disc, to within 0.05% of the free wind, and the added turbulence is averaged in the same way. Any
+  other rotor gets a rougher average, so there's a small jump between an equal rotor and a larger one.
 - A wake that would slow a rotor by under 0.003% of the wind doesn't count at all.
 - A wake keeps its first width and depth for some way, about 4 diameters in usual offshore air and
   longer in smoother air, before it widens and fades. It never gets stronger.

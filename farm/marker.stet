@@ -4,6 +4,8 @@
 // Niayifar and Porté-Agel (2016) fitted. The angle at which it leaves a misaligned rotor is from
 // Jiménez and others (2010), and the turbulence that it adds is from Frandsen (2007).
 
+import ./disc
+
 // Momentum theory breaks down as the thrust coefficient nears 1, which real curves pass in light
 // winds. So a wake is never stronger than this coefficient would make it.
 const max_thrust = 0.9
@@ -94,9 +96,15 @@ pub fn Marker.effect(self, traveled: F64, left: F64, above: F64, diameter: F64) 
   squared_miss = (left - shift) * (left - shift) + above * above
   if squared_miss >= reach * reach { return none }
 
-  variance = width * width + blur(width, radius)
-  if squared_miss > edge * edge * variance { return none }
-  overlap = (-0.5 * squared_miss / variance).exp() * width * width / variance
+  overlap = if diameter > @diameter {
+    // This takes in the tail beyond the wake's edge, which is under 0.023% of the wind.
+    disc.average(width, radius, squared_miss)
+  } else {
+    variance = width * width + blur(width, radius)
+    if squared_miss > edge * edge * variance { return none }
+    (-0.5 * squared_miss / variance).exp() * width * width / variance
+  }
+
   Effect {
     deficit: overlap * depth,
     turbulence: overlap / (1.5 + 0.8 * traveled / (@diameter * @thrust.sqrt())),
@@ -113,6 +121,7 @@ pub fn Effect.tapered(self, downwind: F64, aside: F64) -> Effect {
 
 // Averaging a Gaussian over a disc gives nearly a wider Gaussian. This is the variance to add,
 // which is exact at the center both for a wake far wider than the disc and for one far narrower.
+// Off center, it's only close if the disc is no larger than the rotor that made the wake.
 fn blur(width: F64, radius: F64) -> F64 {
   squared = radius * radius
   0.25 * squared * (1.0 + squared / (squared + 12.0 * width * width))
