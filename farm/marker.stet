@@ -66,7 +66,8 @@ pub fn Marker.new(
 // Returns the wake's cross-section after the marker has traveled this many meters.
 pub fn Marker.section(self, traveled: F64) -> Section {
   grown = @start_width + @growth * traveled
-  width = max(grown, narrowest * @diameter)
+  least = narrowest * @diameter
+  width = if grown < least { least } else { grown }  // This runs for each pair, and max is slower.
   spread = 8.0 * width * width / (@diameter * @diameter)
 
   // Its sideways momentum is spread over its growing area, so its angle falls as 1 / grown^2. This
