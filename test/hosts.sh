@@ -20,3 +20,4 @@ dist/demo 60 | grep "^Steering doesn't help"
 compile load
 dist/load 100 20000 | grep "made 1351716925 Wh and lost 154954159 Wh"
 dist/load 2000 600 | grep "made 787276200 Wh and lost 274378509 Wh"
+dist/load 2000 600 1800 236

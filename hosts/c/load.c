@@ -1,6 +1,8 @@
 // Times a square farm in a wind that keeps turning, and checks that its statements add up.
 //
-//     load TURBINES STEPS [WAKE_SECONDS]
+//     load TURBINES STEPS [WAKE_SECONDS [DIAMETER]]
+//
+// With DIAMETER, every second turbine has a rotor of that size.
 #include <inttypes.h>
 #include <math.h>
 #include <time.h>
@@ -23,7 +25,7 @@ static bool adds_up(const wakes_Statement *s) {
 int main(int argc, char **argv) {
   int count = argc > 2 ? atoi(argv[1]) : 0, steps = argc > 2 ? atoi(argv[2]) : 0;
   if (count < 1 || steps < 1) {
-    fprintf(stderr, "usage: load TURBINES STEPS [WAKE_SECONDS]\n");
+    fprintf(stderr, "usage: load TURBINES STEPS [WAKE_SECONDS [DIAMETER]]\n");
     return 2;
   }
 
@@ -31,12 +33,14 @@ int main(int argc, char **argv) {
   wakes_Site *sites = calloc((size_t)count, sizeof *sites);
   if (!sites) return 1;
   for (int i = 0; i < count; i++) {
-    sites[i] = (wakes_Site){.east = 840.0 * (i % side), .north = 840.0 * (i / side), .heading = 270};
+    sites[i] = (wakes_Site){.east = 840.0 * (i % side), .north = 840.0 * (i / side), .model = i % 2, .heading = 270};
   }
   wakes_Settings settings = sample_settings;
   if (argc > 3) settings.wake_seconds = atoi(argv[3]);
+  wakes_Model models[] = {sample_model, sample_model};
+  if (argc > 4) models[1].rotor_diameter = atof(argv[4]);
   wakes_FarmOrProblem made = wakes_Farm_new(
-    (wakes_ModelSlice){&sample_model, 1}, (wakes_SiteSlice){sites, (size_t)count}, &settings);
+    (wakes_ModelSlice){models, COUNT(models)}, (wakes_SiteSlice){sites, (size_t)count}, &settings);
   free(sites);
   if (made.kind == wakes_FarmOrProblem_failed) stop_at(made.failed);
 
