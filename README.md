@@ -72,6 +72,8 @@ Readings have these figures in watts, and statements in watt-hours. **What was p
 
 Only the wake loss can be negative. In a statement, the energy produced and the wake loss are rounded to the nearest watt-hour. Each other loss is its exact total rounded up or down, and the possible is within 1 Wh of its own.
 
+**A share says whose wake it was, and not what a command would win back.** Wake loss can also fall just because the waked turbine turned aside. To find a command's gain, try it on a fork, and compare what the two farms produce.
+
 ## One statement for a group
 To see whether a row or the whole farm gained, give its turbines to `wakes_Farm_group_statement`:
 ```c
@@ -92,19 +94,38 @@ A statement for all of 2,000 turbines takes about 10 ms.
 
 Three errors remain. A step uses the wakes as they are at its start, so a wake can be felt up to a step late. And one marker stands for a whole step's air, so after a sharp turn of the wind a wake can be misplaced by up to about a step's drift. At 10 m/s with a `drift_ratio` of 0.85, that's 85 m in steps of 10 s, and 510 m in steps of 60 s. Last, a turbine runs a whole step at the heading that it reaches by the end of it. So a turn takes effect up to a step early, and lagging the wind costs too little: in steps of 60 s, the demo's turbine follows a shift of 18 degrees for free. Shorter steps shrink all three.
 
+## Three inputs that can mislead
+Each of these may be meant, so it's accepted without a warning. The row here is three of the demo's turbines, 840 m apart, with steps of 10 s and a `drift_ratio` of 0.85.
+
+**Make `wake_seconds` at least the longest distance that matters, divided by the drift speed in the lightest wind that matters.** The drift speed is the wind's speed times `drift_ratio`, so the row's 1,680 m need 495 s at 4 m/s. A wake that needs longer never arrives. At 8 m/s the row loses 1,596,423 Wh an hour, but with a `wake_seconds` of 120 it loses nothing.
+
+**Always set the wind's `turbulence`.** C makes it 0 if you leave it out, and about 0.06 is usual offshore. Too low a value keeps wakes narrow and deep, which flatters steering. At 8 m/s, steering the row's first turbine by 20 degrees gains 34% with a turbulence of 0, against 3% at 0.06.
+
+**Give the curve all the way up to the stop speed.** Above its last point, a turbine keeps that point's thrust as well as its power, so a curve that ends at full power leaves far too deep a wake in strong winds. With the demo's curve cut off at 12 m/s, a gust from 24 to 28 m/s stops only the row's first turbine. With the whole curve it stops all three.
+
 ## The model
 A marker is a slice of a Gaussian wake. It widens faster in turbulent air, including the turbulence that other wakes add, and moves sideways if its rotor was misaligned. farm/marker.stet names the sources. The wakes at a rotor combine as the root of the sum of their squares, and the loss is split by those squares. The constants come from the literature, and haven't been fitted to any farm's measurements.
+
+A wake ends four of its own standard deviations from its center. If no part of a rotor's disc is inside that, the wake gives it no slowing, no turbulence and no share. Hub heights and steering count. Otherwise its slowing and its turbulence are averaged over the disc, which is taken as square to the wake:
+
+| The rotor is | Each wake's slowing is this close to the true average |
+|-|-|
+| Larger than the one that made the wake | 0.05% of the free wind |
+| The same size, or smaller | 0.65% of the free wind. That's for an equal rotor at the side of the deepest wake, and it's closer for a smaller rotor or a wider wake |
+
+So there's a small jump between an equal rotor and a slightly larger one.
 
 **Blade loads aren't modeled, so your control program has to limit its own offsets in strong winds.** There a rotor can turn aside and still make its full power, so steering looks free, and an optimizer will steer hard.
 
 ## What's proved
-These hold for the exported calls, on every input. The claims are in wakes.stet, delay.stet and groups.stet.
+These hold for the exported calls, on every input. The claims are in wakes.stet, delay.stet, groups.stet and farm/marker.stet.
 
-**The physics is only tested.** The proofs take as given what a turbine would make in each wind and at each heading, and how wide, deep and turbulent a wake is. So it isn't proved that the curve is read correctly, that a wake hits or misses the right rotors, or that steering, a limit or a stop changes a wake as it should.
+**The physics is only tested.** The proofs take as given what a turbine would make in each wind and at each heading, and how wide, deep and turbulent a wake is, and how far steering moves it. So it isn't proved that the curve is read correctly, that a wake slows the rotors that it touches by the right amount, or that steering, a limit or a stop changes a wake as it should.
 
 **Wakes**
 - A change at one turbine affects another only after its wake has traveled there. Take two farms with the same sites, rotors, settings and winds, but different commands. A turbine that's the same in both stays the same until a marker that differs reaches it.
 - A marker reaches a rotor only if it has drifted as far as the two sites are apart, and toward that rotor's side (farm/reach.stet). So just after the wind reverses, a wake that blows back can reach a rotor that's now upwind.
+- A marker doesn't reach a rotor if no part of the disc is within four standard deviations of its center, whatever the two rotors' sizes. So it doesn't slow that rotor, and isn't blamed. That it adds no turbulence there is only tested.
 - A rotor's wind is slowed by each marker that reaches it, and by nothing else. But only one marker of each other turbine counts: the newest that has drifted far enough. So after a turn of more than 90 degrees, an older stretch of the same wake can cross the rotor without being felt.
 - In a step, each turbine releases one marker, which depends only on its own model, limit and reading.
 - In a step, every marker moves downwind by the wind's speed times the drift ratio and the step's length, and is otherwise unchanged. It's dropped once it's older than `wake_seconds`, rounded up to whole steps, so a wake that needs longer never arrives.
@@ -138,4 +159,4 @@ These hold for the exported calls, on every input. The claims are in wakes.stet,
 A step checks that each wake's deficit is a number, and no more than the whole wind (`Hit.of`). That this never fails is only tested, on packed and scattered farms at the ends of every range, because the prover can't follow `exp`, `sin`, `cos` or `hypot`. A failure there, or running out of memory in any call, aborts the process unless the call is inside `wakes_TRY`. The proofs assume that C passes valid pointers and handles, and only a `wakes_Problem` that the library made.
 
 ## What's only tested
-The wake formulas are tested against worked values and a momentum balance, and for never getting stronger with distance or having a jump anywhere around a turbine. On random farms in changing weather, with random offsets, limits and service stops, the winds, turbulence, powers, losses and shares are compared with a plain version, as are the shares of every group, and the rules in NOTES.md are tried from outside. tests/reach.tests follows the air by itself, and checks that steering, a limit, a service stop, an early storm stop, another rotor or another heading is never felt or blamed upwind, off to one side or too soon. After sharp turns, it checks that a turbine is only blamed if the widest wake that it could make is within a step's drift of the rotor. The programs in hosts/c test the C interface, forks on several threads, and large farms.
+The wake formulas are tested against worked values and a momentum balance, and for never getting stronger with distance or having a jump anywhere around a turbine. tests/rotors.tests draws pairs of rotors from 1 to 1,000 m, with any hub heights and with steering. It checks the wind and the turbulence against the true average over the disc, and that a wake that misses does nothing. On random farms in changing weather, with random offsets, limits and service stops, the winds, turbulence, powers, losses and shares are compared with a plain version, as are the shares of every group, and the rules in NOTES.md are tried from outside. tests/reach.tests follows the air by itself, and checks that steering, a limit, a service stop, an early storm stop, another rotor or another heading is never felt or blamed upwind, off to one side or too soon. After sharp turns, it checks that a turbine is only blamed if the widest wake that it could make is within a step's drift of the rotor. The programs in hosts/c test the C interface, forks on several threads, and large farms.

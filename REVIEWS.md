@@ -1,4 +1,6 @@
 # Reviews
+The bug below is fixed, and the owner has settled all twelve questions. NOTES.md and README.md have the
+answers.
 
 ## 2027-01-08, at 62f272b
 **No bug found.**

@@ -24,7 +24,7 @@ pub data Model {
   yaw_exponent: F64,
   storm: StormLimits,
   // The points are joined by straight lines. Below the first, the turbine is idle, and above the
-  // last, it keeps that point's values.
+  // last, it keeps that point's power and thrust. So give the curve up to the stop speed.
   curve: List<CurvePoint>,
 }
 

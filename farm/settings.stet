@@ -11,8 +11,9 @@ pub data Settings {
   // How long each step lasts, from 1 to 60. To run a ten-minute record, hold its wind for 60 steps
   // of 10 s. A wake can arrive up to one step late, but never early.
   step_seconds: Int,
-  // A marker is forgotten once it's older than this, rounded up to whole steps. Allow enough for a
-  // light wind to cross the farm, such as 1800. Each of those steps takes 40 bytes a turbine.
+  // A marker is forgotten once it's older than this, rounded up to whole steps. Allow at least the
+  // longest distance that matters, divided by the drift speed in the lightest wind that matters,
+  // such as 1800. Each of those steps takes 40 bytes a turbine.
   wake_seconds: Int,
   // The markers' speed, as a fraction of the free wind's. Measured wakes travel at about 0.85.
   drift_ratio: F64,

@@ -4,9 +4,11 @@ import ./problem { Field, Problem }
 
 // The wind as it would be with no turbines.
 pub data Wind {
-  speed: F64,       // In m/s.
-  direction: F64,   // Where it comes from, in degrees clockwise from north, so 270 is a west wind.
-  turbulence: F64,  // The turbulence intensity as a fraction. About 0.06 is usual offshore.
+  speed: F64,      // In m/s.
+  direction: F64,  // Where it comes from, in degrees clockwise from north, so 270 is a west wind.
+  // The turbulence intensity as a fraction. About 0.06 is usual offshore. Always set it, since too
+  // low a value flatters steering.
+  turbulence: F64,
 }
 
 pub spec fn Wind.is_valid(self) -> Bool {
