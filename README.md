@@ -104,9 +104,9 @@ Each of these may be meant, so it's accepted without a warning. The row here is 
 **Give the curve all the way up to the stop speed.** Above its last point, a turbine keeps that point's thrust as well as its power, so a curve that ends at full power leaves far too deep a wake in strong winds. With the demo's curve cut off at 12 m/s, a gust from 24 to 28 m/s stops only the row's first turbine. With the whole curve it stops all three.
 
 ## The model
-A marker is a slice of a Gaussian wake. It widens faster in turbulent air, including the turbulence that other wakes add, and moves sideways if its rotor was misaligned. farm/marker.stet names the sources. The wakes at a rotor combine as the root of the sum of their squares, and the loss is split by those squares. The constants come from the literature, and haven't been fitted to any farm's measurements.
+A marker is a slice of a Gaussian wake. It widens faster in turbulent air, including the turbulence that other wakes add, and moves sideways if its rotor was misaligned. A thrust coefficient above 0.9 makes the same wake as 0.9. farm/marker.stet names the sources. The wakes at a rotor combine as the root of the sum of their squares, and the loss is split by those squares. The constants come from the literature, and haven't been fitted to any farm's measurements.
 
-A wake ends four of its own standard deviations from its center. If no part of a rotor's disc is inside that, the wake gives it no slowing, no turbulence and no share. Hub heights and steering count. Otherwise its slowing and its turbulence are averaged over the disc, which is taken as square to the wake:
+A wake ends four of its own standard deviations from its center. If no part of a rotor's disc is inside that, the wake gives it no slowing, no turbulence and no share. Hub heights and steering count. Otherwise its slowing and its turbulence are averaged over the disc, which is taken as square to the wake, however its own turbine is turned:
 
 | The rotor is | Each wake's slowing is this close to the true average |
 |-|-|
@@ -114,6 +114,8 @@ A wake ends four of its own standard deviations from its center. If no part of a
 | The same size, or smaller | 0.65% of the free wind. That's for an equal rotor at the side of the deepest wake, and it's closer for a smaller rotor or a wider wake |
 
 So there's a small jump between an equal rotor and a slightly larger one.
+
+Storms and calms are judged by the wind at each turbine's own rotor, wakes included, so a sheltered turbine may run on after the front row has stopped.
 
 **Blade loads aren't modeled, so your control program has to limit its own offsets in strong winds.** There a rotor can turn aside and still make its full power, so steering looks free, and an optimizer will steer hard.
 
