@@ -4,14 +4,17 @@
 #include "testing.h"
 
 static void a_turbine_follows_its_curve(void) {
-  wakes_Farm farm = sample_farm(row, 1);
+  wakes_Farm farm = new_farm(in_steps_of(1, row(1)));
   must(wakes_Farm_step(&farm, &westerly));
   EXPECT(reading_of(&farm, 0).power == 1650000);
   wakes_drop_Farm(&farm);
 }
 
 static void a_wake_takes_time_to_arrive(void) {
-  wakes_Farm farm = sample_farm(row, 2);
+  Plan plan = in_steps_of(1, row(2));
+  plan.sites[1].east = 804;
+  wakes_Farm farm = new_farm(plan);
+
   // It has 804 m to go at 6.8 m/s, which takes 118.2 s.
   for (int second = 0; second < 200; second++) {
     must(wakes_Farm_step(&farm, &westerly));
@@ -21,7 +24,7 @@ static void a_wake_takes_time_to_arrive(void) {
 }
 
 static void shares_add_up_to_the_wake_loss(void) {
-  wakes_Farm farm = sample_farm(row, 3);
+  wakes_Farm farm = new_farm(in_steps_of(1, row(3)));
   for (int second = 0; second < 1000; second++) must(wakes_Farm_step(&farm, &westerly));
 
   wakes_StatementOrProblem last = wakes_Farm_statement(&farm, 2);
@@ -31,12 +34,12 @@ static void shares_add_up_to_the_wake_loss(void) {
   EXPECT(shares[0].watt_hours + shares[1].watt_hours == last.ok.wake_loss);
   wakes_drop_Statement(&last.ok);
 
-  EXPECT(says(wakes_Farm_statement(&farm, 3).failed, "there's no turbine 3"));
+  EXPECT_REFUSAL(wakes_Farm_statement(&farm, 3), "there's no turbine 3");
   wakes_drop_Farm(&farm);
 }
 
 static void threads_can_try_commands_at_the_same_time(void) {
-  wakes_Farm farm = sample_farm(row, 3);
+  wakes_Farm farm = new_farm(in_steps_of(1, row(3)));
   for (int second = 0; second < 300; second++) must(wakes_Farm_step(&farm, &westerly));
   int64_t unsteered = reading_of(&farm, 1).power;
 
@@ -61,32 +64,33 @@ static void threads_can_try_commands_at_the_same_time(void) {
 
 static void a_century_at_the_highest_power_fits_and_no_more_is_taken(void) {
   wakes_CurvePoint cliff[] = {{0, 0, 0.8}, {7.9, 0, 0.8}, {8, 1e9, 0.8}};
-  wakes_Model giant = sample_model;
-  giant.curve = (wakes_CurvePointList){.data = cliff, .size = COUNT(cliff)};
-  wakes_Settings settings = {.step_seconds = 60, .wake_seconds = 120, .drift_ratio = 1};
-  wakes_FarmOrProblem made =
-    wakes_Farm_new((wakes_ModelSlice){&giant, 1}, (wakes_SiteSlice){row, 2}, &settings);
-  EXPECT(made.kind == wakes_FarmOrProblem_ok);
+  Plan plan = row(2);
+  plan.models[0].curve = (wakes_CurvePointList){.data = cliff, .size = COUNT(cliff)};
+  plan.settings = (wakes_Settings){.step_seconds = 60, .wake_seconds = 120, .drift_ratio = 1};
+  wakes_Farm farm = new_farm(plan);
 
   const int64_t minutes = 36525 * 24 * 60;
-  for (int64_t minute = 0; minute < minutes; minute++) must(wakes_Farm_step(&made.ok, &westerly));
-  wakes_NothingOrProblem result = wakes_Farm_step(&made.ok, &westerly);
+  for (int64_t minute = 0; minute < minutes; minute++) must(wakes_Farm_step(&farm, &westerly));
+  wakes_NothingOrProblem result = wakes_Farm_step(&farm, &westerly);
   EXPECT(result.kind == wakes_NothingOrProblem_failed && result.failed.kind == wakes_Problem_accounts_full);
 
   // The wake takes two steps to arrive, and the loss is rounded to the nearest watt-hour.
   const int64_t lost = ((minutes - 2) * 1000000000 + 30) / 60;
-  wakes_StatementOrProblem behind = wakes_Farm_statement(&made.ok, 1);
+  wakes_StatementOrProblem behind = wakes_Farm_statement(&farm, 1);
   EXPECT(behind.kind == wakes_StatementOrProblem_ok && behind.ok.wake_loss == lost);
   EXPECT(behind.ok.possible == minutes / 60 * 1000000000);
   wakes_drop_Statement(&behind.ok);
-  wakes_drop_Farm(&made.ok);
+  wakes_drop_Farm(&farm);
 }
 
 static void no_accepted_step_blames_a_wake_that_zigzags_past(void) {
   const wakes_Wind winds[] = {{4, 270, 0.06}, {4, 180, 0.06}, {4, 270, 0.06}, {9, 180, 0.06}};
   for (int step_seconds = 1; step_seconds <= 600; step_seconds++) {
     if (600 % step_seconds != 0) continue;
-    wakes_FarmOrProblem made = pair_of(2600, 1300, step_seconds, 1800);
+    Plan plan = in_steps_of(step_seconds, row(2));
+    plan.sites[1].east = 2600;
+    plan.sites[1].north = 1300;
+    wakes_FarmOrProblem made = try_new_farm(plan);
     if (made.kind == wakes_FarmOrProblem_failed) {
       EXPECT(step_seconds > 60);
       continue;
@@ -104,9 +108,8 @@ static void a_wake_is_felt_up_to_a_step_after_the_wind_turns(void) {
   const wakes_Wind winds[] = {{4, 270, 0.06}, {11, 180, 0.06}};
   const struct { int step_seconds; int64_t loss; } cases[] = {{10, 11966}, {60, 14880}};
   for (size_t i = 0; i < COUNT(cases); i++) {
-    wakes_FarmOrProblem made = pair_of(840, 0, cases[i].step_seconds, 1800);
-    EXPECT(made.kind == wakes_FarmOrProblem_ok);
-    wakes_Statement second = run_records(&made.ok, cases[i].step_seconds, winds, COUNT(winds));
+    wakes_Farm farm = new_farm(in_steps_of(cases[i].step_seconds, row(2)));
+    wakes_Statement second = run_records(&farm, cases[i].step_seconds, winds, COUNT(winds));
     EXPECT(second.wake_loss == cases[i].loss && second.shares.size == 1);
     EXPECT(second.shares.data[0].source == 0 && second.shares.data[0].watt_hours == cases[i].loss);
     wakes_drop_Statement(&second);
@@ -115,34 +118,39 @@ static void a_wake_is_felt_up_to_a_step_after_the_wind_turns(void) {
 
 static void a_step_is_from_a_second_to_a_minute(void) {
   const char *out_of_range = "step_seconds must be from 1 to 60";
-  EXPECT(is_refused(0, 1800, out_of_range));
-  EXPECT(is_refused(61, 1800, out_of_range));
-  EXPECT(is_refused(600, 1800, out_of_range));
-  EXPECT(is_refused(3600, 3600, out_of_range));
-  EXPECT(is_refused(1800, 1, out_of_range));
-  EXPECT(is_refused(60, 59, "step_seconds can't be more than wake_seconds"));
-
-  const int wake_seconds[] = {60, 14400};
-  for (size_t i = 0; i < COUNT(wake_seconds); i++) {
-    wakes_FarmOrProblem made = pair_of(840, 0, 60, wake_seconds[i]);
-    EXPECT(made.kind == wakes_FarmOrProblem_ok);
-    wakes_drop_Farm(&made.ok);
+  const struct { int step_seconds, wake_seconds; const char *refusal; } cases[] = {
+    {0, 1800, out_of_range},
+    {61, 1800, out_of_range},
+    {600, 1800, out_of_range},
+    {3600, 3600, out_of_range},
+    {1800, 1, out_of_range},
+    {60, 59, "step_seconds can't be more than wake_seconds"},
+    {60, 60, NULL},
+    {60, 14400, NULL},
+  };
+  for (size_t i = 0; i < COUNT(cases); i++) {
+    Plan plan = in_steps_of(cases[i].step_seconds, row(2));
+    plan.settings.wake_seconds = cases[i].wake_seconds;
+    if (cases[i].refusal) {
+      EXPECT_REFUSAL(try_new_farm(plan), cases[i].refusal);
+    } else {
+      wakes_Farm farm = new_farm(plan);
+      wakes_drop_Farm(&farm);
+    }
   }
 }
 
 static void a_bad_layout_is_refused(void) {
-  wakes_Site sites[] = {{.east = 0}, {.east = 100}};
-  wakes_FarmOrProblem made = wakes_Farm_new(
-    (wakes_ModelSlice){&sample_model, 1}, (wakes_SiteSlice){sites, 2}, &sample_settings);
+  Plan plan = row(2);
+  plan.sites[1].east = 100;
+  wakes_FarmOrProblem made = try_new_farm(plan);
   EXPECT(made.kind == wakes_FarmOrProblem_failed && made.failed.kind == wakes_Problem_too_close);
   EXPECT(says(made.failed, "sites 0 and 1 are too close for their rotors"));
 }
 
 static void a_broken_anemometer_does_not_end_the_process(void) {
-  wakes_Farm farm = sample_farm(row, 1);
-  wakes_NothingOrProblem result = wakes_Farm_step(&farm, &(wakes_Wind){.speed = NAN});
-  EXPECT(result.kind == wakes_NothingOrProblem_failed);
-  EXPECT(says(result.failed, "wind_speed must be from 0 to 150"));
+  wakes_Farm farm = new_farm(in_steps_of(1, row(1)));
+  EXPECT_REFUSAL(wakes_Farm_step(&farm, &(wakes_Wind){.speed = NAN}), "wind_speed must be from 0 to 150");
   must(wakes_Farm_step(&farm, &westerly));
   wakes_drop_Farm(&farm);
 }
@@ -154,7 +162,10 @@ static void a_hold_is_felt_behind_once_its_wake_arrives(void) {
     {.is_service = true, .first = 0, .second = 1650000},
   };
   for (size_t i = 0; i < COUNT(cases); i++) {
-    wakes_Farm farm = waked_pair();
+    wakes_Farm farm = new_farm(row(2));
+    run(&farm, westerly, 30);
+    EXPECT(reading_of(&farm, 1).power == 776113);
+
     must(cases[i].is_service ? wakes_Farm_stop_for_service(&farm, 0)
                              : wakes_Farm_limit_power(&farm, 0, cases[i].limit));
     EXPECT(reading_of(&farm, 0).power == 1650000 && !reading_of(&farm, 0).is_stopped_for_service);
@@ -171,7 +182,8 @@ static void a_hold_is_felt_behind_once_its_wake_arrives(void) {
 }
 
 static void wake_loss_is_measured_under_the_limit(void) {
-  wakes_Farm farm = waked_pair();
+  wakes_Farm farm = new_farm(row(2));
+  run(&farm, westerly, 30);
   must(wakes_Farm_limit_power(&farm, 1, 1000000));
   wakes_Statement hour = next_hour(&farm, 1);
   EXPECT(hour.produced == 776113 && hour.limit_loss == 650000 && hour.wake_loss == 223887);
@@ -191,7 +203,7 @@ static void misalignment_loss_is_measured_under_the_limit(void) {
     {INFINITY, 1481787, 0, 168213}, {1600000, 1481787, 50000, 118213}, {1000000, 1000000, 650000, 0},
   };
   for (size_t i = 0; i < COUNT(cases); i++) {
-    wakes_Farm farm = lone_turbine();
+    wakes_Farm farm = new_farm(row(1));
     must(wakes_Farm_steer(&farm, 0, 20));
     if (isfinite(cases[i].limit)) must(wakes_Farm_limit_power(&farm, 0, cases[i].limit));
     run(&farm, westerly, 30);
@@ -205,7 +217,7 @@ static void misalignment_loss_is_measured_under_the_limit(void) {
 
 static void commands_during_service_apply_after_it(void) {
   const wakes_Wind veered = {8, 290, 0.06};
-  wakes_Farm farm = lone_turbine();
+  wakes_Farm farm = new_farm(row(1));
   must(wakes_Farm_stop_for_service(&farm, 0));
   must(wakes_Farm_steer(&farm, 0, 10));
   must(wakes_Farm_limit_power(&farm, 0, 1000000));
@@ -228,7 +240,7 @@ static void commands_during_service_apply_after_it(void) {
 
 static void service_does_not_move_a_restart(void) {
   for (int begins_early = 0; begins_early <= 1; begins_early++) {
-    wakes_Farm farm = lone_turbine();
+    wakes_Farm farm = new_farm(row(1));
     if (begins_early) must(wakes_Farm_stop_for_service(&farm, 0));
     run(&farm, (wakes_Wind){26, 270, 0.06}, 18);
     must(wakes_Farm_stop_for_service(&farm, 0));
@@ -249,7 +261,7 @@ static void service_does_not_move_a_restart(void) {
 
 static void losses_are_rounded_so_that_they_add_up(void) {
   const wakes_Wind light = {7, 270, 0.06};
-  wakes_Farm farm = lone_turbine();
+  wakes_Farm farm = new_farm(row(1));
   must(wakes_Farm_stop_for_service(&farm, 0));
   run(&farm, light, 1);
   must(wakes_Farm_release_from_service(&farm, 0));
@@ -269,23 +281,25 @@ static void losses_are_rounded_so_that_they_add_up(void) {
 }
 
 static void a_bad_limit_or_an_unknown_turbine_is_refused(void) {
-  wakes_Farm farm = waked_pair();
+  wakes_Farm farm = new_farm(row(2));
+  run(&farm, westerly, 30);
   must(wakes_Farm_limit_power(&farm, 0, 1000000));
   const char *out_of_range = "power_limit must be from 0 to 1000000000";
-  EXPECT(fails_with(wakes_Farm_limit_power(&farm, 0, -1), out_of_range));
-  EXPECT(fails_with(wakes_Farm_limit_power(&farm, 0, 1000000001), out_of_range));
-  EXPECT(fails_with(wakes_Farm_limit_power(&farm, 0, NAN), out_of_range));
-  EXPECT(fails_with(wakes_Farm_limit_power(&farm, 2, 0), "there's no turbine 2"));
-  EXPECT(fails_with(wakes_Farm_lift_limit(&farm, 2), "there's no turbine 2"));
-  EXPECT(fails_with(wakes_Farm_stop_for_service(&farm, 2), "there's no turbine 2"));
-  EXPECT(fails_with(wakes_Farm_release_from_service(&farm, 2), "there's no turbine 2"));
+  EXPECT_REFUSAL(wakes_Farm_limit_power(&farm, 0, -1), out_of_range);
+  EXPECT_REFUSAL(wakes_Farm_limit_power(&farm, 0, 1000000001), out_of_range);
+  EXPECT_REFUSAL(wakes_Farm_limit_power(&farm, 0, NAN), out_of_range);
+  EXPECT_REFUSAL(wakes_Farm_limit_power(&farm, 2, 0), "there's no turbine 2");
+  EXPECT_REFUSAL(wakes_Farm_lift_limit(&farm, 2), "there's no turbine 2");
+  EXPECT_REFUSAL(wakes_Farm_stop_for_service(&farm, 2), "there's no turbine 2");
+  EXPECT_REFUSAL(wakes_Farm_release_from_service(&farm, 2), "there's no turbine 2");
   run(&farm, westerly, 1);
   EXPECT(reading_of(&farm, 0).power == 1000000);
   wakes_drop_Farm(&farm);
 }
 
 static void a_release_in_a_fork_leaves_the_original_stopped(void) {
-  wakes_Farm farm = waked_pair(), fork;
+  wakes_Farm farm = new_farm(row(2)), fork;
+  run(&farm, westerly, 30);
   must(wakes_Farm_stop_for_service(&farm, 0));
   wakes_Farm_fork(&farm, &fork);
   must(wakes_Farm_release_from_service(&fork, 0));
@@ -297,7 +311,7 @@ static void a_release_in_a_fork_leaves_the_original_stopped(void) {
 }
 
 static void a_group_has_the_totals_of_the_turbines_that_it_names(void) {
-  wakes_Farm farm = trio(840, 0);
+  wakes_Farm farm = new_farm(row(3));
   run_settled_hour(&farm);
 
   wakes_Share shares[] = {{0, 1185064}, {1, 411359}};
@@ -324,7 +338,7 @@ static void a_group_has_the_totals_of_the_turbines_that_it_names(void) {
 }
 
 static void a_group_shows_what_steering_and_limits_cost(void) {
-  wakes_Farm farm = trio(840, 0);
+  wakes_Farm farm = new_farm(row(3));
   must(wakes_Farm_steer(&farm, 0, 20));
   must(wakes_Farm_limit_power(&farm, 2, 1000000));
   run_settled_hour(&farm);
@@ -339,7 +353,7 @@ static void a_group_shows_what_steering_and_limits_cost(void) {
 }
 
 static void a_group_shows_a_service_stop_until_a_reset(void) {
-  wakes_Farm farm = trio(840, 0);
+  wakes_Farm farm = new_farm(row(3));
   must(wakes_Farm_stop_for_service(&farm, 1));
   run_settled_hour(&farm);
 
@@ -355,7 +369,7 @@ static void a_group_shows_a_service_stop_until_a_reset(void) {
 }
 
 static void a_group_is_rounded_once(void) {
-  wakes_Farm farm = trio(0, 840);
+  wakes_Farm farm = new_farm(three_abreast());
   run(&farm, (wakes_Wind){7, 270, 0.06}, 1);
   wakes_Statement one = {.produced = 3056, .possible = 3056}, all = {.produced = 9167, .possible = 9167};
   for (int i = 0; i < 3; i++) EXPECT(gives(wakes_Farm_statement(&farm, i), one));
@@ -364,7 +378,7 @@ static void a_group_is_rounded_once(void) {
 }
 
 static void a_group_in_a_storm_loses_all_that_was_possible(void) {
-  wakes_Farm farm = trio(0, 840);
+  wakes_Farm farm = new_farm(three_abreast());
   run(&farm, (wakes_Wind){26, 270, 0.06}, 360);
   wakes_Statement total = {.possible = 10000000, .storm_loss = 10000000};
   EXPECT(gives(wakes_Farm_group_statement(&farm, GROUP(0, 2)), total));
@@ -372,33 +386,39 @@ static void a_group_in_a_storm_loses_all_that_was_possible(void) {
 }
 
 static void a_group_may_be_empty_but_not_name_an_unknown_turbine(void) {
-  wakes_Farm farm = trio(840, 0);
+  wakes_Farm farm = new_farm(row(3));
   run_settled_hour(&farm);
   EXPECT(gives(wakes_Farm_group_statement(&farm, (wakes_IntSlice){NULL, 0}), (wakes_Statement){0}));
-  EXPECT(group_is_refused(&farm, GROUP(0, 3, -1), "there's no turbine 3"));
-  EXPECT(group_is_refused(&farm, GROUP(-1), "there's no turbine -1"));
+  EXPECT_REFUSAL(wakes_Farm_group_statement(&farm, GROUP(0, 3, -1)), "there's no turbine 3");
+  EXPECT_REFUSAL(wakes_Farm_group_statement(&farm, GROUP(-1)), "there's no turbine -1");
   wakes_drop_Farm(&farm);
 }
 
 static void a_large_wake_slows_a_smaller_or_an_equal_rotor(void) {
-  const struct { MixedPair pair; int64_t loss; } cases[] = {
-    {{large, small, 1200, 0, 0}, 1022844},
-    {{large, large, 1650, 100, 0}, 661664},
+  const struct { Plan plan; int64_t loss; } cases[] = {
+    {mixed_pair(large, small, 1200, 0), 1022844},
+    {mixed_pair(large, large, 1650, 100), 661664},
   };
   for (size_t i = 0; i < COUNT(cases); i++) {
-    wakes_Farm farm = after_settled_hour(cases[i].pair);
+    wakes_Farm farm = new_farm(cases[i].plan);
+    run_settled_hour(&farm);
     EXPECT(second_lost(&farm, cases[i].loss));
     wakes_drop_Farm(&farm);
   }
 }
 
 static void a_wake_that_ends_short_of_the_blades_does_nothing(void) {
-  const MixedPair cases[] = {
-    {small, large, 400, 240, 0},   {small, large, 400, 300, 0},    {medium, large, 400, 300, 0},
-    {small, large, 400, 220, -20}, {small, {236, 330}, 400, 0, 0},
+  const struct { Plan plan; double offset; } cases[] = {
+    {mixed_pair(small, large, 400, 240), 0},
+    {mixed_pair(small, large, 400, 300), 0},
+    {mixed_pair(medium, large, 400, 300), 0},
+    {mixed_pair(small, large, 400, 220), -20},
+    {mixed_pair(small, (Rotor){236, 330}, 400, 0), 0},
   };
   for (size_t i = 0; i < COUNT(cases); i++) {
-    wakes_Farm farm = after_settled_hour(cases[i]);
+    wakes_Farm farm = new_farm(cases[i].plan);
+    must(wakes_Farm_steer(&farm, 0, cases[i].offset));
+    run_settled_hour(&farm);
     EXPECT(second_lost(&farm, 0));
     EXPECT(reading_of(&farm, 1).wind_speed == 8 && reading_of(&farm, 1).turbulence == 0.06);
     wakes_drop_Farm(&farm);
@@ -407,18 +427,20 @@ static void a_wake_that_ends_short_of_the_blades_does_nothing(void) {
 
 static void a_larger_rotor_is_slowed_by_the_average_over_its_disc(void) {
   // A wind or a turbulence that's left out isn't checked.
-  const struct { MixedPair pair; int64_t loss; double wind, turbulence; } cases[] = {
-    {{small, large, 500, 0, 0}, .loss = 201974, .wind = 7.6328, .turbulence = 0.0630},
-    {{small, large, 500, 90, 0}, .loss = 100652, .wind = 7.8170},
-    {{small, large, 500, 180, 0}, .loss = 1959, .wind = 7.9964},
-    {{medium, large, 840, 0, 0}, .loss = 416479, .wind = 7.2428, .turbulence = 0.0723},
-    {{medium, large, 600, 90, 0}, .loss = 286689, .wind = 7.4787},
-    {{{80, 150}, large, 500, 0, 0}, .loss = 243028, .wind = 7.5581},
-    {{small, large, 500, 90, 20}, .loss = 146556},
-    {{small, large, 500, 90, -20}, .loss = 29756},
+  const struct { Plan plan; double offset; int64_t loss; double wind, turbulence; } cases[] = {
+    {mixed_pair(small, large, 500, 0), .loss = 201974, .wind = 7.6328, .turbulence = 0.0630},
+    {mixed_pair(small, large, 500, 90), .loss = 100652, .wind = 7.8170},
+    {mixed_pair(small, large, 500, 180), .loss = 1959, .wind = 7.9964},
+    {mixed_pair(medium, large, 840, 0), .loss = 416479, .wind = 7.2428, .turbulence = 0.0723},
+    {mixed_pair(medium, large, 600, 90), .loss = 286689, .wind = 7.4787},
+    {mixed_pair((Rotor){80, 150}, large, 500, 0), .loss = 243028, .wind = 7.5581},
+    {mixed_pair(small, large, 500, 90), .offset = 20, .loss = 146556},
+    {mixed_pair(small, large, 500, 90), .offset = -20, .loss = 29756},
   };
   for (size_t i = 0; i < COUNT(cases); i++) {
-    wakes_Farm farm = after_settled_hour(cases[i].pair);
+    wakes_Farm farm = new_farm(cases[i].plan);
+    must(wakes_Farm_steer(&farm, 0, cases[i].offset));
+    run_settled_hour(&farm);
     wakes_Statement hour = statement_of(&farm, 1);
     EXPECT(llabs(hour.wake_loss - cases[i].loss) <= 2200);
     EXPECT(hour.wake_loss > 0 && second_lost(&farm, hour.wake_loss));
@@ -432,7 +454,9 @@ static void a_larger_rotor_is_slowed_by_the_average_over_its_disc(void) {
 }
 
 static void wakes_that_are_dropped_too_soon_cost_nothing(void) {
-  wakes_Farm farm = trio_of(&sample_model, 840, 0, 120);
+  Plan plan = row(3);
+  plan.settings.wake_seconds = 120;
+  wakes_Farm farm = new_farm(plan);
   run_settled_hour(&farm);
   wakes_Statement total = {.produced = 4950000, .possible = 4950000};
   EXPECT(gives(wakes_Farm_group_statement(&farm, GROUP(0, 1, 2)), total));
@@ -446,9 +470,10 @@ static void low_turbulence_flatters_steering(void) {
 
 static void a_curve_that_ends_at_full_power_shelters_the_row_from_a_gust(void) {
   for (int is_cut_off = 0; is_cut_off <= 1; is_cut_off++) {
-    wakes_Model model = sample_model;
-    while (is_cut_off && model.curve.data[model.curve.size - 1].speed > 12) model.curve.size--;
-    wakes_Farm farm = trio_of(&model, 840, 0, 1800);
+    Plan plan = row(3);
+    wakes_CurvePointList *curve = &plan.models[0].curve;
+    while (is_cut_off && curve->data[curve->size - 1].speed > 12) curve->size--;
+    wakes_Farm farm = new_farm(plan);
     run(&farm, (wakes_Wind){24, 270, 0.06}, 60);
     run(&farm, (wakes_Wind){28, 270, 0.06}, 1);
     for (size_t i = 0; i < 3; i++) EXPECT(reading_of(&farm, i).is_stopped == (i == 0 || !is_cut_off));
