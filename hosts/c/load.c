@@ -6,20 +6,12 @@
 #include <inttypes.h>
 #include <math.h>
 #include <time.h>
-#include "sample.h"
+#include "testing.h"
 
 static double seconds_now(void) {
   struct timespec now;
   clock_gettime(CLOCK_MONOTONIC, &now);
   return (double)now.tv_sec + (double)now.tv_nsec / 1e9;
-}
-
-// Whether its shares add up to its wake loss, and its energy and losses to its possible.
-static bool adds_up(const wakes_Statement *s) {
-  int64_t attributed = 0;
-  for (size_t k = 0; k < s->shares.size; k++) attributed += s->shares.data[k].watt_hours;
-  int64_t own_losses = s->service_loss + s->storm_loss + s->limit_loss + s->misalignment_loss;
-  return attributed == s->wake_loss && s->produced + s->wake_loss + own_losses == s->possible;
 }
 
 int main(int argc, char **argv) {

@@ -98,31 +98,31 @@ static inline wakes_Farm new_farm(Plan plan) {
 
 static const wakes_Wind westerly = {.speed = 8, .direction = 270, .turbulence = 0.06};
 
-static inline void run(wakes_Farm *farm, wakes_Wind wind, int steps) {
-  for (int step = 0; step < steps; step++) must(wakes_Farm_step(farm, &wind));
+static inline void run(wakes_Farm *farm, wakes_Wind wind, int64_t steps) {
+  for (int64_t step = 0; step < steps; step++) must(wakes_Farm_step(farm, &wind));
 }
 
-// Holds each wind for ten minutes, frees the farm, and returns the second turbine's statement.
-static inline wakes_Statement run_records(wakes_Farm *farm, int step_seconds, const wakes_Wind *winds, size_t count) {
-  for (size_t i = 0; i < count; i++) {
-    for (int second = 0; second < 600; second += step_seconds) must(wakes_Farm_step(farm, &winds[i]));
-  }
-  wakes_StatementOrProblem result = wakes_Farm_statement(farm, 1);
-  EXPECT(result.kind == wakes_StatementOrProblem_ok);
-  wakes_drop_Farm(farm);
-  return result.ok;
+// Holds each wind for ten minutes, in a farm whose steps are this long.
+static inline void run_records(wakes_Farm *farm, int step_seconds, const wakes_Wind *winds, size_t count) {
+  for (size_t i = 0; i < count; i++) run(farm, winds[i], 600 / step_seconds);
 }
 
-// Lets the wakes fill the farm, and then accounts for an hour.
+// Afterward, the statements cover just these steps.
+static inline void reset_and_run(wakes_Farm *farm, wakes_Wind wind, int64_t steps) {
+  wakes_Farm_reset_accounts(farm);
+  run(farm, wind, steps);
+}
+
+// Lets the wakes fill a farm whose steps are 10 s, and then accounts for an hour of the westerly.
 static inline void run_settled_hour(wakes_Farm *farm) {
   run(farm, westerly, 60);
-  wakes_Farm_reset_accounts(farm);
-  run(farm, westerly, 360);
+  reset_and_run(farm, westerly, 360);
 }
 
 // ---- Readings and statements ----
 
 #define GROUP(...) ((wakes_IntSlice){(int64_t[]){__VA_ARGS__}, COUNT(((int64_t[]){__VA_ARGS__}))})
+#define SHARES(...) {.data = (wakes_Share[]){__VA_ARGS__}, .size = COUNT(((wakes_Share[]){__VA_ARGS__}))}
 
 static inline wakes_Reading reading_of(const wakes_Farm *farm, size_t turbine) {
   wakes_ReadingList readings = wakes_Farm_readings(farm);
@@ -132,29 +132,27 @@ static inline wakes_Reading reading_of(const wakes_Farm *farm, size_t turbine) {
   return reading;
 }
 
-// It checks that the figures add up, so a test needn't name the losses that are 0.
-static inline wakes_Statement statement_of(const wakes_Farm *farm, int64_t turbine) {
-  wakes_StatementOrProblem result = wakes_Farm_statement(farm, turbine);
-  EXPECT(result.kind == wakes_StatementOrProblem_ok);
-  wakes_Statement s = result.ok;
-  EXPECT(s.service_loss >= 0 && s.storm_loss >= 0 && s.limit_loss >= 0 && s.misalignment_loss >= 0);
-  EXPECT(s.produced + s.wake_loss + s.service_loss + s.storm_loss + s.limit_loss + s.misalignment_loss
-         == s.possible);
-  return s;
+// Whether its shares add up to its wake loss, its energy and losses add up to its possible, and only its
+// wake loss may be negative.
+static inline bool adds_up(const wakes_Statement *s) {
+  int64_t attributed = 0;
+  for (size_t k = 0; k < s->shares.size; k++) attributed += s->shares.data[k].watt_hours;
+  int64_t non_wake_losses = s->service_loss + s->storm_loss + s->limit_loss + s->misalignment_loss;
+  return attributed == s->wake_loss && s->produced + s->wake_loss + non_wake_losses == s->possible
+         && s->service_loss >= 0 && s->storm_loss >= 0 && s->limit_loss >= 0 && s->misalignment_loss >= 0;
 }
 
-static inline wakes_Statement next_hour(wakes_Farm *farm, int64_t turbine) {
-  wakes_Farm_reset_accounts(farm);
-  run(farm, westerly, 360);
-  wakes_Statement hour = statement_of(farm, turbine);
-  EXPECT(hour.possible == 1650000);
-  return hour;
+// Returns the statement that a call gave, for the caller to free. It has to add up, so a test needn't
+// name the losses that are 0.
+static inline wakes_Statement checked(wakes_StatementOrProblem result) {
+  if (result.kind == wakes_StatementOrProblem_failed) stop_at(result.failed);
+  EXPECT(adds_up(&result.ok));
+  return result.ok;
 }
 
 // Whether the call gave exactly this statement. It frees the result.
 static inline bool gives(wakes_StatementOrProblem result, wakes_Statement expected) {
-  if (result.kind != wakes_StatementOrProblem_ok) return false;
-  wakes_Statement s = result.ok;
+  wakes_Statement s = checked(result);
   bool is_same = s.produced == expected.produced && s.wake_loss == expected.wake_loss
                  && s.possible == expected.possible && s.service_loss == expected.service_loss
                  && s.storm_loss == expected.storm_loss && s.limit_loss == expected.limit_loss
@@ -178,6 +176,7 @@ static inline bool second_lost(const wakes_Farm *farm, int64_t loss) {
 
 // ---- Trying an offset ----
 
+// One thread's job: to steer the first turbine of a fork, and find the second's power.
 typedef struct { const wakes_Farm *original; double offset; int64_t power; } Trial;
 
 static inline void *run_trial(void *argument) {
@@ -185,12 +184,13 @@ static inline void *run_trial(void *argument) {
   wakes_Farm fork;
   wakes_Farm_fork(trial->original, &fork);
   must(wakes_Farm_steer(&fork, 0, trial->offset));
-  for (int second = 0; second < 5000; second++) must(wakes_Farm_step(&fork, &westerly));
+  run(&fork, westerly, 5000);
   trial->power = reading_of(&fork, 1).power;
   wakes_drop_Farm(&fork);
   return NULL;
 }
 
+// What the whole row makes, in watts, once its first turbine has held this offset for a while.
 static inline double row_power(double offset, double turbulence) {
   wakes_Farm farm = new_farm(row(3));
   must(wakes_Farm_steer(&farm, 0, offset));

@@ -5,7 +5,7 @@
 
 static void a_turbine_follows_its_curve(void) {
   wakes_Farm farm = new_farm(in_steps_of(1, row(1)));
-  must(wakes_Farm_step(&farm, &westerly));
+  run(&farm, westerly, 1);
   EXPECT(reading_of(&farm, 0).power == 1650000);
   wakes_drop_Farm(&farm);
 }
@@ -17,7 +17,7 @@ static void a_wake_takes_time_to_arrive(void) {
 
   // It has 804 m to go at 6.8 m/s, which takes 118.2 s.
   for (int second = 0; second < 200; second++) {
-    must(wakes_Farm_step(&farm, &westerly));
+    run(&farm, westerly, 1);
     EXPECT((reading_of(&farm, 1).wake_loss > 0) == (second >= 119));
   }
   wakes_drop_Farm(&farm);
@@ -25,14 +25,14 @@ static void a_wake_takes_time_to_arrive(void) {
 
 static void shares_add_up_to_the_wake_loss(void) {
   wakes_Farm farm = new_farm(in_steps_of(1, row(3)));
-  for (int second = 0; second < 1000; second++) must(wakes_Farm_step(&farm, &westerly));
+  run(&farm, westerly, 1000);
 
-  wakes_StatementOrProblem last = wakes_Farm_statement(&farm, 2);
-  EXPECT(last.kind == wakes_StatementOrProblem_ok && last.ok.shares.size == 2);
-  const wakes_Share *shares = last.ok.shares.data;
-  EXPECT(shares[0].source == 0 && shares[1].source == 1 && last.ok.wake_loss > 0);
-  EXPECT(shares[0].watt_hours + shares[1].watt_hours == last.ok.wake_loss);
-  wakes_drop_Statement(&last.ok);
+  wakes_Statement last = checked(wakes_Farm_statement(&farm, 2));
+  EXPECT(last.shares.size == 2);
+  const wakes_Share *shares = last.shares.data;
+  EXPECT(shares[0].source == 0 && shares[1].source == 1 && last.wake_loss > 0);
+  EXPECT(shares[0].watt_hours + shares[1].watt_hours == last.wake_loss);
+  wakes_drop_Statement(&last);
 
   EXPECT_REFUSAL(wakes_Farm_statement(&farm, 3), "there's no turbine 3");
   wakes_drop_Farm(&farm);
@@ -40,7 +40,7 @@ static void shares_add_up_to_the_wake_loss(void) {
 
 static void threads_can_try_commands_at_the_same_time(void) {
   wakes_Farm farm = new_farm(in_steps_of(1, row(3)));
-  for (int second = 0; second < 300; second++) must(wakes_Farm_step(&farm, &westerly));
+  run(&farm, westerly, 300);
   int64_t unsteered = reading_of(&farm, 1).power;
 
   Trial trials[4];
@@ -57,7 +57,7 @@ static void threads_can_try_commands_at_the_same_time(void) {
     EXPECT(i == 0 ? alone.power == unsteered : alone.power > trials[i - 1].power);
   }
 
-  must(wakes_Farm_step(&farm, &westerly));
+  run(&farm, westerly, 1);
   EXPECT(reading_of(&farm, 1).power == unsteered && reading_of(&farm, 0).heading == 270);
   wakes_drop_Farm(&farm);
 }
@@ -70,16 +70,15 @@ static void a_century_at_the_highest_power_fits_and_no_more_is_taken(void) {
   wakes_Farm farm = new_farm(plan);
 
   const int64_t minutes = 36525 * 24 * 60;
-  for (int64_t minute = 0; minute < minutes; minute++) must(wakes_Farm_step(&farm, &westerly));
+  run(&farm, westerly, minutes);
   wakes_NothingOrProblem result = wakes_Farm_step(&farm, &westerly);
   EXPECT(result.kind == wakes_NothingOrProblem_failed && result.failed.kind == wakes_Problem_accounts_full);
 
   // The wake takes two steps to arrive, and the loss is rounded to the nearest watt-hour.
   const int64_t lost = ((minutes - 2) * 1000000000 + 30) / 60;
-  wakes_StatementOrProblem behind = wakes_Farm_statement(&farm, 1);
-  EXPECT(behind.kind == wakes_StatementOrProblem_ok && behind.ok.wake_loss == lost);
-  EXPECT(behind.ok.possible == minutes / 60 * 1000000000);
-  wakes_drop_Statement(&behind.ok);
+  wakes_Statement behind = checked(wakes_Farm_statement(&farm, 1));
+  EXPECT(behind.wake_loss == lost && behind.possible == minutes / 60 * 1000000000);
+  wakes_drop_Statement(&behind);
   wakes_drop_Farm(&farm);
 }
 
@@ -96,11 +95,14 @@ static void no_accepted_step_blames_a_wake_that_zigzags_past(void) {
       continue;
     }
 
-    wakes_Statement second = run_records(&made.ok, step_seconds, winds, COUNT(winds));
+    wakes_Farm farm = made.ok;
+    run_records(&farm, step_seconds, winds, COUNT(winds));
+    wakes_Statement second = checked(wakes_Farm_statement(&farm, 1));
     EXPECT(second.wake_loss == 0 && second.shares.size == 0);
     if (step_seconds == 10) EXPECT(second.produced == 370233);
     if (step_seconds == 60) EXPECT(second.produced == 388948);
     wakes_drop_Statement(&second);
+    wakes_drop_Farm(&farm);
   }
 }
 
@@ -109,10 +111,12 @@ static void a_wake_is_felt_up_to_a_step_after_the_wind_turns(void) {
   const struct { int step_seconds; int64_t loss; } cases[] = {{10, 11966}, {60, 14880}};
   for (size_t i = 0; i < COUNT(cases); i++) {
     wakes_Farm farm = new_farm(in_steps_of(cases[i].step_seconds, row(2)));
-    wakes_Statement second = run_records(&farm, cases[i].step_seconds, winds, COUNT(winds));
+    run_records(&farm, cases[i].step_seconds, winds, COUNT(winds));
+    wakes_Statement second = checked(wakes_Farm_statement(&farm, 1));
     EXPECT(second.wake_loss == cases[i].loss && second.shares.size == 1);
     EXPECT(second.shares.data[0].source == 0 && second.shares.data[0].watt_hours == cases[i].loss);
     wakes_drop_Statement(&second);
+    wakes_drop_Farm(&farm);
   }
 }
 
@@ -151,7 +155,7 @@ static void a_bad_layout_is_refused(void) {
 static void a_broken_anemometer_does_not_end_the_process(void) {
   wakes_Farm farm = new_farm(in_steps_of(1, row(1)));
   EXPECT_REFUSAL(wakes_Farm_step(&farm, &(wakes_Wind){.speed = NAN}), "wind_speed must be from 0 to 150");
-  must(wakes_Farm_step(&farm, &westerly));
+  run(&farm, westerly, 1);
   wakes_drop_Farm(&farm);
 }
 
@@ -185,16 +189,16 @@ static void wake_loss_is_measured_under_the_limit(void) {
   wakes_Farm farm = new_farm(row(2));
   run(&farm, westerly, 30);
   must(wakes_Farm_limit_power(&farm, 1, 1000000));
-  wakes_Statement hour = next_hour(&farm, 1);
-  EXPECT(hour.produced == 776113 && hour.limit_loss == 650000 && hour.wake_loss == 223887);
-  EXPECT(hour.shares.size == 1);
-  EXPECT(hour.shares.data[0].source == 0 && hour.shares.data[0].watt_hours == 223887);
-  wakes_drop_Statement(&hour);
+  reset_and_run(&farm, westerly, 360);
+  wakes_Statement hour = {
+    .produced = 776113, .possible = 1650000, .limit_loss = 650000, .wake_loss = 223887, .shares = SHARES({0, 223887}),
+  };
+  EXPECT(gives(wakes_Farm_statement(&farm, 1), hour));
 
   must(wakes_Farm_limit_power(&farm, 1, 500000));
-  hour = next_hour(&farm, 1);
-  EXPECT(hour.produced == 500000 && hour.limit_loss == 1150000 && hour.shares.size == 0);
-  wakes_drop_Statement(&hour);
+  reset_and_run(&farm, westerly, 360);
+  hour = (wakes_Statement){.produced = 500000, .possible = 1650000, .limit_loss = 1150000};
+  EXPECT(gives(wakes_Farm_statement(&farm, 1), hour));
   wakes_drop_Farm(&farm);
 }
 
@@ -207,10 +211,12 @@ static void misalignment_loss_is_measured_under_the_limit(void) {
     must(wakes_Farm_steer(&farm, 0, 20));
     if (isfinite(cases[i].limit)) must(wakes_Farm_limit_power(&farm, 0, cases[i].limit));
     run(&farm, westerly, 30);
-    wakes_Statement hour = next_hour(&farm, 0);
-    EXPECT(hour.produced == cases[i].produced && hour.limit_loss == cases[i].limit_loss);
-    EXPECT(hour.misalignment_loss == cases[i].misalignment_loss);
-    wakes_drop_Statement(&hour);
+    reset_and_run(&farm, westerly, 360);
+    wakes_Statement hour = {
+      .produced = cases[i].produced, .possible = 1650000,
+      .limit_loss = cases[i].limit_loss, .misalignment_loss = cases[i].misalignment_loss,
+    };
+    EXPECT(gives(wakes_Farm_statement(&farm, 0), hour));
     wakes_drop_Farm(&farm);
   }
 }
@@ -224,7 +230,7 @@ static void commands_during_service_apply_after_it(void) {
   run(&farm, veered, 360);
   wakes_Reading reading = reading_of(&farm, 0);
   EXPECT(reading.heading == 270 && reading.is_stopped_for_service && !reading.is_stopped);
-  wakes_Statement hour = statement_of(&farm, 0);
+  wakes_Statement hour = checked(wakes_Farm_statement(&farm, 0));
   EXPECT(hour.service_loss == 1650000 && hour.possible == 1650000);
   wakes_drop_Statement(&hour);
 
@@ -250,7 +256,7 @@ static void service_does_not_move_a_restart(void) {
       if (step == 18) must(wakes_Farm_release_from_service(&farm, 0));
     }
 
-    wakes_Statement total = statement_of(&farm, 0);
+    wakes_Statement total = checked(wakes_Farm_statement(&farm, 0));
     EXPECT(total.possible == 552500 && total.produced == 27500);
     EXPECT(total.service_loss == (begins_early ? 332500 : 82500));
     EXPECT(total.storm_loss == (begins_early ? 192500 : 442500));
@@ -271,7 +277,7 @@ static void losses_are_rounded_so_that_they_add_up(void) {
   run(&farm, light, 1);
   run(&farm, (wakes_Wind){7, 90, 0.06}, 1);
 
-  wakes_Statement total = statement_of(&farm, 0);
+  wakes_Statement total = checked(wakes_Farm_statement(&farm, 0));
   EXPECT(total.produced == 3056 && total.wake_loss == 0 && total.storm_loss == 0);
   const int64_t losses[] = {total.service_loss, total.limit_loss, total.misalignment_loss};
   for (size_t i = 0; i < COUNT(losses); i++) EXPECT(losses[i] == 3055 || losses[i] == 3056);
@@ -314,9 +320,8 @@ static void a_group_has_the_totals_of_the_turbines_that_it_names(void) {
   wakes_Farm farm = new_farm(row(3));
   run_settled_hour(&farm);
 
-  wakes_Share shares[] = {{0, 1185064}, {1, 411359}};
   wakes_Statement total = {
-    .produced = 3353577, .possible = 4950000, .wake_loss = 1596423, .shares = {.data = shares, .size = 2},
+    .produced = 3353577, .possible = 4950000, .wake_loss = 1596423, .shares = SHARES({0, 1185064}, {1, 411359}),
   };
   EXPECT(gives(wakes_Farm_group_statement(&farm, GROUP(0, 1, 2)), total));
 
@@ -327,7 +332,7 @@ static void a_group_has_the_totals_of_the_turbines_that_it_names(void) {
 
   total.produced = 2577464;
   total.wake_loss = 722536;
-  shares[0].watt_hours = 311177;
+  total.shares.data[0].watt_hours = 311177;
   EXPECT(gives(wakes_Farm_group_statement(&farm, GROUP(0, 2)), total));
 
   total.produced = 927464;
@@ -343,10 +348,9 @@ static void a_group_shows_what_steering_and_limits_cost(void) {
   must(wakes_Farm_limit_power(&farm, 2, 1000000));
   run_settled_hour(&farm);
 
-  wakes_Share shares[] = {{0, 583671}, {1, 94394}};
   wakes_Statement total = {
     .produced = 3453722, .possible = 4950000, .limit_loss = 650000, .misalignment_loss = 168213,
-    .wake_loss = 678065, .shares = {.data = shares, .size = 2},
+    .wake_loss = 678065, .shares = SHARES({0, 583671}, {1, 94394}),
   };
   EXPECT(gives(wakes_Farm_group_statement(&farm, GROUP(0, 1, 2)), total));
   wakes_drop_Farm(&farm);
@@ -357,10 +361,9 @@ static void a_group_shows_a_service_stop_until_a_reset(void) {
   must(wakes_Farm_stop_for_service(&farm, 1));
   run_settled_hour(&farm);
 
-  wakes_Share shares[] = {{0, 512832}};
   wakes_Statement total = {
     .produced = 2787168, .possible = 4950000, .service_loss = 1650000,
-    .wake_loss = 512832, .shares = {.data = shares, .size = 1},
+    .wake_loss = 512832, .shares = SHARES({0, 512832}),
   };
   EXPECT(gives(wakes_Farm_group_statement(&farm, GROUP(0, 1, 2)), total));
   wakes_Farm_reset_accounts(&farm);
@@ -441,7 +444,7 @@ static void a_larger_rotor_is_slowed_by_the_average_over_its_disc(void) {
     wakes_Farm farm = new_farm(cases[i].plan);
     must(wakes_Farm_steer(&farm, 0, cases[i].offset));
     run_settled_hour(&farm);
-    wakes_Statement hour = statement_of(&farm, 1);
+    wakes_Statement hour = checked(wakes_Farm_statement(&farm, 1));
     EXPECT(llabs(hour.wake_loss - cases[i].loss) <= 2200);
     EXPECT(hour.wake_loss > 0 && second_lost(&farm, hour.wake_loss));
 
