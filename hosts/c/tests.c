@@ -3,12 +3,16 @@
 #include <pthread.h>
 #include "testing.h"
 
+// ---- Turning and power ----
+
 static void a_turbine_follows_its_curve(void) {
   wakes_Farm farm = new_farm(in_steps_of(1, row(1)));
   run(&farm, westerly, 1);
   EXPECT(reading_of(&farm, 0).power == 1650000);
   wakes_drop_Farm(&farm);
 }
+
+// ---- When a wake is felt ----
 
 static void a_wake_takes_time_to_arrive(void) {
   Plan plan = in_steps_of(1, row(2));
@@ -20,65 +24,6 @@ static void a_wake_takes_time_to_arrive(void) {
     run(&farm, westerly, 1);
     EXPECT((reading_of(&farm, 1).wake_loss > 0) == (second >= 119));
   }
-  wakes_drop_Farm(&farm);
-}
-
-static void shares_add_up_to_the_wake_loss(void) {
-  wakes_Farm farm = new_farm(in_steps_of(1, row(3)));
-  run(&farm, westerly, 1000);
-
-  wakes_Statement last = checked(wakes_Farm_statement(&farm, 2));
-  EXPECT(last.shares.size == 2);
-  const wakes_Share *shares = last.shares.data;
-  EXPECT(shares[0].source == 0 && shares[1].source == 1 && last.wake_loss > 0);
-  EXPECT(shares[0].watt_hours + shares[1].watt_hours == last.wake_loss);
-  wakes_drop_Statement(&last);
-
-  EXPECT_REFUSAL(wakes_Farm_statement(&farm, 3), "there's no turbine 3");
-  wakes_drop_Farm(&farm);
-}
-
-static void threads_can_try_commands_at_the_same_time(void) {
-  wakes_Farm farm = new_farm(in_steps_of(1, row(3)));
-  run(&farm, westerly, 300);
-  int64_t unsteered = reading_of(&farm, 1).power;
-
-  Trial trials[4];
-  pthread_t threads[4];
-  for (int i = 0; i < 4; i++) {
-    trials[i] = (Trial){.original = &farm, .offset = 8 * i};
-    EXPECT(pthread_create(&threads[i], NULL, run_trial, &trials[i]) == 0);
-  }
-  for (int i = 0; i < 4; i++) {
-    EXPECT(pthread_join(threads[i], NULL) == 0);
-    Trial alone = trials[i];
-    run_trial(&alone);
-    EXPECT(trials[i].power == alone.power);
-    EXPECT(i == 0 ? alone.power == unsteered : alone.power > trials[i - 1].power);
-  }
-
-  run(&farm, westerly, 1);
-  EXPECT(reading_of(&farm, 1).power == unsteered && reading_of(&farm, 0).heading == 270);
-  wakes_drop_Farm(&farm);
-}
-
-static void a_century_at_the_highest_power_fits_and_no_more_is_taken(void) {
-  wakes_CurvePoint cliff[] = {{0, 0, 0.8}, {7.9, 0, 0.8}, {8, 1e9, 0.8}};
-  Plan plan = row(2);
-  plan.models[0].curve = (wakes_CurvePointList){.data = cliff, .size = COUNT(cliff)};
-  plan.settings = (wakes_Settings){.step_seconds = 60, .wake_seconds = 120, .drift_ratio = 1};
-  wakes_Farm farm = new_farm(plan);
-
-  const int64_t minutes = 36525 * 24 * 60;
-  run(&farm, westerly, minutes);
-  wakes_NothingOrProblem result = wakes_Farm_step(&farm, &westerly);
-  EXPECT(result.kind == wakes_NothingOrProblem_failed && result.failed.kind == wakes_Problem_accounts_full);
-
-  // The wake takes two steps to arrive, and the loss is rounded to the nearest watt-hour.
-  const int64_t lost = ((minutes - 2) * 1000000000 + 30) / 60;
-  wakes_Statement behind = checked(wakes_Farm_statement(&farm, 1));
-  EXPECT(behind.wake_loss == lost && behind.possible == minutes / 60 * 1000000000);
-  wakes_drop_Statement(&behind);
   wakes_drop_Farm(&farm);
 }
 
@@ -120,44 +65,65 @@ static void a_wake_is_felt_up_to_a_step_after_the_wind_turns(void) {
   }
 }
 
-static void a_step_is_from_a_second_to_a_minute(void) {
-  const char *out_of_range = "step_seconds must be from 1 to 60";
-  const struct { int step_seconds, wake_seconds; const char *refusal; } cases[] = {
-    {0, 1800, out_of_range},
-    {61, 1800, out_of_range},
-    {600, 1800, out_of_range},
-    {3600, 3600, out_of_range},
-    {1800, 1, out_of_range},
-    {60, 59, "step_seconds can't be more than wake_seconds"},
-    {60, 60, NULL},
-    {60, 14400, NULL},
-  };
-  for (size_t i = 0; i < COUNT(cases); i++) {
-    Plan plan = in_steps_of(cases[i].step_seconds, row(2));
-    plan.settings.wake_seconds = cases[i].wake_seconds;
-    if (cases[i].refusal) {
-      EXPECT_REFUSAL(try_new_farm(plan), cases[i].refusal);
-    } else {
-      wakes_Farm farm = new_farm(plan);
-      wakes_drop_Farm(&farm);
-    }
-  }
-}
+// ---- Statements ----
 
-static void a_bad_layout_is_refused(void) {
-  Plan plan = row(2);
-  plan.sites[1].east = 100;
-  wakes_FarmOrProblem made = try_new_farm(plan);
-  EXPECT(made.kind == wakes_FarmOrProblem_failed && made.failed.kind == wakes_Problem_too_close);
-  EXPECT(says(made.failed, "sites 0 and 1 are too close for their rotors"));
-}
+static void shares_add_up_to_the_wake_loss(void) {
+  wakes_Farm farm = new_farm(in_steps_of(1, row(3)));
+  run(&farm, westerly, 1000);
 
-static void a_broken_anemometer_does_not_end_the_process(void) {
-  wakes_Farm farm = new_farm(in_steps_of(1, row(1)));
-  EXPECT_REFUSAL(wakes_Farm_step(&farm, &(wakes_Wind){.speed = NAN}), "wind_speed must be from 0 to 150");
-  run(&farm, westerly, 1);
+  wakes_Statement last = checked(wakes_Farm_statement(&farm, 2));
+  EXPECT(last.shares.size == 2);
+  const wakes_Share *shares = last.shares.data;
+  EXPECT(shares[0].source == 0 && shares[1].source == 1 && last.wake_loss > 0);
+  EXPECT(shares[0].watt_hours + shares[1].watt_hours == last.wake_loss);
+  wakes_drop_Statement(&last);
+
+  EXPECT_REFUSAL(wakes_Farm_statement(&farm, 3), "there's no turbine 3");
   wakes_drop_Farm(&farm);
 }
+
+static void losses_are_rounded_so_that_they_add_up(void) {
+  const wakes_Wind light = {7, 270, 0.06};
+  wakes_Farm farm = new_farm(row(1));
+  must(wakes_Farm_stop_for_service(&farm, 0));
+  run(&farm, light, 1);
+  must(wakes_Farm_release_from_service(&farm, 0));
+  must(wakes_Farm_limit_power(&farm, 0, 0));
+  run(&farm, light, 1);
+  must(wakes_Farm_lift_limit(&farm, 0));
+  run(&farm, light, 1);
+  run(&farm, (wakes_Wind){7, 90, 0.06}, 1);
+
+  wakes_Statement total = checked(wakes_Farm_statement(&farm, 0));
+  EXPECT(total.produced == 3056 && total.wake_loss == 0 && total.storm_loss == 0);
+  const int64_t losses[] = {total.service_loss, total.limit_loss, total.misalignment_loss};
+  for (size_t i = 0; i < COUNT(losses); i++) EXPECT(losses[i] == 3055 || losses[i] == 3056);
+  EXPECT(total.possible == 12222 || total.possible == 12223);
+  wakes_drop_Statement(&total);
+  wakes_drop_Farm(&farm);
+}
+
+static void a_century_at_the_highest_power_fits_and_no_more_is_taken(void) {
+  wakes_CurvePoint cliff[] = {{0, 0, 0.8}, {7.9, 0, 0.8}, {8, 1e9, 0.8}};
+  Plan plan = row(2);
+  plan.models[0].curve = (wakes_CurvePointList){.data = cliff, .size = COUNT(cliff)};
+  plan.settings = (wakes_Settings){.step_seconds = 60, .wake_seconds = 120, .drift_ratio = 1};
+  wakes_Farm farm = new_farm(plan);
+
+  const int64_t minutes = 36525 * 24 * 60;
+  run(&farm, westerly, minutes);
+  wakes_NothingOrProblem result = wakes_Farm_step(&farm, &westerly);
+  EXPECT(result.kind == wakes_NothingOrProblem_failed && result.failed.kind == wakes_Problem_accounts_full);
+
+  // The wake takes two steps to arrive, and the loss is rounded to the nearest watt-hour.
+  const int64_t lost = ((minutes - 2) * 1000000000 + 30) / 60;
+  wakes_Statement behind = checked(wakes_Farm_statement(&farm, 1));
+  EXPECT(behind.wake_loss == lost && behind.possible == minutes / 60 * 1000000000);
+  wakes_drop_Statement(&behind);
+  wakes_drop_Farm(&farm);
+}
+
+// ---- Limits and service stops ----
 
 static void a_hold_is_felt_behind_once_its_wake_arrives(void) {
   const struct { bool is_service; double limit; int64_t first, second; } cases[] = {
@@ -265,41 +231,29 @@ static void service_does_not_move_a_restart(void) {
   }
 }
 
-static void losses_are_rounded_so_that_they_add_up(void) {
-  const wakes_Wind light = {7, 270, 0.06};
-  wakes_Farm farm = new_farm(row(1));
-  must(wakes_Farm_stop_for_service(&farm, 0));
-  run(&farm, light, 1);
-  must(wakes_Farm_release_from_service(&farm, 0));
-  must(wakes_Farm_limit_power(&farm, 0, 0));
-  run(&farm, light, 1);
-  must(wakes_Farm_lift_limit(&farm, 0));
-  run(&farm, light, 1);
-  run(&farm, (wakes_Wind){7, 90, 0.06}, 1);
+// ---- Forks ----
 
-  wakes_Statement total = checked(wakes_Farm_statement(&farm, 0));
-  EXPECT(total.produced == 3056 && total.wake_loss == 0 && total.storm_loss == 0);
-  const int64_t losses[] = {total.service_loss, total.limit_loss, total.misalignment_loss};
-  for (size_t i = 0; i < COUNT(losses); i++) EXPECT(losses[i] == 3055 || losses[i] == 3056);
-  EXPECT(total.possible == 12222 || total.possible == 12223);
-  wakes_drop_Statement(&total);
-  wakes_drop_Farm(&farm);
-}
+static void threads_can_try_commands_at_the_same_time(void) {
+  wakes_Farm farm = new_farm(in_steps_of(1, row(3)));
+  run(&farm, westerly, 300);
+  int64_t unsteered = reading_of(&farm, 1).power;
 
-static void a_bad_limit_or_an_unknown_turbine_is_refused(void) {
-  wakes_Farm farm = new_farm(row(2));
-  run(&farm, westerly, 30);
-  must(wakes_Farm_limit_power(&farm, 0, 1000000));
-  const char *out_of_range = "power_limit must be from 0 to 1000000000";
-  EXPECT_REFUSAL(wakes_Farm_limit_power(&farm, 0, -1), out_of_range);
-  EXPECT_REFUSAL(wakes_Farm_limit_power(&farm, 0, 1000000001), out_of_range);
-  EXPECT_REFUSAL(wakes_Farm_limit_power(&farm, 0, NAN), out_of_range);
-  EXPECT_REFUSAL(wakes_Farm_limit_power(&farm, 2, 0), "there's no turbine 2");
-  EXPECT_REFUSAL(wakes_Farm_lift_limit(&farm, 2), "there's no turbine 2");
-  EXPECT_REFUSAL(wakes_Farm_stop_for_service(&farm, 2), "there's no turbine 2");
-  EXPECT_REFUSAL(wakes_Farm_release_from_service(&farm, 2), "there's no turbine 2");
+  Trial trials[4];
+  pthread_t threads[4];
+  for (int i = 0; i < 4; i++) {
+    trials[i] = (Trial){.original = &farm, .offset = 8 * i};
+    EXPECT(pthread_create(&threads[i], NULL, run_trial, &trials[i]) == 0);
+  }
+  for (int i = 0; i < 4; i++) {
+    EXPECT(pthread_join(threads[i], NULL) == 0);
+    Trial alone = trials[i];
+    run_trial(&alone);
+    EXPECT(trials[i].power == alone.power);
+    EXPECT(i == 0 ? alone.power == unsteered : alone.power > trials[i - 1].power);
+  }
+
   run(&farm, westerly, 1);
-  EXPECT(reading_of(&farm, 0).power == 1000000);
+  EXPECT(reading_of(&farm, 1).power == unsteered && reading_of(&farm, 0).heading == 270);
   wakes_drop_Farm(&farm);
 }
 
@@ -315,6 +269,8 @@ static void a_release_in_a_fork_leaves_the_original_stopped(void) {
   wakes_drop_Farm(&fork);
   wakes_drop_Farm(&farm);
 }
+
+// ---- Groups ----
 
 static void a_group_has_the_totals_of_the_turbines_that_it_names(void) {
   wakes_Farm farm = new_farm(row(3));
@@ -397,6 +353,8 @@ static void a_group_may_be_empty_but_not_name_an_unknown_turbine(void) {
   wakes_drop_Farm(&farm);
 }
 
+// ---- Rotors of different sizes ----
+
 static void a_large_wake_slows_a_smaller_or_an_equal_rotor(void) {
   const struct { Plan plan; int64_t loss; } cases[] = {
     {mixed_pair(large, small, 1200, 0), 1022844},
@@ -456,6 +414,8 @@ static void a_larger_rotor_is_slowed_by_the_average_over_its_disc(void) {
   }
 }
 
+// ---- Inputs that can mislead ----
+
 static void wakes_that_are_dropped_too_soon_cost_nothing(void) {
   Plan plan = row(3);
   plan.settings.wake_seconds = 120;
@@ -484,36 +444,103 @@ static void a_curve_that_ends_at_full_power_shelters_the_row_from_a_gust(void) {
   }
 }
 
+// ---- Refusals ----
+
+static void a_step_is_from_a_second_to_a_minute(void) {
+  const char *out_of_range = "step_seconds must be from 1 to 60";
+  const struct { int step_seconds, wake_seconds; const char *refusal; } cases[] = {
+    {0, 1800, out_of_range},
+    {61, 1800, out_of_range},
+    {600, 1800, out_of_range},
+    {3600, 3600, out_of_range},
+    {1800, 1, out_of_range},
+    {60, 59, "step_seconds can't be more than wake_seconds"},
+    {60, 60, NULL},
+    {60, 14400, NULL},
+  };
+  for (size_t i = 0; i < COUNT(cases); i++) {
+    Plan plan = in_steps_of(cases[i].step_seconds, row(2));
+    plan.settings.wake_seconds = cases[i].wake_seconds;
+    if (cases[i].refusal) {
+      EXPECT_REFUSAL(try_new_farm(plan), cases[i].refusal);
+    } else {
+      wakes_Farm farm = new_farm(plan);
+      wakes_drop_Farm(&farm);
+    }
+  }
+}
+
+static void a_bad_layout_is_refused(void) {
+  Plan plan = row(2);
+  plan.sites[1].east = 100;
+  wakes_FarmOrProblem made = try_new_farm(plan);
+  EXPECT(made.kind == wakes_FarmOrProblem_failed && made.failed.kind == wakes_Problem_too_close);
+  EXPECT(says(made.failed, "sites 0 and 1 are too close for their rotors"));
+}
+
+static void a_broken_anemometer_does_not_end_the_process(void) {
+  wakes_Farm farm = new_farm(in_steps_of(1, row(1)));
+  EXPECT_REFUSAL(wakes_Farm_step(&farm, &(wakes_Wind){.speed = NAN}), "wind_speed must be from 0 to 150");
+  run(&farm, westerly, 1);
+  wakes_drop_Farm(&farm);
+}
+
+static void a_bad_limit_or_an_unknown_turbine_is_refused(void) {
+  wakes_Farm farm = new_farm(row(2));
+  run(&farm, westerly, 30);
+  must(wakes_Farm_limit_power(&farm, 0, 1000000));
+  const char *out_of_range = "power_limit must be from 0 to 1000000000";
+  EXPECT_REFUSAL(wakes_Farm_limit_power(&farm, 0, -1), out_of_range);
+  EXPECT_REFUSAL(wakes_Farm_limit_power(&farm, 0, 1000000001), out_of_range);
+  EXPECT_REFUSAL(wakes_Farm_limit_power(&farm, 0, NAN), out_of_range);
+  EXPECT_REFUSAL(wakes_Farm_limit_power(&farm, 2, 0), "there's no turbine 2");
+  EXPECT_REFUSAL(wakes_Farm_lift_limit(&farm, 2), "there's no turbine 2");
+  EXPECT_REFUSAL(wakes_Farm_stop_for_service(&farm, 2), "there's no turbine 2");
+  EXPECT_REFUSAL(wakes_Farm_release_from_service(&farm, 2), "there's no turbine 2");
+  run(&farm, westerly, 1);
+  EXPECT(reading_of(&farm, 0).power == 1000000);
+  wakes_drop_Farm(&farm);
+}
+
 int main(void) {
   a_turbine_follows_its_curve();
+
   a_wake_takes_time_to_arrive();
-  shares_add_up_to_the_wake_loss();
-  threads_can_try_commands_at_the_same_time();
-  a_century_at_the_highest_power_fits_and_no_more_is_taken();
   no_accepted_step_blames_a_wake_that_zigzags_past();
   a_wake_is_felt_up_to_a_step_after_the_wind_turns();
-  a_step_is_from_a_second_to_a_minute();
-  a_bad_layout_is_refused();
-  a_broken_anemometer_does_not_end_the_process();
+
+  shares_add_up_to_the_wake_loss();
+  losses_are_rounded_so_that_they_add_up();
+  a_century_at_the_highest_power_fits_and_no_more_is_taken();
+
   a_hold_is_felt_behind_once_its_wake_arrives();
   wake_loss_is_measured_under_the_limit();
   misalignment_loss_is_measured_under_the_limit();
   commands_during_service_apply_after_it();
   service_does_not_move_a_restart();
-  losses_are_rounded_so_that_they_add_up();
-  a_bad_limit_or_an_unknown_turbine_is_refused();
+
+  threads_can_try_commands_at_the_same_time();
   a_release_in_a_fork_leaves_the_original_stopped();
+
   a_group_has_the_totals_of_the_turbines_that_it_names();
   a_group_shows_what_steering_and_limits_cost();
   a_group_shows_a_service_stop_until_a_reset();
   a_group_is_rounded_once();
   a_group_in_a_storm_loses_all_that_was_possible();
   a_group_may_be_empty_but_not_name_an_unknown_turbine();
+
   a_large_wake_slows_a_smaller_or_an_equal_rotor();
   a_wake_that_ends_short_of_the_blades_does_nothing();
   a_larger_rotor_is_slowed_by_the_average_over_its_disc();
+
   wakes_that_are_dropped_too_soon_cost_nothing();
   low_turbulence_flatters_steering();
   a_curve_that_ends_at_full_power_shelters_the_row_from_a_gust();
+
+  a_step_is_from_a_second_to_a_minute();
+  a_bad_layout_is_refused();
+  a_broken_anemometer_does_not_end_the_process();
+  a_bad_limit_or_an_unknown_turbine_is_refused();
+
   puts("The C tests passed.");
 }
