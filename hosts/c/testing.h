@@ -1,6 +1,7 @@
 // All the helpers of the C tests. Look here before you add one.
 #ifndef TESTING_H
 #define TESTING_H
+#include <math.h>
 #include <string.h>
 #include "sample.h"
 
@@ -13,6 +14,8 @@
       exit(1); \
     } \
   } while (0)
+
+static inline bool is_to_four_decimals(double actual, double expected) { return fabs(actual - expected) <= 0.00005; }
 
 static inline bool says(wakes_Problem problem, const char *expected) {
   wakes_Text message = wakes_Problem_message(&problem);

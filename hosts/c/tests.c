@@ -12,6 +12,52 @@ static void a_turbine_follows_its_curve(void) {
   wakes_drop_Farm(&farm);
 }
 
+static void long_steps_hide_the_cost_of_lagging_the_wind(void) {
+  const wakes_Wind veered = {8, 288, 0.06};
+  const struct { int step_seconds; int64_t loss; } cases[] = {{1, 738}, {10, 578}, {60, 0}};
+  for (size_t i = 0; i < COUNT(cases); i++) {
+    wakes_Farm farm = new_farm(in_steps_of(cases[i].step_seconds, row(1)));
+    run_records(&farm, cases[i].step_seconds, &veered, 1);
+    wakes_Statement total = {.produced = 275000 - cases[i].loss, .possible = 275000, .misalignment_loss = cases[i].loss};
+    EXPECT(gives(wakes_Farm_statement(&farm, 0), total));
+    wakes_drop_Farm(&farm);
+  }
+}
+
+static void a_turn_between_opposite_offsets_goes_clockwise(void) {
+  wakes_Farm farm = new_farm(row(1));
+  must(wakes_Farm_steer(&farm, 0, 90));
+  run(&farm, westerly, 30);
+  must(wakes_Farm_steer(&farm, 0, -90));
+
+  const struct { double heading, misalignment; } stages[] = {
+    {30, 120}, {60, 150}, {90, 180}, {120, -150}, {150, -120}, {180, -90},
+  };
+  for (size_t i = 0; i < COUNT(stages); i++) {
+    run(&farm, westerly, 10);
+    wakes_Reading reading = reading_of(&farm, 0);
+    EXPECT(reading.heading == stages[i].heading && reading.misalignment == stages[i].misalignment);
+  }
+  wakes_drop_Farm(&farm);
+}
+
+static void steering_keeps_a_wake_at_no_power_and_weakens_one_at_full_power(void) {
+  const struct { double speed, offset; int64_t power, misalignment_loss; double wind_behind; } cases[] = {
+    {3.1, 30, 0, 53500, 2.8428},
+    {16, 30, 5000000, 0, 15.2664},
+    {16, 0, 5000000, 0, 14.9634},
+  };
+  for (size_t i = 0; i < COUNT(cases); i++) {
+    wakes_Farm farm = new_farm(row(2));
+    must(wakes_Farm_steer(&farm, 0, cases[i].offset));
+    run(&farm, (wakes_Wind){cases[i].speed, 270, 0.06}, 60);
+    wakes_Reading first = reading_of(&farm, 0);
+    EXPECT(first.power == cases[i].power && first.misalignment_loss == cases[i].misalignment_loss);
+    EXPECT(is_to_four_decimals(reading_of(&farm, 1).wind_speed, cases[i].wind_behind));
+    wakes_drop_Farm(&farm);
+  }
+}
+
 // ---- When a wake is felt ----
 
 static void a_wake_takes_time_to_arrive(void) {
@@ -65,6 +111,32 @@ static void a_wake_is_felt_up_to_a_step_after_the_wind_turns(void) {
   }
 }
 
+static void a_wake_that_blows_back_is_blamed_by_the_turbine_in_front(void) {
+  Plan plan = row(2);
+  plan.sites[1].heading = 90;
+  wakes_Farm farm = new_farm(plan);
+  must(wakes_Farm_stop_for_service(&farm, 1));
+  run(&farm, westerly, 120);
+  must(wakes_Farm_release_from_service(&farm, 1));
+  reset_and_run(&farm, (wakes_Wind){8, 90, 0.06}, 12);
+
+  wakes_Statement total = {.produced = 36176, .possible = 55000, .wake_loss = 18824, .shares = SHARES({0, 18824})};
+  EXPECT(gives(wakes_Farm_statement(&farm, 1), total));
+  wakes_drop_Farm(&farm);
+}
+
+static void a_wake_waits_out_a_dead_calm_without_fading(void) {
+  wakes_Farm farm = new_farm(row(2));
+  run(&farm, westerly, 60);
+  must(wakes_Farm_stop_for_service(&farm, 0));
+  run(&farm, (wakes_Wind){0, 270, 0.06}, 150);
+  reset_and_run(&farm, westerly, 30);
+
+  wakes_Statement total = {.produced = 105943, .possible = 137500, .wake_loss = 31557, .shares = SHARES({0, 31557})};
+  EXPECT(gives(wakes_Farm_statement(&farm, 1), total));
+  wakes_drop_Farm(&farm);
+}
+
 // ---- Statements ----
 
 static void shares_add_up_to_the_wake_loss(void) {
@@ -101,6 +173,24 @@ static void losses_are_rounded_so_that_they_add_up(void) {
   EXPECT(total.possible == 12222 || total.possible == 12223);
   wakes_drop_Statement(&total);
   wakes_drop_Farm(&farm);
+}
+
+static void a_share_is_not_what_stopping_that_turbine_wins_back(void) {
+  wakes_Farm running = new_farm(row(3)), stopped = new_farm(row(3));
+  must(wakes_Farm_stop_for_service(&stopped, 0));
+  run_settled_hour(&running);
+  run_settled_hour(&stopped);
+
+  wakes_Statement behind_two = {
+    .produced = 927464, .possible = 1650000, .wake_loss = 722536, .shares = SHARES({0, 311177}, {1, 411359}),
+  };
+  wakes_Statement behind_one = {
+    .produced = 776113, .possible = 1650000, .wake_loss = 873887, .shares = SHARES({1, 873887}),
+  };
+  EXPECT(gives(wakes_Farm_statement(&running, 2), behind_two));
+  EXPECT(gives(wakes_Farm_statement(&stopped, 2), behind_one));
+  wakes_drop_Farm(&running);
+  wakes_drop_Farm(&stopped);
 }
 
 static void a_century_at_the_highest_power_fits_and_no_more_is_taken(void) {
@@ -414,6 +504,20 @@ static void a_larger_rotor_is_slowed_by_the_average_over_its_disc(void) {
   }
 }
 
+static void a_rotor_feels_the_same_air_however_it_is_turned(void) {
+  Plan plan = mixed_pair(small, large, 500, 90);
+  wakes_Farm straight = new_farm(plan), steered = new_farm(plan);
+  must(wakes_Farm_steer(&steered, 1, 60));
+  run(&straight, westerly, 60);
+  run(&steered, westerly, 60);
+
+  wakes_Reading facing = reading_of(&straight, 1), turned = reading_of(&steered, 1);
+  EXPECT(is_to_four_decimals(facing.wind_speed, 7.8170) && turned.misalignment == 60);
+  EXPECT(turned.wind_speed == facing.wind_speed && turned.turbulence == facing.turbulence);
+  wakes_drop_Farm(&straight);
+  wakes_drop_Farm(&steered);
+}
+
 // ---- Inputs that can mislead ----
 
 static void wakes_that_are_dropped_too_soon_cost_nothing(void) {
@@ -470,12 +574,36 @@ static void a_step_is_from_a_second_to_a_minute(void) {
   }
 }
 
+static void a_bad_model_is_refused(void) {
+  Plan one_point = row(1), high_restart = row(1);
+  one_point.models[0].curve.size = 1;
+  high_restart.models[0].storm.restart_speed = 26;
+  EXPECT_REFUSAL(try_new_farm(one_point), "model 0: the curve needs two or more points, with rising speeds");
+  EXPECT_REFUSAL(try_new_farm(high_restart), "model 0: restart_speed can't be above stop_speed");
+}
+
+static void a_bad_site_is_refused(void) {
+  Plan unknown_model = row(1), bad_heading = row(1);
+  unknown_model.sites[0].model = 1;
+  bad_heading.sites[0].heading = 361;
+  EXPECT_REFUSAL(try_new_farm(unknown_model), "site 0: there's no such model");
+  EXPECT_REFUSAL(try_new_farm(bad_heading), "site 0: heading must be from -360 to 360");
+}
+
 static void a_bad_layout_is_refused(void) {
   Plan plan = row(2);
   plan.sites[1].east = 100;
   wakes_FarmOrProblem made = try_new_farm(plan);
   EXPECT(made.kind == wakes_FarmOrProblem_failed && made.failed.kind == wakes_Problem_too_close);
   EXPECT(says(made.failed, "sites 0 and 1 are too close for their rotors"));
+}
+
+static void too_many_sites_are_refused(void) {
+  wakes_Site sites[2001];  // This is more than a Plan holds.
+  for (size_t i = 0; i < COUNT(sites); i++) sites[i] = (wakes_Site){.east = 500.0 * i, .heading = 270};
+  EXPECT_REFUSAL(
+    wakes_Farm_new((wakes_ModelSlice){&sample_model, 1}, (wakes_SiteSlice){sites, COUNT(sites)}, &sample_settings),
+    "a farm can have at most 2000 sites");
 }
 
 static void a_broken_anemometer_does_not_end_the_process(void) {
@@ -502,15 +630,27 @@ static void a_bad_limit_or_an_unknown_turbine_is_refused(void) {
   wakes_drop_Farm(&farm);
 }
 
+static void an_unknown_turbine_is_named_before_a_bad_offset(void) {
+  wakes_Farm farm = new_farm(row(3));
+  EXPECT_REFUSAL(wakes_Farm_steer(&farm, 3, 91), "there's no turbine 3");
+  wakes_drop_Farm(&farm);
+}
+
 int main(void) {
   a_turbine_follows_its_curve();
+  long_steps_hide_the_cost_of_lagging_the_wind();
+  a_turn_between_opposite_offsets_goes_clockwise();
+  steering_keeps_a_wake_at_no_power_and_weakens_one_at_full_power();
 
   a_wake_takes_time_to_arrive();
   no_accepted_step_blames_a_wake_that_zigzags_past();
   a_wake_is_felt_up_to_a_step_after_the_wind_turns();
+  a_wake_that_blows_back_is_blamed_by_the_turbine_in_front();
+  a_wake_waits_out_a_dead_calm_without_fading();
 
   shares_add_up_to_the_wake_loss();
   losses_are_rounded_so_that_they_add_up();
+  a_share_is_not_what_stopping_that_turbine_wins_back();
   a_century_at_the_highest_power_fits_and_no_more_is_taken();
 
   a_hold_is_felt_behind_once_its_wake_arrives();
@@ -532,15 +672,20 @@ int main(void) {
   a_large_wake_slows_a_smaller_or_an_equal_rotor();
   a_wake_that_ends_short_of_the_blades_does_nothing();
   a_larger_rotor_is_slowed_by_the_average_over_its_disc();
+  a_rotor_feels_the_same_air_however_it_is_turned();
 
   wakes_that_are_dropped_too_soon_cost_nothing();
   low_turbulence_flatters_steering();
   a_curve_that_ends_at_full_power_shelters_the_row_from_a_gust();
 
   a_step_is_from_a_second_to_a_minute();
+  a_bad_model_is_refused();
+  a_bad_site_is_refused();
   a_bad_layout_is_refused();
+  too_many_sites_are_refused();
   a_broken_anemometer_does_not_end_the_process();
   a_bad_limit_or_an_unknown_turbine_is_refused();
+  an_unknown_turbine_is_named_before_a_bad_offset();
 
   puts("The C tests passed.");
 }
