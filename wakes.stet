@@ -26,7 +26,7 @@ pub type Farm {
   accounted_seconds: Size = 0,  // Since the accounts were last reset.
 }
   claim every turbine in @turbines { turbine.step_seconds() == @step_seconds }
-  claim every turbine in @turbines { turbine.account.lost_to.size == @turbines.size }
+  claim every turbine in @turbines { turbine.account.wake_loss_to.size == @turbines.size }
   claim @accounted_seconds <= account.max_seconds
   claim every turbine in @turbines { turbine.account.spans_at_most(@accounted_seconds) }
   claim @turbines.size == @layout.sites.size and @trail.fits(@layout)

@@ -4,7 +4,7 @@
 // watt-hours in a statement, and so rounding never builds up, however long the farm runs.
 
 import ./inflow { Hit }
-import ./losses { Losses }
+import ./losses { NonWakeLosses }
 import ./model { Watts, max_watts }
 import ./problem { max_turbines }
 import ./settings { StepSeconds }
@@ -16,32 +16,32 @@ pub const max_seconds = 36_525 * 24 * 3600
 // All of these are in joules.
 pub type Account {
   pub readonly produced: Int = 0,
-  pub readonly lost: Int = 0,
-  pub readonly lost_to: List<Int>,  // By the turbine that caused it.
-  pub readonly losses: Losses = Losses {},
+  pub readonly wake_loss: Int = 0,
+  pub readonly wake_loss_to: List<Int>,  // By the turbine that caused it.
+  pub readonly non_wake_losses: NonWakeLosses = NonWakeLosses {},
 }
-  claim @lost_to.sum() == @lost
-  claim @produced + @lost >= 0
+  claim @wake_loss_to.sum() == @wake_loss
+  claim @produced + @wake_loss >= 0
 
-pub fn Account.new(turbines: Size) -> Account { Account { lost_to: List.filled(turbines, 0) } }
+pub fn Account.new(turbines: Size) -> Account { Account { wake_loss_to: List.filled(turbines, 0) } }
 
-pub spec fn Account.possible(self) -> Int { @produced + @lost + @losses.total() }
+pub spec fn Account.possible(self) -> Int { @produced + @wake_loss + @non_wake_losses.total() }
 
 pub spec fn Account.is_empty(self) -> Bool {
   @produced == 0
-    and @lost == 0
-    and @losses.are_within(0)
-    and every joules in @lost_to { joules == 0 }
+    and @wake_loss == 0
+    and @non_wake_losses.are_within(0)
+    and every joules in @wake_loss_to { joules == 0 }
 }
 
 // Whether it holds no more than the highest power could add up to in this time.
 pub spec fn Account.spans_at_most(self, seconds: Int) -> Bool {
   most = max_watts * seconds
   0 <= @produced <= most
-    and @lost.abs() <= most
-    and @losses.are_within(most)
+    and @wake_loss.abs() <= most
+    and @non_wake_losses.are_within(most)
     and @possible() <= most
-    and every joules in @lost_to { joules.abs() <= most }
+    and every joules in @wake_loss_to { joules.abs() <= most }
 }
 
 pub spec fn Account.grew_by_at_most(self, before: Account, seconds: Int) -> Bool {
@@ -60,19 +60,19 @@ pub spec fn Account.split_fairly(
   seconds: Int,
 ) -> Bool {
   weights = hits.sum(hit => hit.weight)
-  @lost_to.size == before.lost_to.size
+  @wake_loss_to.size == before.wake_loss_to.size
     and every hit in hits {
-      hit.source < @lost_to.size
+      hit.source < @wake_loss_to.size
         and is_part(
-          @lost_to[hit.source] - before.lost_to[hit.source],
+          @wake_loss_to[hit.source] - before.wake_loss_to[hit.source],
           loss,
           hit.weight,
           weights,
           seconds,
         )
     }
-    and every source, joules in @lost_to {
-      joules == before.lost_to[source] or hits.any(hit => hit.source == source)
+    and every source, joules in @wake_loss_to {
+      joules == before.wake_loss_to[source] or hits.any(hit => hit.source == source)
     }
 }
 
@@ -92,43 +92,44 @@ proof fn stays_a_part(watts: Int, loss: Int, weight: Int, weights: Int, seconds:
 pub fn Account.record(
   edit self,
   power: Watts,
-  loss: Int,
+  wake_loss: Int,
   hits: [Hit],
   seconds: StepSeconds,
-  losses: Losses = Losses {},
+  non_wake_losses: NonWakeLosses = NonWakeLosses {},
 ) {
-  proved require loss == 0 or not hits.is_empty(), power + loss >= 0
-  proved require inflow.are_separate(hits, @lost_to.size), hits.size <= max_turbines
-  proved require loss.abs() <= max_watts, losses.are_within(max_watts)
-  proved require power + loss + losses.total() <= max_watts
+  proved require wake_loss == 0 or not hits.is_empty(), power + wake_loss >= 0
+  proved require inflow.are_separate(hits, @wake_loss_to.size), hits.size <= max_turbines
+  proved require wake_loss.abs() <= max_watts, non_wake_losses.are_within(max_watts)
+  proved require power + wake_loss + non_wake_losses.total() <= max_watts
   proved require @spans_at_most(max_seconds - seconds)
 
-  claim @produced == old @produced + power * seconds and @lost == old @lost + loss * seconds
-  claim @losses.grew_by(old @losses, losses, seconds)
-  claim @split_fairly(old self, loss, hits, seconds)
+  claim @produced == old @produced + power * seconds
+    and @wake_loss == old @wake_loss + wake_loss * seconds
+  claim @non_wake_losses.grew_by(old @non_wake_losses, non_wake_losses, seconds)
+  claim @split_fairly(old self, wake_loss, hits, seconds)
   claim @grew_by_at_most(old self, seconds)
 
   @produced += power * seconds
-  @losses.add(losses, seconds)
-  if loss == 0 { return }
+  @non_wake_losses.add(non_wake_losses, seconds)
+  if wake_loss == 0 { return }
 
-  @lost += loss * seconds
-  parts = shares.split(loss, hits.map(hit => Int(hit.weight)))
+  @wake_loss += wake_loss * seconds
+  parts = shares.split(wake_loss, hits.map(hit => Int(hit.weight)))
   spec weights = hits.sum(hit => hit.weight)
   prove hits.map(hit => Int(hit.weight)).sum() == weights
   prove every at, hit in hits {
-    is_part(parts[at] * seconds, loss, hit.weight, weights, seconds)
+    is_part(parts[at] * seconds, wake_loss, hit.weight, weights, seconds)
   } by {
-    stays_a_part(parts[at], loss, hit.weight, weights, seconds)
+    stays_a_part(parts[at], wake_loss, hit.weight, weights, seconds)
   }
 
   for at, part in parts {
-    invariant @lost_to.sum() == old @lost + parts[..at].sum() * seconds
+    invariant @wake_loss_to.sum() == old @wake_loss + parts[..at].sum() * seconds
     invariant every other, hit in hits {
-      @lost_to[hit.source] - (old @lost_to)[hit.source]
+      @wake_loss_to[hit.source] - (old @wake_loss_to)[hit.source]
         == if other < at { parts[other] * seconds } else { 0 }
     }
 
-    @lost_to[hits[at].source] += part * seconds
+    @wake_loss_to[hits[at].source] += part * seconds
   }
 }

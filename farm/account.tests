@@ -39,7 +39,7 @@ test "the largest loss and weights don't overflow" {
 
 test "a statement adds up to within a watt-hour of the possible, however its parts round" {
   (power, loss) = (each(1800, 3600, 5399), each(-1800, 0, 1799, 1800))
-  losses = Losses {
+  losses = NonWakeLosses {
     service: each(0, 1800),
     storm: each(0, 1, 1800, 3599),
     limit: each(0, 1801),
@@ -70,11 +70,11 @@ test "the largest farm's accounts add up, even after a century at the highest po
   nothing = Statement { produced: 0, wake_loss: 0, shares: [], possible: 0 }
   (full, expected) = each(
     (
-      Account { lost_to: [0], losses: Losses { storm: joules } },
+      Account { wake_loss_to: [0], non_wake_losses: NonWakeLosses { storm: joules } },
       Statement { ..nothing, possible: watt_hours, storm_loss: watt_hours },
     ),
     (
-      Account { produced: joules, lost: -joules, lost_to: [-joules] },
+      Account { produced: joules, wake_loss: -joules, wake_loss_to: [-joules] },
       Statement {
         produced: watt_hours,
         wake_loss: -watt_hours,

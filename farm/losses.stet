@@ -4,11 +4,11 @@ import ./model { max_watts }
 import ./settings { StepSeconds }
 
 // These are watts in a step, and joules in an account.
-pub data Losses { service: Int = 0, storm: Int = 0, limit: Int = 0, misalignment: Int = 0 }
+pub data NonWakeLosses { service: Int = 0, storm: Int = 0, limit: Int = 0, misalignment: Int = 0 }
 
-pub spec fn Losses.total(self) -> Int { @service + @storm + @limit + @misalignment }
+pub spec fn NonWakeLosses.total(self) -> Int { @service + @storm + @limit + @misalignment }
 
-pub spec fn Losses.are_within(self, most: Int) -> Bool {
+pub spec fn NonWakeLosses.are_within(self, most: Int) -> Bool {
   0 <= @service <= most
     and 0 <= @storm <= most
     and 0 <= @limit <= most
@@ -16,14 +16,19 @@ pub spec fn Losses.are_within(self, most: Int) -> Bool {
 }
 
 // Whether these joules are those of before, and these watts for this long.
-pub spec fn Losses.grew_by(self, before: Losses, watts: Losses, seconds: Int) -> Bool {
+pub spec fn NonWakeLosses.grew_by(
+  self,
+  before: NonWakeLosses,
+  watts: NonWakeLosses,
+  seconds: Int,
+) -> Bool {
   @service == before.service + watts.service * seconds
     and @storm == before.storm + watts.storm * seconds
     and @limit == before.limit + watts.limit * seconds
     and @misalignment == before.misalignment + watts.misalignment * seconds
 }
 
-pub fn Losses.add(edit self, watts: Losses, seconds: StepSeconds) {
+pub fn NonWakeLosses.add(edit self, watts: NonWakeLosses, seconds: StepSeconds) {
   proved require watts.are_within(max_watts), @are_within(Int.max_value() - max_watts * seconds)
 
   claim @grew_by(old self, watts, seconds)

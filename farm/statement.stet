@@ -41,12 +41,13 @@ pub spec fn Statement.adds_up(self) -> Bool {
 // within one.
 pub spec fn Statement.is_rounded_from(self, accounts: [Account]) -> Bool {
   (@produced * 3600 - accounts.sum(each => each.produced)).abs() <= 1800
-    and (@wake_loss * 3600 - accounts.sum(each => each.lost)).abs() <= 1800
+    and (@wake_loss * 3600 - accounts.sum(each => each.wake_loss)).abs() <= 1800
     and (@possible * 3600 - accounts.sum(each => each.possible())).abs() <= 3600
-    and (@service_loss * 3600 - accounts.sum(each => each.losses.service)).abs() < 3600
-    and (@storm_loss * 3600 - accounts.sum(each => each.losses.storm)).abs() < 3600
-    and (@limit_loss * 3600 - accounts.sum(each => each.losses.limit)).abs() < 3600
-    and (@misalignment_loss * 3600 - accounts.sum(each => each.losses.misalignment)).abs() < 3600
+    and (@service_loss * 3600 - accounts.sum(each => each.non_wake_losses.service)).abs() < 3600
+    and (@storm_loss * 3600 - accounts.sum(each => each.non_wake_losses.storm)).abs() < 3600
+    and (@limit_loss * 3600 - accounts.sum(each => each.non_wake_losses.limit)).abs() < 3600
+    and (@misalignment_loss * 3600 - accounts.sum(each => each.non_wake_losses.misalignment)).abs()
+      < 3600
 }
 
 // Whether its shares have each turbine that these accounts charged a watt-hour or more in all, once
@@ -65,15 +66,15 @@ pub spec fn Statement.lists_the_charges_of(self, accounts: [Account], turbines: 
 }
 
 spec fn charged(accounts: [Account], source: Int) -> Int {
-  accounts.sum(each => each.lost_to.get(source) else 0)
+  accounts.sum(each => each.wake_loss_to.get(source) else 0)
 }
 
 // The joules in some accounts together. An Int holds a century of them for one turbine, but not for
 // three.
 pub type Totals {
   produced: i128 = 0,
-  lost: i128 = 0,
-  lost_to: List<i128>,  // By the turbine that caused it.
+  wake_loss: i128 = 0,
+  wake_loss_to: List<i128>,  // By the turbine that caused it.
   service: i128 = 0,
   storm: i128 = 0,
   limit: i128 = 0,
@@ -81,30 +82,30 @@ pub type Totals {
   pub readonly accounts: ProofOnly<List<Account>>,
 }
   claim @produced == @accounts.sum(each => each.produced)
-    and @lost == @accounts.sum(each => each.lost)
-    and @service == @accounts.sum(each => each.losses.service)
-    and @storm == @accounts.sum(each => each.losses.storm)
-    and @limit == @accounts.sum(each => each.losses.limit)
-    and @misalignment == @accounts.sum(each => each.losses.misalignment)
-    and @produced + @lost + @service + @storm + @limit + @misalignment
+    and @wake_loss == @accounts.sum(each => each.wake_loss)
+    and @service == @accounts.sum(each => each.non_wake_losses.service)
+    and @storm == @accounts.sum(each => each.non_wake_losses.storm)
+    and @limit == @accounts.sum(each => each.non_wake_losses.limit)
+    and @misalignment == @accounts.sum(each => each.non_wake_losses.misalignment)
+    and @produced + @wake_loss + @service + @storm + @limit + @misalignment
       == @accounts.sum(each => each.possible())
-  claim every source, joules in @lost_to { joules == charged(@accounts, source) }
-  claim @lost_to.sum() == @lost and @produced + @lost >= 0
+  claim every source, joules in @wake_loss_to { joules == charged(@accounts, source) }
+  claim @wake_loss_to.sum() == @wake_loss and @produced + @wake_loss >= 0
   claim @accounts.size <= max_turbines and @are_within(max_watts * max_seconds * @accounts.size)
 
 spec fn Totals.are_within(self, most: Int) -> Bool {
   0 <= @produced <= most
-    and -most <= @lost <= most
+    and -most <= @wake_loss <= most
     and 0 <= @service <= most
     and 0 <= @storm <= most
     and 0 <= @limit <= most
     and 0 <= @misalignment <= most
-    and @produced + @lost + @service + @storm + @limit + @misalignment <= most
-    and every joules in @lost_to { -most <= joules <= most }
+    and @produced + @wake_loss + @service + @storm + @limit + @misalignment <= most
+    and every joules in @wake_loss_to { -most <= joules <= most }
 }
 
 pub spec fn Totals.are_of(self, accounts: [Account], turbines: Int) -> Bool {
-  identical(@accounts, accounts) and @lost_to.size == turbines
+  identical(@accounts, accounts) and @wake_loss_to.size == turbines
 }
 
 pub proof fn depend_only_on_their_accounts(a: Totals, b: Totals, turbines: Int) {
@@ -116,56 +117,57 @@ pub proof fn depend_only_on_their_accounts(a: Totals, b: Totals, turbines: Int) 
 pub fn Totals.new(turbines: Size) -> Totals {
   claim result.are_of([], turbines)
 
-  Totals { lost_to: List.filled(turbines, 0), accounts: proof_only([]) }
+  Totals { wake_loss_to: List.filled(turbines, 0), accounts: proof_only([]) }
 }
 
 pub fn Totals.of(account: Account) -> Totals {
   proved require account.spans_at_most(max_seconds)
 
-  claim result.are_of([account], account.lost_to.size)
+  claim result.are_of([account], account.wake_loss_to.size)
 
   Totals {
     produced: account.produced,
-    lost: account.lost,
-    lost_to: account.lost_to.map(joules => i128(joules)),
-    service: account.losses.service,
-    storm: account.losses.storm,
-    limit: account.losses.limit,
-    misalignment: account.losses.misalignment,
+    wake_loss: account.wake_loss,
+    wake_loss_to: account.wake_loss_to.map(joules => i128(joules)),
+    service: account.non_wake_losses.service,
+    storm: account.non_wake_losses.storm,
+    limit: account.non_wake_losses.limit,
+    misalignment: account.non_wake_losses.misalignment,
     accounts: proof_only([account]),
   }
 }
 
 pub fn Totals.add(edit self, account: Account) {
-  proved require account.spans_at_most(max_seconds), account.lost_to.size == @lost_to.size
+  proved require account.spans_at_most(max_seconds), account.wake_loss_to.size == @wake_loss_to.size
   proved require @accounts.size < max_turbines
 
-  claim @are_of(old @accounts + [account], account.lost_to.size)
+  claim @are_of(old @accounts + [account], account.wake_loss_to.size)
 
   @produced += account.produced
-  @lost += account.lost
-  for source, joules in account.lost_to {
-    invariant @lost_to.sum() == old @lost + account.lost_to[..source].sum()
-    invariant every other, total in @lost_to {
-      total == (old @lost_to)[other] + if other < source { account.lost_to[other] } else { 0 }
+  @wake_loss += account.wake_loss
+  for source, joules in account.wake_loss_to {
+    invariant @wake_loss_to.sum() == old @wake_loss + account.wake_loss_to[..source].sum()
+    invariant every other, total in @wake_loss_to {
+      total
+        == (old @wake_loss_to)[other] + if other < source { account.wake_loss_to[other] } else { 0 }
     }
 
-    @lost_to[source] += joules
+    @wake_loss_to[source] += joules
   }
 
-  @service += account.losses.service
-  @storm += account.losses.storm
-  @limit += account.losses.limit
-  @misalignment += account.losses.misalignment
+  @service += account.non_wake_losses.service
+  @storm += account.non_wake_losses.storm
+  @limit += account.non_wake_losses.limit
+  @misalignment += account.non_wake_losses.misalignment
   @accounts = proof_only(@accounts + [account])
 }
 
 pub fn Totals.statement(self) -> Statement {
   claim result.shares.sum(share => share.watt_hours) == result.wake_loss and result.adds_up()
   claim result.is_rounded_from(@accounts)
-  claim result.lists_the_charges_of(@accounts, @lost_to.size)
+  claim result.lists_the_charges_of(@accounts, @wake_loss_to.size)
 
-  charges = shares.rounded(@lost_to, joules_per_watt_hour)
+  charges = shares.rounded(@wake_loss_to, joules_per_watt_hour)
   var listed = List<Share>()
   listed.reserve(charges.count(watt_hours => watt_hours != 0))
   for source, watt_hours in charges {
@@ -185,8 +187,8 @@ pub fn Totals.statement(self) -> Statement {
   }
 
   // These two may be a whole watt-hour off between them, so the rest are rounded the other way.
-  (produced, wake_loss) = (nearest_watt_hours(@produced), nearest_watt_hours(@lost))
-  left_over = Int(@produced + @lost - i128(produced + wake_loss) * joules_per_watt_hour)
+  (produced, wake_loss) = (nearest_watt_hours(@produced), nearest_watt_hours(@wake_loss))
+  left_over = Int(@produced + @wake_loss - i128(produced + wake_loss) * joules_per_watt_hour)
   joules = [@service, @storm, @limit, @misalignment]
   rest = shares.rounded(joules, joules_per_watt_hour, left_over)
   prove every watt_hours in rest { 0 <= watt_hours < 1 << 61 }

@@ -1,10 +1,15 @@
 import ./inflow { Hit }
-import ./losses { Losses }
+import ./losses { NonWakeLosses }
 import ./model { Watts }
 import ./problem { max_turbines }
 
 // One second of a turbine that only `source` has cost anything.
-fn second_of(power: Watts, loss: Int, source: Size, losses: Losses = Losses {}) -> Account {
+fn second_of(
+  power: Watts,
+  loss: Int,
+  source: Size,
+  losses: NonWakeLosses = NonWakeLosses {},
+) -> Account {
   var books = Account.new(3)
   books.record(power, loss, [Hit { source, weight: 1, turbulence: 0.0 }], 1, losses)
   books
@@ -17,7 +22,8 @@ fn statement_of(accounts: [Account]) -> Statement {
 }
 
 test "amounts that each turbine's own statement rounds away still add up in a group" {
-  small = second_of(180, 360, 1, Losses { service: 9, storm: 18, limit: 27, misalignment: 36 })
+  small =
+    second_of(180, 360, 1, NonWakeLosses { service: 9, storm: 18, limit: 27, misalignment: 36 })
   expect Totals.of(small).statement().possible == 0
   expect statement_of(List.filled(max_turbines, small)) == Statement {
     produced: 100,

@@ -3,7 +3,7 @@
 import ./account { Account }
 import ./inflow { Hit }
 import ./layout { Site }
-import ./losses { Losses }
+import ./losses { NonWakeLosses }
 import ./marker { Marker }
 import ./model { Model, Watts, max_watts }
 import ./problem { max_turbines }
@@ -34,13 +34,14 @@ pub data Reading {
 
 // Whether every possible watt is accounted for, and only a wake is ever a gain.
 pub spec fn Reading.adds_up(self) -> Bool {
-  @power + @wake_loss + @losses().total() == @possible and @losses().are_within(max_watts)
+  @power + @wake_loss + @non_wake_losses().total() == @possible
+    and @non_wake_losses().are_within(max_watts)
 }
 
 spec fn Reading.is_running(self) -> Bool { not @is_stopped and not @is_stopped_for_service }
 
-spec fn Reading.losses(self) -> Losses {
-  Losses {
+spec fn Reading.non_wake_losses(self) -> NonWakeLosses {
+  NonWakeLosses {
     service: @service_loss,
     storm: @storm_loss,
     limit: @limit_loss,
@@ -203,22 +204,26 @@ pub spec fn Turbine.named_its_losses(self, free: Wind) -> Bool {
   possible = @model.power(free.speed)
   turned = @model.misaligned_power(free.speed, @reading.misalignment)
   expected = if @reading.is_stopped_for_service {
-    Losses { service: possible }
+    NonWakeLosses { service: possible }
   } else if @reading.is_stopped {
-    Losses { storm: possible }
+    NonWakeLosses { storm: possible }
   } else {
     allowed = min(possible, @power_limit)
-    Losses { limit: possible - allowed, misalignment: allowed - min(turned, @power_limit) }
+    NonWakeLosses { limit: possible - allowed, misalignment: allowed - min(turned, @power_limit) }
   }
 
-  @reading.possible == possible and @reading.losses() == expected
+  @reading.possible == possible and @reading.non_wake_losses() == expected
 }
 
 pub spec fn Turbine.booked_its_reading(self, before: Turbine, hits: [Hit]) -> Bool {
   @account.produced == before.account.produced + @reading.power * @watch.step_seconds
-    and @account.lost == before.account.lost + @reading.wake_loss * @watch.step_seconds
+    and @account.wake_loss == before.account.wake_loss + @reading.wake_loss * @watch.step_seconds
     and @account.possible() == before.account.possible() + @reading.possible * @watch.step_seconds
-    and @account.losses.grew_by(before.account.losses, @reading.losses(), @watch.step_seconds)
+    and @account.non_wake_losses.grew_by(
+      before.account.non_wake_losses,
+      @reading.non_wake_losses(),
+      @watch.step_seconds,
+    )
     and @account.split_fairly(before.account, @reading.wake_loss, hits, @watch.step_seconds)
 }
 
@@ -267,11 +272,11 @@ pub fn Turbine.set_service_stop(edit self, is_stopped: Bool) {
   @is_stopped_for_service = is_stopped
 }
 
-pub fn Turbine.reset_account(edit self) { @account = Account.new(@account.lost_to.size) }
+pub fn Turbine.reset_account(edit self) { @account = Account.new(@account.wake_loss_to.size) }
 
 pub spec fn Turbine.can_step(self, free: Wind, hits: [Hit]) -> Bool {
   free.is_valid()
-    and inflow.are_separate(hits, @account.lost_to.size)
+    and inflow.are_separate(hits, @account.wake_loss_to.size)
     and hits.size <= max_turbines
     and @account.spans_at_most(account.max_seconds - @step_seconds())
 }
@@ -304,7 +309,11 @@ pub fn Turbine.step(edit self, free: Wind, hits: [Hit]) -> Marker {
   @watch.observe(wind.speed)
 
   possible = @model.power(free.speed)
-  var power: Watts = 0, unwaked_power: Watts = 0, thrust = 0.0, kept = 1.0, losses = Losses {}
+  var power: Watts = 0
+  var unwaked_power: Watts = 0
+  var thrust = 0.0
+  var kept = 1.0
+  var losses = NonWakeLosses {}
   if @is_stopped_for_service {
     losses.service = possible
   } else if @watch.is_stopped {

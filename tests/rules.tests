@@ -109,8 +109,9 @@ test "every group's statement is what its turbines' readings add up to, rounded 
       expect (watt_hours * 3600 - watts * seconds).abs() <= most_off
     }
 
-    own_losses = total.service_loss + total.storm_loss + total.limit_loss + total.misalignment_loss
-    expect total.produced + total.wake_loss + own_losses == total.possible
+    non_wake_losses =
+      total.service_loss + total.storm_loss + total.limit_loss + total.misalignment_loss
+    expect total.produced + total.wake_loss + non_wake_losses == total.possible
     expect total.shares.sum(share => share.watt_hours) == total.wake_loss
     expect total.shares.all(share => share.watt_hours != 0)
     expect total.shares.map(share => share.source).is_sorted()
