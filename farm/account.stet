@@ -25,12 +25,14 @@ pub type Account {
 
 pub fn Account.new(turbines: Size) -> Account { Account { wake_loss_to: List.filled(turbines, 0) } }
 
-pub spec fn Account.possible(self) -> Int { @produced + @wake_loss + @non_wake_losses.total() }
+pub spec fn Account.possible(self) -> Int {
+  @produced + @wake_loss + @non_wake_losses.amounts().sum()
+}
 
 pub spec fn Account.is_empty(self) -> Bool {
   @produced == 0
     and @wake_loss == 0
-    and @non_wake_losses.are_within(0)
+    and losses.are_within(@non_wake_losses.amounts(), 0)
     and every joules in @wake_loss_to { joules == 0 }
 }
 
@@ -39,7 +41,7 @@ pub spec fn Account.spans_at_most(self, seconds: Int) -> Bool {
   most = max_watts * seconds
   0 <= @produced <= most
     and @wake_loss.abs() <= most
-    and @non_wake_losses.are_within(most)
+    and losses.are_within(@non_wake_losses.amounts(), most)
     and @possible() <= most
     and every joules in @wake_loss_to { joules.abs() <= most }
 }
@@ -48,6 +50,20 @@ pub spec fn Account.grew_by_at_most(self, before: Account, seconds: Int) -> Bool
   every so_far: Size {
     if before.spans_at_most(so_far) { @spans_at_most(so_far + seconds) }
   }
+}
+
+// Whether each of its non-wake losses is that of before, and these watts for this long.
+pub spec fn Account.booked_by_cause(
+  self,
+  before: Account,
+  watts: NonWakeLosses,
+  seconds: Int,
+) -> Bool {
+  (now, earlier) = (@non_wake_losses, before.non_wake_losses)
+  now.service == earlier.service + watts.service * seconds
+    and now.storm == earlier.storm + watts.storm * seconds
+    and now.limit == earlier.limit + watts.limit * seconds
+    and now.misalignment == earlier.misalignment + watts.misalignment * seconds
 }
 
 // Whether each wake's turbine was charged its part of the loss, by weight and to within a watt, and
@@ -99,18 +115,19 @@ pub fn Account.record(
 ) {
   proved require wake_loss == 0 or not hits.is_empty(), power + wake_loss >= 0
   proved require inflow.are_separate(hits, @wake_loss_to.size), hits.size <= max_turbines
-  proved require wake_loss.abs() <= max_watts, non_wake_losses.are_within(max_watts)
-  proved require power + wake_loss + non_wake_losses.total() <= max_watts
+  proved require wake_loss.abs() <= max_watts,
+    losses.are_within(non_wake_losses.amounts(), max_watts)
+  proved require power + wake_loss + non_wake_losses.amounts().sum() <= max_watts
   proved require @spans_at_most(max_seconds - seconds)
 
   claim @produced == old @produced + power * seconds
     and @wake_loss == old @wake_loss + wake_loss * seconds
-  claim @non_wake_losses.grew_by(old @non_wake_losses, non_wake_losses, seconds)
+  claim @booked_by_cause(old self, non_wake_losses, seconds)
   claim @split_fairly(old self, wake_loss, hits, seconds)
   claim @grew_by_at_most(old self, seconds)
 
   @produced += power * seconds
-  @non_wake_losses.add(non_wake_losses, seconds)
+  @non_wake_losses.add(non_wake_losses.map(watts => watts * seconds))
   if wake_loss == 0 { return }
 
   @wake_loss += wake_loss * seconds

@@ -1,40 +1,48 @@
 // What a turbine would lose even in the free wind, by cause. Wakes account for the rest.
 
-import ./model { max_watts }
-import ./settings { StepSeconds }
-
-// These are watts in a step, and joules in an account.
-pub data NonWakeLosses { service: Int = 0, storm: Int = 0, limit: Int = 0, misalignment: Int = 0 }
-
-pub spec fn NonWakeLosses.total(self) -> Int { @service + @storm + @limit + @misalignment }
-
-pub spec fn NonWakeLosses.are_within(self, most: Int) -> Bool {
-  0 <= @service <= most
-    and 0 <= @storm <= most
-    and 0 <= @limit <= most
-    and 0 <= @misalignment <= most
+// These are watts in a step, joules in an account, and watt-hours in a statement. A group's joules
+// need an i128.
+pub data NonWakeLosses<N: Number = Int> {
+  service: N = 0,
+  storm: N = 0,
+  limit: N = 0,
+  misalignment: N = 0,
 }
 
-// Whether these joules are those of before, and these watts for this long.
-pub spec fn NonWakeLosses.grew_by(
-  self,
-  before: NonWakeLosses,
-  watts: NonWakeLosses,
-  seconds: Int,
-) -> Bool {
-  @service == before.service + watts.service * seconds
-    and @storm == before.storm + watts.storm * seconds
-    and @limit == before.limit + watts.limit * seconds
-    and @misalignment == before.misalignment + watts.misalignment * seconds
+// It's inline so that each caller proves that its own sums fit.
+pub inline fn NonWakeLosses.add(edit self, more: NonWakeLosses<N>) {
+  @service += more.service
+  @storm += more.storm
+  @limit += more.limit
+  @misalignment += more.misalignment
 }
 
-pub fn NonWakeLosses.add(edit self, watts: NonWakeLosses, seconds: StepSeconds) {
-  proved require watts.are_within(max_watts), @are_within(Int.max_value() - max_watts * seconds)
+pub fn NonWakeLosses.map<N: Number, M: Number>(self, convert: fn(N) -> M) -> NonWakeLosses<M> {
+  NonWakeLosses {
+    service: convert(@service),
+    storm: convert(@storm),
+    limit: convert(@limit),
+    misalignment: convert(@misalignment),
+  }
+}
 
-  claim @grew_by(old self, watts, seconds)
+// A statement carries its rounding from one loss to the next, in this order.
+pub fn NonWakeLosses.list(self) -> [N; 4] { [@service, @storm, @limit, @misalignment] }
 
-  @service += watts.service * seconds
-  @storm += watts.storm * seconds
-  @limit += watts.limit * seconds
-  @misalignment += watts.misalignment * seconds
+pub fn from_list(amounts: [Int]) -> NonWakeLosses {
+  proved require amounts.size == 4
+
+  NonWakeLosses {
+    service: amounts[0],
+    storm: amounts[1],
+    limit: amounts[2],
+    misalignment: amounts[3],
+  }
+}
+
+// Claims go through this, since a generic method's own arithmetic would have to fit in an N.
+pub spec fn NonWakeLosses.amounts(self) -> [N] { [@service, @storm, @limit, @misalignment] }
+
+pub spec fn are_within(amounts: [Int], most: Int) -> Bool {
+  every amount in amounts { 0 <= amount <= most }
 }

@@ -1,6 +1,7 @@
 // Rounds exact totals in joules to a statement in watt-hours.
 
 import ./account { Account, max_seconds }
+import ./losses { NonWakeLosses }
 import ./model { max_watts }
 import ./problem { max_turbines }
 import ./shares
@@ -75,32 +76,30 @@ pub type Totals {
   produced: i128 = 0,
   wake_loss: i128 = 0,
   wake_loss_to: List<i128>,  // By the turbine that caused it.
-  service: i128 = 0,
-  storm: i128 = 0,
-  limit: i128 = 0,
-  misalignment: i128 = 0,
+  non_wake_losses: NonWakeLosses<i128> = NonWakeLosses {},
   pub readonly accounts: ProofOnly<List<Account>>,
 }
   claim @produced == @accounts.sum(each => each.produced)
     and @wake_loss == @accounts.sum(each => each.wake_loss)
-    and @service == @accounts.sum(each => each.non_wake_losses.service)
-    and @storm == @accounts.sum(each => each.non_wake_losses.storm)
-    and @limit == @accounts.sum(each => each.non_wake_losses.limit)
-    and @misalignment == @accounts.sum(each => each.non_wake_losses.misalignment)
-    and @produced + @wake_loss + @service + @storm + @limit + @misalignment
+    and are_summed_from(@non_wake_losses, @accounts)
+    and @produced + @wake_loss + @non_wake_losses.amounts().sum()
       == @accounts.sum(each => each.possible())
   claim every source, joules in @wake_loss_to { joules == charged(@accounts, source) }
   claim @wake_loss_to.sum() == @wake_loss and @produced + @wake_loss >= 0
   claim @accounts.size <= max_turbines and @are_within(max_watts * max_seconds * @accounts.size)
 
+spec fn are_summed_from(joules: NonWakeLosses<i128>, accounts: [Account]) -> Bool {
+  joules.service == accounts.sum(each => each.non_wake_losses.service)
+    and joules.storm == accounts.sum(each => each.non_wake_losses.storm)
+    and joules.limit == accounts.sum(each => each.non_wake_losses.limit)
+    and joules.misalignment == accounts.sum(each => each.non_wake_losses.misalignment)
+}
+
 spec fn Totals.are_within(self, most: Int) -> Bool {
   0 <= @produced <= most
     and -most <= @wake_loss <= most
-    and 0 <= @service <= most
-    and 0 <= @storm <= most
-    and 0 <= @limit <= most
-    and 0 <= @misalignment <= most
-    and @produced + @wake_loss + @service + @storm + @limit + @misalignment <= most
+    and losses.are_within(@non_wake_losses.amounts(), most)
+    and @produced + @wake_loss + @non_wake_losses.amounts().sum() <= most
     and every joules in @wake_loss_to { -most <= joules <= most }
 }
 
@@ -129,10 +128,7 @@ pub fn Totals.of(account: Account) -> Totals {
     produced: account.produced,
     wake_loss: account.wake_loss,
     wake_loss_to: account.wake_loss_to.map(joules => i128(joules)),
-    service: account.non_wake_losses.service,
-    storm: account.non_wake_losses.storm,
-    limit: account.non_wake_losses.limit,
-    misalignment: account.non_wake_losses.misalignment,
+    non_wake_losses: account.non_wake_losses.map(joules => i128(joules)),
     accounts: proof_only([account]),
   }
 }
@@ -155,10 +151,7 @@ pub fn Totals.add(edit self, account: Account) {
     @wake_loss_to[source] += joules
   }
 
-  @service += account.non_wake_losses.service
-  @storm += account.non_wake_losses.storm
-  @limit += account.non_wake_losses.limit
-  @misalignment += account.non_wake_losses.misalignment
+  @non_wake_losses.add(account.non_wake_losses.map(joules => i128(joules)))
   @accounts = proof_only(@accounts + [account])
 }
 
@@ -189,18 +182,18 @@ pub fn Totals.statement(self) -> Statement {
   // These two may be a whole watt-hour off between them, so the rest are rounded the other way.
   (produced, wake_loss) = (nearest_watt_hours(@produced), nearest_watt_hours(@wake_loss))
   left_over = Int(@produced + @wake_loss - i128(produced + wake_loss) * joules_per_watt_hour)
-  joules = [@service, @storm, @limit, @misalignment]
-  rest = shares.rounded(joules, joules_per_watt_hour, left_over)
+  rest = shares.rounded(@non_wake_losses.list(), joules_per_watt_hour, left_over)
   prove every watt_hours in rest { 0 <= watt_hours < 1 << 61 }
+  NonWakeLosses { service, storm, limit, misalignment } = losses.from_list(rest)
   Statement {
     produced,
     wake_loss,
     shares: listed,
     possible: produced + wake_loss + rest.sum(),
-    service_loss: rest[0],
-    storm_loss: rest[1],
-    limit_loss: rest[2],
-    misalignment_loss: rest[3],
+    service_loss: service,
+    storm_loss: storm,
+    limit_loss: limit,
+    misalignment_loss: misalignment,
   }
 }
 

@@ -34,8 +34,8 @@ pub data Reading {
 
 // Whether every possible watt is accounted for, and only a wake is ever a gain.
 pub spec fn Reading.adds_up(self) -> Bool {
-  @power + @wake_loss + @non_wake_losses().total() == @possible
-    and @non_wake_losses().are_within(max_watts)
+  @power + @wake_loss + @non_wake_losses().amounts().sum() == @possible
+    and losses.are_within(@non_wake_losses().amounts(), max_watts)
 }
 
 spec fn Reading.is_running(self) -> Bool { not @is_stopped and not @is_stopped_for_service }
@@ -219,11 +219,7 @@ pub spec fn Turbine.booked_its_reading(self, before: Turbine, hits: [Hit]) -> Bo
   @account.produced == before.account.produced + @reading.power * @watch.step_seconds
     and @account.wake_loss == before.account.wake_loss + @reading.wake_loss * @watch.step_seconds
     and @account.possible() == before.account.possible() + @reading.possible * @watch.step_seconds
-    and @account.non_wake_losses.grew_by(
-      before.account.non_wake_losses,
-      @reading.non_wake_losses(),
-      @watch.step_seconds,
-    )
+    and @account.booked_by_cause(before.account, @reading.non_wake_losses(), @watch.step_seconds)
     and @account.split_fairly(before.account, @reading.wake_loss, hits, @watch.step_seconds)
 }
 
