@@ -281,7 +281,7 @@ fn Farm.totals_of(self, group: [Int]) -> Totals fails Problem {
     is_member[turbine] = true
   }
 
-  var totals = Totals.new(@turbines.size)
+  var totals = Totals.new()
   for at, turbine in @turbines {
     invariant totals.are_of(@accounts_of(group, at), @turbines.size) and totals.accounts.size <= at
 

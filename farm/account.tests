@@ -84,7 +84,7 @@ test "the largest farm's accounts add up, even after a century at the highest po
     ),
   )
 
-  var totals = Totals.new(1)
+  var totals = Totals.new()
   for _ in 0..max_turbines { totals.add(full) }
   expect totals.statement() == expected
 }

@@ -75,7 +75,7 @@ spec fn charged(accounts: [Account], source: Int) -> Int {
 pub type Totals {
   produced: i128 = 0,
   wake_loss: i128 = 0,
-  wake_loss_to: List<i128>,  // By the turbine that caused it.
+  wake_loss_to: List<i128> = [],  // By the turbine that caused it, once there's an account.
   non_wake_losses: NonWakeLosses<i128> = NonWakeLosses {},
   pub readonly accounts: ProofOnly<List<Account>>,
 }
@@ -104,7 +104,8 @@ spec fn Totals.are_within(self, most: Int) -> Bool {
 }
 
 pub spec fn Totals.are_of(self, accounts: [Account], turbines: Int) -> Bool {
-  identical(@accounts, accounts) and @wake_loss_to.size == turbines
+  identical(@accounts, accounts)
+    and @wake_loss_to.size == if accounts.size == 0 { 0 } else { turbines }
 }
 
 pub proof fn depend_only_on_their_accounts(a: Totals, b: Totals, turbines: Int) {
@@ -113,10 +114,10 @@ pub proof fn depend_only_on_their_accounts(a: Totals, b: Totals, turbines: Int) 
   claim identical(a, b)
 }
 
-pub fn Totals.new(turbines: Size) -> Totals {
-  claim result.are_of([], turbines)
+pub fn Totals.new() -> Totals {
+  claim every turbines: Size { result.are_of([], turbines) }
 
-  Totals { wake_loss_to: List.filled(turbines, 0), accounts: proof_only([]) }
+  Totals { accounts: proof_only([]) }
 }
 
 pub fn Totals.of(account: Account) -> Totals {
@@ -124,34 +125,36 @@ pub fn Totals.of(account: Account) -> Totals {
 
   claim result.are_of([account], account.wake_loss_to.size)
 
-  Totals {
-    produced: account.produced,
-    wake_loss: account.wake_loss,
-    wake_loss_to: account.wake_loss_to.map(joules => i128(joules)),
-    non_wake_losses: account.non_wake_losses.map(joules => i128(joules)),
-    accounts: proof_only([account]),
-  }
+  var totals = Totals.new()
+  totals.add(account)
+  totals
 }
 
 pub fn Totals.add(edit self, account: Account) {
-  proved require account.spans_at_most(max_seconds), account.wake_loss_to.size == @wake_loss_to.size
+  proved require account.spans_at_most(max_seconds), @are_of(@accounts, account.wake_loss_to.size)
   proved require @accounts.size < max_turbines
 
   claim @are_of(old @accounts + [account], account.wake_loss_to.size)
 
   @produced += account.produced
   @wake_loss += account.wake_loss
-  for source, joules in account.wake_loss_to {
-    invariant @wake_loss_to.sum() == old @wake_loss + account.wake_loss_to[..source].sum()
-    invariant every other, total in @wake_loss_to {
-      total
-        == (old @wake_loss_to)[other] + if other < source { account.wake_loss_to[other] } else { 0 }
-    }
+  @non_wake_losses.add(account.non_wake_losses.map(joules => i128(joules)))
 
-    @wake_loss_to[source] += joules
+  // Copying the first account's charges is faster than adding them to zeros.
+  charges = account.wake_loss_to
+  if @wake_loss_to.is_empty() {
+    @wake_loss_to = charges.map(joules => i128(joules))
+  } else {
+    for source, edit total in @wake_loss_to {
+      invariant @wake_loss_to.sum() == old @wake_loss + charges[..source].sum()
+      invariant every other, joules in @wake_loss_to {
+        joules == (old @wake_loss_to)[other] + if other < source { charges[other] } else { 0 }
+      }
+
+      total += charges[source]
+    }
   }
 
-  @non_wake_losses.add(account.non_wake_losses.map(joules => i128(joules)))
   @accounts = proof_only(@accounts + [account])
 }
 
@@ -160,7 +163,32 @@ pub fn Totals.statement(self) -> Statement {
   claim result.is_rounded_from(@accounts)
   claim result.lists_the_charges_of(@accounts, @wake_loss_to.size)
 
-  charges = shares.rounded(@wake_loss_to, joules_per_watt_hour)
+  (produced, wake_loss) = (nearest_watt_hours(@produced), nearest_watt_hours(@wake_loss))
+  NonWakeLosses { service, storm, limit, misalignment } = @balanced_non_wake_losses()
+  Statement {
+    produced,
+    wake_loss,
+    shares: listed_shares(shares.rounded(@wake_loss_to, joules_per_watt_hour)),
+    possible: produced + wake_loss + service + storm + limit + misalignment,
+    service_loss: service,
+    storm_loss: storm,
+    limit_loss: limit,
+    misalignment_loss: misalignment,
+  }
+}
+
+// Returns them in watt-hours. The energy produced and the wake loss may be a whole watt-hour off
+// between them, so these are rounded the other way.
+fn Totals.balanced_non_wake_losses(self) -> NonWakeLosses {
+  stated = i128(nearest_watt_hours(@produced) + nearest_watt_hours(@wake_loss))
+  left_over = Int(@produced + @wake_loss - stated * joules_per_watt_hour)
+  rounded = shares.rounded(@non_wake_losses.list(), joules_per_watt_hour, left_over)
+  prove every watt_hours in rounded { 0 <= watt_hours < 1 << 61 }
+  losses.from_list(rounded)
+}
+
+// Returns a share for each turbine that's charged anything. The charges are in watt-hours.
+fn listed_shares(charges: [Int]) -> List<Share> {
   var listed = List<Share>()
   listed.reserve(charges.count(watt_hours => watt_hours != 0))
   for source, watt_hours in charges {
@@ -179,22 +207,7 @@ pub fn Totals.statement(self) -> Statement {
     if watt_hours != 0 { listed.push(Share { source, watt_hours }) }
   }
 
-  // These two may be a whole watt-hour off between them, so the rest are rounded the other way.
-  (produced, wake_loss) = (nearest_watt_hours(@produced), nearest_watt_hours(@wake_loss))
-  left_over = Int(@produced + @wake_loss - i128(produced + wake_loss) * joules_per_watt_hour)
-  rest = shares.rounded(@non_wake_losses.list(), joules_per_watt_hour, left_over)
-  prove every watt_hours in rest { 0 <= watt_hours < 1 << 61 }
-  NonWakeLosses { service, storm, limit, misalignment } = losses.from_list(rest)
-  Statement {
-    produced,
-    wake_loss,
-    shares: listed,
-    possible: produced + wake_loss + rest.sum(),
-    service_loss: service,
-    storm_loss: storm,
-    limit_loss: limit,
-    misalignment_loss: misalignment,
-  }
+  listed
 }
 
 fn nearest_watt_hours(joules: i128) -> Int {

@@ -16,7 +16,7 @@ fn second_of(
 }
 
 fn statement_of(accounts: [Account]) -> Statement {
-  var totals = Totals.new(3)
+  var totals = Totals.new()
   for books in accounts { totals.add(books) }
   totals.statement()
 }
