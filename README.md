@@ -120,13 +120,13 @@ Storms and calms are judged by the wind at each turbine's own rotor, wakes inclu
 **Blade loads aren't modeled, so your control program has to limit its own offsets in strong winds.** There a rotor can turn aside and still make its full power, so steering looks free, and an optimizer will steer hard.
 
 ## What's proved
-These hold for the exported calls, on every input. The claims are in wakes.stet, delay.stet, groups.stet and farm/marker.stet.
+These hold for the exported calls, on every input. The claims are in wakes.stet, proofs/ and farm/marker.stet.
 
 **The physics is only tested.** The proofs take as given what a turbine would make in each wind and at each heading, and how wide, deep and turbulent a wake is, and how far steering moves it. So it isn't proved that the curve is read correctly, that a wake slows the rotors that it touches by the right amount, or that steering, a limit or a stop changes a wake as it should.
 
 **Wakes**
 - A change at one turbine affects another only after its wake has traveled there. Take two farms with the same sites, rotors, settings and winds, but different commands. A turbine that's the same in both stays the same until a marker that differs reaches it.
-- A marker reaches a rotor only if it has drifted as far as the two sites are apart, and toward that rotor's side (farm/reach.stet). So just after the wind reverses, a wake that blows back can reach a rotor that's now upwind.
+- A marker reaches a rotor only if it has drifted as far as the two sites are apart, and toward that rotor's side (farm/proofs/reach_rules.stet). So just after the wind reverses, a wake that blows back can reach a rotor that's now upwind.
 - A marker doesn't reach a rotor if no part of the disc is within four standard deviations of its center, whatever the two rotors' sizes. So it doesn't slow that rotor, and isn't blamed. That it adds no turbulence there is only tested.
 - A rotor's wind is slowed by each marker that reaches it, and by nothing else. But only one marker of each other turbine counts: the newest that has drifted far enough. So after a turn of more than 90 degrees, an older stretch of the same wake can cross the rotor without being felt.
 - In a step, each turbine releases one marker, which depends only on its own model, limit and reading.

@@ -3,7 +3,8 @@
 // A failed guard would abort the control program, so every index, sum and contract is proved.
 must only panic explicitly
 
-part delay, groups
+// The files in proofs/ and farm/proofs/ are only for claims, and never run.
+part proofs/delay_rule, proofs/group_rules
 
 import ./farm/account { Account }
 import ./farm/inflow { Hit }

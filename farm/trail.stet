@@ -5,7 +5,7 @@
 // rotor feels of a neighbor, draw a circle around the neighbor through the rotor, and take the
 // newest marker that's on or outside it. Markers that are still inside have no say.
 
-part reach
+part proofs/reach_rules
 
 import ./inflow { Hit }
 import ./layout { Layout, Pair }
