@@ -3,6 +3,8 @@
 // A failed guard would abort the control program, so every index, sum and contract is proved.
 must only panic explicitly
 
+part groups
+
 // The files in proofs/ and farm/proofs/ are only for claims, and never run.
 part proofs/delay_rule, proofs/group_rules
 
@@ -258,38 +260,6 @@ export fn Farm.group_statement(self, group: [Int]) -> Statement fails Problem {
   }
 
   @totals_of(group).statement()
-}
-
-// The accounts of the group's turbines among the first `count`, each once.
-spec fn Farm.accounts_of(self, group: [Int], count: Int) -> List<Account> {
-  decreases count
-
-  if not (0 < count <= @turbines.size) { return [] }
-  earlier = @accounts_of(group, count - 1)
-  if group.has(count - 1) { earlier + [@turbines[count - 1].account] } else { earlier }
-}
-
-fn Farm.totals_of(self, group: [Int]) -> Totals fails Problem {
-  claim if succeeds {
-    result.are_of(@accounts_of(group, @turbines.size), @turbines.size)
-  }
-
-  var is_member = List.filled(@turbines.size, false)
-  for at, turbine in group {
-    invariant every other, is_named in is_member { is_named == group[..at].has(other) }
-
-    if not (0 <= turbine < @turbines.size) { fail :unknown_turbine(turbine) }
-    is_member[turbine] = true
-  }
-
-  var totals = Totals.new()
-  for at, turbine in @turbines {
-    invariant totals.are_of(@accounts_of(group, at), @turbines.size) and totals.accounts.size <= at
-
-    if is_member[at] { totals.add(turbine.account) }
-  }
-
-  totals
 }
 
 // Starts every turbine's statement again from zero. The wakes in the air stay as they are.
