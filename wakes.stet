@@ -14,10 +14,11 @@ import ./farm/layout { Layout, Site, are_valid, have_room }
 import ./farm/marker { Marker }
 import ./farm/model { Model }
 import ./farm/problem { Field, Problem }
+import ./farm/reading { Reading }
 import ./farm/settings { Settings, StepSeconds }
 import ./farm/statement { Statement, Totals }
 import ./farm/trail { Trail }
-import ./farm/turbine { Reading, Turbine }
+import ./farm/turbine { Turbine }
 import ./farm/wind { Wind }
 
 // A wind farm at one moment. C gets a handle, which it frees with wakes_drop_Farm.

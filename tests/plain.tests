@@ -5,7 +5,7 @@
 import math { pi }
 import ./scenario { Command, Scenario, apply }
 import /farm/model { CurvePoint, Model }
-import /farm/turbine { Reading }
+import /farm/reading { Reading }
 import /farm/wind { Wind }
 import /wakes { Farm }
 

@@ -5,10 +5,10 @@ import random
 import ./scenario { Input, Scenario, apply }
 import /farm/layout { Site }
 import /farm/model { Model }
+import /farm/reading { Reading }
 import /farm/samples { five_megawatts, site_at, steps_of, westerly }
 import /farm/settings { Settings }
 import /farm/storm { StormLimits }
-import /farm/turbine { Reading }
 import /farm/wind { Wind }
 import /wakes { Farm }
 

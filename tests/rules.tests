@@ -2,7 +2,7 @@
 
 import random
 import ./scenario { Input, Order, Scenario, apply, give }
-import /farm/turbine { Reading }
+import /farm/reading { Reading }
 
 fn Scenario.distance(self, a: Int, b: Int) -> F64 {
   (@sites[a].east - @sites[b].east).hypot(@sites[a].north - @sites[b].north)
