@@ -8,6 +8,7 @@ import ./layout { Site }
 import ./losses { NonWakeLosses }
 import ./marker { Marker }
 import ./model { Model, Watts, max_watts }
+import ./output { Output }
 import ./problem { max_turbines }
 import ./reading { Reading }
 import ./settings { StepSeconds }
@@ -112,38 +113,19 @@ pub fn Turbine.step(edit self, free: Wind, hits: [Hit]) -> Marker {
   claim identical(result, @marker())
 
   upwind = yaw.bearing(yaw.millidegrees(free.direction))
-  if not @is_stopped_for_service {
-    @heading = yaw.turned(@heading, yaw.bearing(upwind + @offset), @yaw_limit)
-  }
-
+  @heading = @next_heading(upwind)
   misalignment = yaw.degrees(yaw.turn_between(upwind, @heading))
 
   wind = inflow.waked(free, hits)
   @watch.observe(wind.speed)
 
-  possible = @model.power(free.speed)
-  var power: Watts = 0
-  var unwaked_power: Watts = 0
-  var thrust = 0.0
-  var kept = 1.0
-  var losses = NonWakeLosses {}
-  if @is_stopped_for_service {
-    losses.service = possible
+  output = if @is_stopped_for_service {
+    Output.in_service_stop(@model.power(free.speed))
   } else if @watch.is_stopped {
-    losses.storm = possible
+    Output.in_storm_stop(@model.power(free.speed))
   } else {
-    unlimited = @model.misaligned_power(wind.speed, misalignment)
-    power = min(unlimited, @power_limit)
-    unwaked_power = if hits.is_empty() {
-      power
-    } else {
-      min(@model.misaligned_power(free.speed, misalignment), @power_limit)
-    }
-
-    losses.limit = max(possible - @power_limit, 0)
-    losses.misalignment = possible - losses.limit - unwaked_power
-    thrust = @model.thrust(wind.speed)
-    kept = thrust_kept(@power_limit, unlimited)
+    waked_speed = if hits.is_empty() { none } else { wind.speed }
+    Output.running(@model, @power_limit, misalignment, free.speed, waked_speed)
   }
 
   @reading = Reading {
@@ -152,23 +134,24 @@ pub fn Turbine.step(edit self, free: Wind, hits: [Hit]) -> Marker {
     heading: yaw.degrees(@heading),
     misalignment,
     is_stopped: @watch.is_stopped,
-    power,
-    wake_loss: unwaked_power - power,
-    possible,
-    service_loss: losses.service,
-    storm_loss: losses.storm,
-    limit_loss: losses.limit,
-    misalignment_loss: losses.misalignment,
+    power: output.power,
+    wake_loss: output.wake_loss,
+    possible: output.possible,
+    service_loss: output.non_wake_losses.service,
+    storm_loss: output.non_wake_losses.storm,
+    limit_loss: output.non_wake_losses.limit,
+    misalignment_loss: output.non_wake_losses.misalignment,
     is_stopped_for_service: @is_stopped_for_service,
   }
 
-  @account.record(power, @reading.wake_loss, hits, @watch.step_seconds, losses)
-  Marker.new(@model.rotor_diameter, thrust, misalignment, wind.turbulence, kept)
+  @account.record(output.power, output.wake_loss, hits, @watch.step_seconds, output.non_wake_losses)
+  Marker.new(
+    @model.rotor_diameter, output.thrust, misalignment, wind.turbulence, output.thrust_kept,
+  )
 }
 
-// Returns the fraction of its thrust that a rotor keeps under this limit. A rotor can have thrust
-// without power, and only a limit of 0 takes that away.
-fn thrust_kept(limit: Watts, unlimited: Watts) -> F64 {
-  if limit == 0 { return 0.0 }
-  if limit < unlimited { F64(limit) / F64(unlimited) } else { 1.0 }
+// Returns where it faces after a step in a wind from `upwind`.
+fn Turbine.next_heading(self, upwind: Bearing) -> Bearing {
+  if @is_stopped_for_service { return @heading }
+  yaw.turned(@heading, yaw.bearing(upwind + @offset), @yaw_limit)
 }
