@@ -89,8 +89,8 @@ pub fn Turbine.limit_power(edit self, limit: F64) {
 
 pub fn Turbine.lift_limit(edit self) { @power_limit = no_limit }
 
-pub fn Turbine.set_service_stop(edit self, is_stopped: Bool) {
-  @is_stopped_for_service = is_stopped
+pub fn Turbine.set_service_stop(edit self, is_stopped_for_service: Bool) {
+  @is_stopped_for_service = is_stopped_for_service
 }
 
 pub fn Turbine.reset_account(edit self) { @account = Account.new(@account.wake_loss_to.size) }

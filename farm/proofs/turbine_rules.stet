@@ -36,8 +36,12 @@ pub spec fn Turbine.was_only_unlimited(self, before: Turbine) -> Bool {
 }
 
 // Whether it's stopped for service or released, as given, and is otherwise as it was before.
-pub spec fn Turbine.only_had_service_set(self, before: Turbine, is_stopped: Bool) -> Bool {
-  identical(self, Turbine { ..before, is_stopped_for_service: is_stopped })
+pub spec fn Turbine.only_had_service_set(
+  self,
+  before: Turbine,
+  is_stopped_for_service: Bool,
+) -> Bool {
+  identical(self, Turbine { ..before, is_stopped_for_service })
 }
 
 // Whether its account is empty, and it's otherwise as it was before.
