@@ -111,7 +111,7 @@ pub fn Account.record(
   wake_loss: Int,
   hits: [Hit],
   seconds: StepSeconds,
-  non_wake_losses: NonWakeLosses = NonWakeLosses {},
+  non_wake_losses: NonWakeLosses,
 ) {
   proved require wake_loss == 0 or not hits.is_empty(), power + wake_loss >= 0
   proved require inflow.are_separate(hits, @wake_loss_to.size), hits.size <= max_turbines

@@ -41,18 +41,18 @@ pub data Effect {
 }
 
 // `thrust` is the coefficient from the turbine's curve, `misalignment` is in degrees clockwise from
-// the wind, and `turbulence` is the intensity at its rotor. `kept` is the fraction of the thrust
-// that a power limit leaves.
+// the wind, and `turbulence` is the intensity at its rotor. `thrust_kept` is the fraction of the
+// thrust that a power limit leaves.
 pub fn Marker.new(
   diameter: F64,
   thrust: F64,
   misalignment: F64,
   turbulence: F64,
-  kept: F64 = 1.0,
+  thrust_kept: F64,
 ) -> Marker {
   angle = misalignment.to_radians()
   facing = if misalignment.abs() < 90.0 { angle.cos() } else { 0.0 }
-  along_wind = min(thrust, max_thrust) * facing * facing * kept
+  along_wind = min(thrust, max_thrust) * facing * facing * thrust_kept
   slowed = (1.0 - along_wind).sqrt()
   Marker {
     diameter,

@@ -1,7 +1,9 @@
 import math { pi }
 import random
 
-fn typical(misalignment: F64) -> Marker { Marker.new(120.0, 0.8, misalignment, 0.06) }
+fn typical(misalignment: F64) -> Marker {
+  Marker.new(120.0, 0.8, misalignment, 0.06, thrust_kept: 1.0)
+}
 
 // Worked by hand from the published formulas, for 7 diameters downwind.
 test "a straight wake has the published width and depth" {
@@ -14,7 +16,7 @@ test "a wake widens and fades, and does both sooner in turbulent air" (start: u1
   traveled = 500.0 + F64(start)
   near = typical(0.0).section(traveled)
   far = typical(0.0).section(traveled + 1.0 + F64(more))
-  rough = Marker.new(120.0, 0.8, 0.0, 0.12).section(traveled)
+  rough = Marker.new(120.0, 0.8, 0.0, 0.12, thrust_kept: 1.0).section(traveled)
   expect far.width > near.width and 0.0 < far.depth < near.depth
   expect rough.width > near.width and rough.depth < near.depth
 }
@@ -38,7 +40,8 @@ test "the momentum that's missing from a far wake is the rotor's thrust" {
 test "from the rotor on, every wake keeps its momentum and never gets stronger" (seed: Int) {
   var rng = random.new(seed)
   thrust = 0.001 + 2.0 * rng.float().powi(2)
-  marker = Marker.new(120.0, thrust, F64(rng.below(179) - 89), rng.float().powi(2))
+  marker =
+    Marker.new(120.0, thrust, F64(rng.below(179) - 89), rng.float().powi(2), thrust_kept: 1.0)
   var strongest = 1.0
   for meters in 0..2000 by 50 {
     section = marker.section(F64(meters))
@@ -84,12 +87,13 @@ test "a wake adds Frandsen's turbulence at its center, and less over a whole rot
 
 test "there's no effect beside a wake, or from a rotor that's idle or facing away" {
   expect typical(0.0).effect(840.0, 250.0, 0.0, 120.0) is none
-  expect Marker.new(120.0, 0.0, 0.0, 0.06).effect(840.0, 0.0, 0.0, 120.0) is none
+  expect Marker.new(120.0, 0.0, 0.0, 0.06, thrust_kept: 1.0).effect(840.0, 0.0, 0.0, 120.0) is none
   expect typical(each(90.0, -135.0, 180.0)).effect(840.0, 0.0, 0.0, 120.0) is none
 }
 
 test "even the most extreme wake slows the air by a real fraction" {
-  marker = Marker.new(each(1.0, 1000.0), each(1e-300, 1.0, 2.0), 0.0, each(0.0, 1.0))
+  marker =
+    Marker.new(each(1.0, 1000.0), each(1e-300, 1.0, 2.0), 0.0, each(0.0, 1.0), thrust_kept: 1.0)
   effect = marker.effect(each(1.0, 1e6), 0.0, 0.0, each(1.0, 1000.0)) else panic("it's in the wake")
   expect 0.0 <= effect.deficit < 0.7 and 0.0 <= effect.turbulence < 0.7
 }

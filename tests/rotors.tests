@@ -47,7 +47,7 @@ fn Encounter.new(edit rng: Rng) -> Encounter {
 fn Encounter.thrust(self) -> F64 { five_megawatts().thrust(@wind.speed) }
 
 fn Encounter.section(self) -> Section {
-  Marker.new(@first_diameter, @thrust(), @offset, @wind.turbulence).section(@gap)
+  Marker.new(@first_diameter, @thrust(), @offset, @wind.turbulence, thrust_kept: 1.0).section(@gap)
 }
 
 fn Encounter.downwind(self) -> F64 { (@gap * @gap - @left * @left).sqrt() }
