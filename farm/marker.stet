@@ -97,15 +97,7 @@ pub fn Marker.effect(self, traveled: F64, left: F64, above: F64, diameter: F64) 
   squared_miss = (left - shift) * (left - shift) + above * above
   if squared_miss >= reach * reach { return none }
 
-  overlap = if diameter > @diameter {
-    // This takes in the tail beyond the wake's edge, which is under 0.023% of the wind.
-    disc.average(width, radius, squared_miss)
-  } else {
-    variance = width * width + blur(width, radius)
-    if squared_miss > edge * edge * variance { return none }
-    (-0.5 * squared_miss / variance).exp() * width * width / variance
-  }
-
+  overlap = try disc.average(width, radius, squared_miss, source_radius: @diameter / 2.0)
   Effect {
     deficit: overlap * depth,
     turbulence: overlap / (1.5 + 0.8 * traveled / (@diameter * @thrust.sqrt())),
@@ -118,12 +110,4 @@ pub fn Effect.tapered(self, downwind: F64, aside: F64) -> Effect {
   if aside <= downwind { return self }
   fraction = downwind / aside
   Effect { deficit: fraction * @deficit, turbulence: fraction * @turbulence }
-}
-
-// Averaging a Gaussian over a disc gives nearly a wider Gaussian. This is the variance to add,
-// which is exact at the center both for a wake far wider than the disc and for one far narrower.
-// Off center, it's only close if the disc is no larger than the rotor that made the wake.
-fn blur(width: F64, radius: F64) -> F64 {
-  squared = radius * radius
-  0.25 * squared * (1.0 + squared / (squared + 12.0 * width * width))
 }
