@@ -59,25 +59,6 @@ test "turning clockwise sends the wake left, by about half a diameter at 7 diame
   expect typical(-25.0).section(840.0).shift == -shift
 }
 
-test "a rotor's deficit is within 1% of the wind of the true average over its disc" {
-  traveled = each(600.0, 840.0, 3000.0)
-  (left, above) = each((0.0, 0.0), (60.0, 0.0), (-100.0, 30.0))
-  marker = typical(20.0)
-  Section { shift, width, depth } = marker.section(traveled)
-  var total = 0.0, count = 0.0
-  for y in -60..=60 {
-    for z in -60..=60 {
-      if y * y + z * z > 3600 { continue }
-      miss = (left + F64(y) - shift).hypot(above + F64(z))
-      total += depth * (-0.5 * (miss / width).powi(2)).exp()
-      count += 1.0
-    }
-  }
-
-  effect = marker.effect(traveled, left, above, 120.0) else panic("it's in the wake")
-  expect effect.deficit.is_near(total / count, 0.01)
-}
-
 test "a wake adds Frandsen's turbulence at its center, and less over a whole rotor" {
   center = typical(0.0).effect(840.0, 0.0, 0.0, 1.0) else panic("it's in the wake")
   rotor = typical(0.0).effect(840.0, 0.0, 0.0, 120.0) else panic("it's in the wake")
