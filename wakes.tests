@@ -1,6 +1,9 @@
 import ./farm/model { CurvePoint }
-import ./farm/samples { five_megawatts, site_at, steps_of, westerly }
+import ./farm/samples { empty_statement, five_megawatts, site_at, steps_of, westerly }
 import ./farm/storm { StormLimits }
+
+// Two turbines in line with a west wind, which takes 100.5 seconds between them at 8 m/s.
+fn pair_of_sites() -> List<Site> { [site_at(0.0, 0.0), site_at(804.0, 0.0)] }
 
 fn farm_of(sites: [Site]) -> Farm { Farm.new([five_megawatts()], sites, steps_of(1)) }
 
@@ -19,6 +22,18 @@ fn behave_alike(take first: Farm, take second: Farm) -> Bool {
   true
 }
 
+// Returns how many steps pass before the second turbine's wind changes, or none if it never does.
+fn Farm.steps_to_change(edit self, wind: Wind, from_speed: F64) -> Int? {
+  for steps in 0..400 {
+    @step(wind)
+    if @readings()[1].wind_speed != from_speed { return steps }
+  }
+
+  none
+}
+
+// ---- Power and turning ----
+
 test "a lone turbine follows its power curve" {
   var farm = farm_of([site_at(0.0, 0.0)])
   expect farm.readings()[0].power == 0
@@ -30,18 +45,6 @@ test "a farm may be empty" {
   var farm = farm_of([])
   farm.step(westerly(9.0))
   expect farm.readings().is_empty()
-}
-
-test "a bad wind is refused, and changes nothing" {
-  var farm = farm_of([site_at(0.0, 0.0)])
-  good = westerly(9.0)
-  farm.step(good)
-  before = copy farm
-  bad = each(-999.0, 999.0, F64.nan())
-  expect farm.step(Wind { ..good, speed: bad }) fails :bad_argument(:wind_speed)
-  expect farm.step(Wind { ..good, direction: bad }) fails :bad_argument(:wind_direction)
-  expect farm.step(Wind { ..good, turbulence: bad }) fails :bad_argument(:turbulence)
-  expect behave_alike(farm, before)
 }
 
 test "a steered turbine turns at its yaw rate, stops at its offset, and makes less power" {
@@ -93,33 +96,16 @@ test "a turbine that faces away makes nothing, even if its curve starts above ze
   expect farm.readings()[0].power == 0
 }
 
-test "a bad command is refused, and changes nothing" {
-  var farm = farm_of([site_at(0.0, 0.0)])
-  before = copy farm
-  expect farm.steer(1, 0.0) fails :unknown_turbine(1)
-  expect farm.steer(-1, 0.0) fails :unknown_turbine(-1)
-  expect farm.steer(0, each(90.1, -90.1, F64.nan())) fails :bad_argument(:offset)
-  for turbine in [-1, 1] {
-    expect farm.limit_power(turbine, 0.0) fails :unknown_turbine(_)
-    expect farm.lift_limit(turbine) fails :unknown_turbine(_)
-    expect farm.stop_for_service(turbine) fails :unknown_turbine(_)
-    expect farm.release_from_service(turbine) fails :unknown_turbine(_)
-  }
-
-  for limit in [-0.5, 1e9 + 0.5, F64.nan(), F64.infinity()] {
-    expect farm.limit_power(0, limit) fails :bad_argument(:power_limit)
-  }
-
-  expect behave_alike(farm, before)
+test "what a heading costs is misalignment loss, whether it's steered or lags the wind" {
+  (heading, offset, loss) =
+    each((245.0, -25.0, 457_055), (244.5, 0.0, 457_055), (90.0, 0.0, 2_500_000), (270.0, 0.0, 0))
+  var farm = farm_of([Site { ..site_at(0.0, 0.0), heading }])
+  farm.steer(0, offset)
+  farm.step(westerly(9.0))
+  expect farm.readings()[0].possible == 2_500_000 and farm.readings()[0].misalignment_loss == loss
 }
 
-test "bad settings are refused" {
-  expect Farm.new([], [], steps_of(each(0, -1, 61, 3601))) fails :bad_argument(:step_seconds)
-  good = steps_of(10)
-  expect Farm.new([], [], Settings { ..good, wake_seconds: 0 }) fails :bad_argument(:wake_seconds)
-  expect Farm.new([], [], Settings { ..good, drift_ratio: 0.0 }) fails :bad_argument(:drift_ratio)
-  expect Farm.new([], [], Settings { ..good, wake_seconds: 9 }) fails :step_outlasts_wakes
-}
+// ---- Storms ----
 
 test "a storm stops a turbine, which makes nothing until it has been calm for a minute" {
   var farm = farm_of([site_at(0.0, 0.0)])
@@ -143,40 +129,18 @@ test "all that's possible is storm loss until the restart, however the turbine i
   }
 }
 
-test "what a heading costs is misalignment loss, whether it's steered or lags the wind" {
-  (heading, offset, loss) =
-    each((245.0, -25.0, 457_055), (244.5, 0.0, 457_055), (90.0, 0.0, 2_500_000), (270.0, 0.0, 0))
-  var farm = farm_of([Site { ..site_at(0.0, 0.0), heading }])
-  farm.steer(0, offset)
-  farm.step(westerly(9.0))
-  expect farm.readings()[0].possible == 2_500_000 and farm.readings()[0].misalignment_loss == loss
+test "what a turbine loses by stopping isn't blamed on a wake" {
+  var farm = farm_of(pair_of_sites())
+  farm.run(westerly(8.0), 200)
+  farm.reset_accounts()
+  farm.run(westerly(40.0), 10)
+  expect farm.readings()[1].wind_speed < 40.0
+  expect farm.statement(1) == Statement { ..empty_statement, possible: 8333, storm_loss: 8333 }
+  farm.reset_accounts()
+  expect farm.statement(1) == empty_statement
 }
 
-// Two turbines in line with a west wind, which takes 100.5 seconds between them at 8 m/s.
-fn pair_of_sites() -> List<Site> { [site_at(0.0, 0.0), site_at(804.0, 0.0)] }
-
-// Returns how many steps pass before the second turbine's wind changes, or none if it never does.
-fn Farm.steps_to_change(edit self, wind: Wind, from_speed: F64) -> Int? {
-  for steps in 0..400 {
-    @step(wind)
-    if @readings()[1].wind_speed != from_speed { return steps }
-  }
-
-  none
-}
-
-test "a wake arrives in the first step that starts after it has drifted there" {
-  (step_seconds, drift_ratio, expected) = each((1, 1.0, 101), (10, 1.0, 11), (1, 0.5, 201))
-  settings = Settings { ..steps_of(step_seconds), drift_ratio }
-  var farm = Farm.new([five_megawatts()], pair_of_sites(), settings)
-  expect farm.steps_to_change(westerly(8.0), 8.0) == expected
-}
-
-test "a wake that needs less than wake_seconds arrives, even if that isn't whole steps" {
-  settings = Settings { ..steps_of(60), wake_seconds: each(101, 119, 120) }
-  var farm = Farm.new([five_megawatts()], pair_of_sites(), settings)
-  expect farm.steps_to_change(westerly(8.0), 8.0) == 2
-}
+// ---- Steady wakes ----
 
 test "a steady wake is the same whatever the step, and only slows the turbine behind" {
   var farm = Farm.new([five_megawatts()], pair_of_sites(), steps_of(each(1, 7, 60)))
@@ -196,6 +160,30 @@ test "a turbine 3 diameters behind loses at least as much as one 5 behind" {
   expect near.readings()[1].wake_loss >= far.readings()[1].wake_loss
 }
 
+test "steering a wake toward a neighbor that's off to one side hurts it" {
+  var toward = farm_of([site_at(0.0, 0.0), site_at(804.0, 60.0)]), away = copy toward
+  toward.steer(0, 20.0)
+  away.steer(0, -20.0)
+  toward.run(westerly(8.0), 150)
+  away.run(westerly(8.0), 150)
+  expect toward.readings()[1].wake_loss > 2 * away.readings()[1].wake_loss
+}
+
+// ---- Delays ----
+
+test "a wake arrives in the first step that starts after it has drifted there" {
+  (step_seconds, drift_ratio, expected) = each((1, 1.0, 101), (10, 1.0, 11), (1, 0.5, 201))
+  settings = Settings { ..steps_of(step_seconds), drift_ratio }
+  var farm = Farm.new([five_megawatts()], pair_of_sites(), settings)
+  expect farm.steps_to_change(westerly(8.0), 8.0) == expected
+}
+
+test "a wake that needs less than wake_seconds arrives, even if that isn't whole steps" {
+  settings = Settings { ..steps_of(60), wake_seconds: each(101, 119, 120) }
+  var farm = Farm.new([five_megawatts()], pair_of_sites(), settings)
+  expect farm.steps_to_change(westerly(8.0), 8.0) == 2
+}
+
 test "steering is felt behind only once its wake arrives, and then it helps" {
   var farm = farm_of(pair_of_sites())
   farm.run(westerly(8.0), 120)
@@ -204,15 +192,6 @@ test "steering is felt behind only once its wake arrives, and then it helps" {
   expect farm.steps_to_change(westerly(8.0), before[1].wind_speed) == 101
   farm.run(westerly(8.0), 40)
   expect farm.readings().sum(reading => reading.power) > before.sum(reading => reading.power)
-}
-
-test "steering a wake toward a neighbor that's off to one side hurts it" {
-  var toward = farm_of([site_at(0.0, 0.0), site_at(804.0, 60.0)]), away = copy toward
-  toward.steer(0, 20.0)
-  away.steer(0, -20.0)
-  toward.run(westerly(8.0), 150)
-  away.run(westerly(8.0), 150)
-  expect toward.readings()[1].wake_loss > 2 * away.readings()[1].wake_loss
 }
 
 test "a wake that's on its way waits out a dead calm, unless it gets too old" {
@@ -250,6 +229,8 @@ test "a stopped turbine leaves no new wake, but its old one still arrives" {
   expect farm.readings()[1].wind_speed == 10.0
 }
 
+// ---- Statements ----
+
 test "in a row, the last turbine blames both of those ahead, and the nearer one more" {
   var farm = farm_of(pair_of_sites() + [site_at(1608.0, 0.0), site_at(0.0, 2000.0)])
   farm.run(westerly(8.0), 400)
@@ -276,6 +257,8 @@ test "where the power curve falls, a wake is a gain, and it's credited" {
     == [(0, statement.wake_loss)]
 }
 
+// ---- Groups ----
+
 test "a group's shares name turbines inside it and outside it, but none that cost it nothing" {
   var farm = farm_of([site_at(0.0, 2000.0)] + pair_of_sites() + [site_at(1608.0, 0.0)])
   farm.run(westerly(8.0), 400)
@@ -291,28 +274,10 @@ test "a group's shares name turbines inside it and outside it, but none that cos
 test "an empty group has all zeros, even in an empty farm" {
   var farm = farm_of(each(pair_of_sites(), []))
   farm.run(westerly(8.0), 200)
-  expect farm.group_statement([])
-    == Statement { produced: 0, wake_loss: 0, shares: [], possible: 0 }
+  expect farm.group_statement([]) == empty_statement
 }
 
-test "a group is refused for the first unknown turbine in its list" {
-  farm = farm_of(pair_of_sites())
-  expect farm.group_statement([0, 2, -1]) fails :unknown_turbine(2)
-  expect farm.group_statement([1, 1, -1, 2]) fails :unknown_turbine(-1)
-  expect farm_of([]).group_statement([0]) fails :unknown_turbine(0)
-}
-
-test "what a turbine loses by stopping isn't blamed on a wake" {
-  var farm = farm_of(pair_of_sites())
-  farm.run(westerly(8.0), 200)
-  farm.reset_accounts()
-  farm.run(westerly(40.0), 10)
-  expect farm.readings()[1].wind_speed < 40.0
-  empty = Statement { produced: 0, wake_loss: 0, shares: [], possible: 0 }
-  expect farm.statement(1) == Statement { ..empty, possible: 8333, storm_loss: 8333 }
-  farm.reset_accounts()
-  expect farm.statement(1) == empty
-}
+// ---- Limits and service stops ----
 
 test "a limit that takes no power away, or has been lifted, leaves the wake as it is" {
   var farm = farm_of(pair_of_sites()), limited = copy farm, lifted = copy farm
@@ -384,22 +349,7 @@ test "a turbine that's stopped for service is still sheltered from a storm, and 
   expect statement.service_loss == statement.possible and statement.shares.is_empty()
 }
 
-test "a fork and a reset keep limits and service stops" {
-  var farm = farm_of(pair_of_sites())
-  farm.stop_for_service(0)
-  farm.limit_power(1, 1e6)
-  farm.run(westerly(8.0), 10)
-
-  var fork = farm.fork()
-  fork.reset_accounts()
-  for turbine in 0..2 {
-    expect fork.statement(turbine)
-      == Statement { produced: 0, wake_loss: 0, shares: [], possible: 0 }
-  }
-
-  fork.step(westerly(8.0))
-  expect fork.readings().map(reading => reading.power) == [0, 1_000_000]
-}
+// ---- Forks ----
 
 test "a fork carries on as its original would, and a trial on it leaves the original alone" {
   var farm = farm_of(pair_of_sites()), twin = farm_of(pair_of_sites())
@@ -414,13 +364,28 @@ test "a fork carries on as its original would, and a trial on it leaves the orig
   expect farm.statement(0) == twin.statement(0) and behave_alike(farm, twin)
 }
 
-test "full accounts refuse a step until they're reset" {
+test "a fork and a reset keep limits and service stops" {
   var farm = farm_of(pair_of_sites())
-  farm.accounted_seconds = account.max_seconds - 1
-  farm.step(westerly(8.0))
-  expect farm.step(westerly(8.0)) fails :accounts_full
-  farm.reset_accounts()
-  expect farm.step(westerly(8.0)) succeeds
+  farm.stop_for_service(0)
+  farm.limit_power(1, 1e6)
+  farm.run(westerly(8.0), 10)
+
+  var fork = farm.fork()
+  fork.reset_accounts()
+  for turbine in 0..2 { expect fork.statement(turbine) == empty_statement }
+
+  fork.step(westerly(8.0))
+  expect fork.readings().map(reading => reading.power) == [0, 1_000_000]
+}
+
+// ---- Refusals ----
+
+test "bad settings are refused" {
+  expect Farm.new([], [], steps_of(each(0, -1, 61, 3601))) fails :bad_argument(:step_seconds)
+  good = steps_of(10)
+  expect Farm.new([], [], Settings { ..good, wake_seconds: 0 }) fails :bad_argument(:wake_seconds)
+  expect Farm.new([], [], Settings { ..good, drift_ratio: 0.0 }) fails :bad_argument(:drift_ratio)
+  expect Farm.new([], [], Settings { ..good, wake_seconds: 9 }) fails :step_outlasts_wakes
 }
 
 test "a bad model is refused, with a message that says where and why" {
@@ -431,4 +396,52 @@ test "a bad model is refused, with a message that says where and why" {
   }
 
   panic("it was accepted")
+}
+
+test "a bad wind is refused, and changes nothing" {
+  var farm = farm_of([site_at(0.0, 0.0)])
+  good = westerly(9.0)
+  farm.step(good)
+  before = copy farm
+  bad = each(-999.0, 999.0, F64.nan())
+  expect farm.step(Wind { ..good, speed: bad }) fails :bad_argument(:wind_speed)
+  expect farm.step(Wind { ..good, direction: bad }) fails :bad_argument(:wind_direction)
+  expect farm.step(Wind { ..good, turbulence: bad }) fails :bad_argument(:turbulence)
+  expect behave_alike(farm, before)
+}
+
+test "a bad command is refused, and changes nothing" {
+  var farm = farm_of([site_at(0.0, 0.0)])
+  before = copy farm
+  expect farm.steer(1, 0.0) fails :unknown_turbine(1)
+  expect farm.steer(-1, 0.0) fails :unknown_turbine(-1)
+  expect farm.steer(0, each(90.1, -90.1, F64.nan())) fails :bad_argument(:offset)
+  for turbine in [-1, 1] {
+    expect farm.limit_power(turbine, 0.0) fails :unknown_turbine(_)
+    expect farm.lift_limit(turbine) fails :unknown_turbine(_)
+    expect farm.stop_for_service(turbine) fails :unknown_turbine(_)
+    expect farm.release_from_service(turbine) fails :unknown_turbine(_)
+  }
+
+  for limit in [-0.5, 1e9 + 0.5, F64.nan(), F64.infinity()] {
+    expect farm.limit_power(0, limit) fails :bad_argument(:power_limit)
+  }
+
+  expect behave_alike(farm, before)
+}
+
+test "a group is refused for the first unknown turbine in its list" {
+  farm = farm_of(pair_of_sites())
+  expect farm.group_statement([0, 2, -1]) fails :unknown_turbine(2)
+  expect farm.group_statement([1, 1, -1, 2]) fails :unknown_turbine(-1)
+  expect farm_of([]).group_statement([0]) fails :unknown_turbine(0)
+}
+
+test "full accounts refuse a step until they're reset" {
+  var farm = farm_of(pair_of_sites())
+  farm.accounted_seconds = account.max_seconds - 1
+  farm.step(westerly(8.0))
+  expect farm.step(westerly(8.0)) fails :accounts_full
+  farm.reset_accounts()
+  expect farm.step(westerly(8.0)) succeeds
 }

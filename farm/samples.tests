@@ -1,8 +1,9 @@
-// Inputs that the tests share.
+// Values that the tests share.
 
 import ./layout { Site }
 import ./model { CurvePoint, Model }
 import ./settings { Settings }
+import ./statement { Statement }
 import ./storm { StormLimits }
 import ./wind { Wind }
 
@@ -34,3 +35,5 @@ pub fn westerly(speed: F64) -> Wind { Wind { speed, direction: 270.0, turbulence
 pub fn steps_of(step_seconds: Int) -> Settings {
   Settings { step_seconds, wake_seconds: 1800, drift_ratio: 1.0 }
 }
+
+pub const empty_statement = Statement { produced: 0, wake_loss: 0, shares: [], possible: 0 }
