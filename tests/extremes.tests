@@ -71,6 +71,42 @@ fn expect_sane_readings(farm: Farm, wind: Wind) {
   }
 }
 
+fn mostly_west(edit rng: Rng) -> F64 {
+  if rng.below(10) == 0 { extreme(edit rng, :wind_direction) } else { 270.0 }
+}
+
+fn any_direction(edit rng: Rng) -> F64 {
+  [45.0 * F64(rng.below(8)), extreme(edit rng, :wind_direction)][rng.below(2)]
+}
+
+// Runs a farm through 60 extreme winds, with some commands, and checks it after every step.
+fn expect_sane_run(
+  models: [Model],
+  sites: [Site],
+  edit rng: Rng,
+  draw_direction: fn(edit Rng) -> F64,
+) {
+  (step_seconds, steps_per_wind) = extreme_pace(edit rng)
+  var farm = Farm.new(models, sites, extreme_settings(edit rng, step_seconds))
+  for _ in 0..60 {
+    wind = Wind {
+      speed: extreme(edit rng, :wind_speed),
+      direction: draw_direction(edit rng),
+      turbulence: extreme(edit rng, :turbulence),
+    }
+
+    sometimes_hold(edit farm, edit rng, sites.size)
+    if rng.below(10) == 0 {
+      farm.steer(rng.below(sites.size), extreme(edit rng, :offset))
+    }
+
+    for _ in 0..steps_per_wind {
+      farm.step(wind)
+      expect_sane_readings(farm, wind)
+    }
+  }
+}
+
 test "a packed row gives sane readings at the ends of every range" (seed: Int) {
   var rng = random.new(seed)
   models = List.filled_by(2, _ => extreme_model(edit rng))
@@ -83,22 +119,7 @@ test "a packed row gives sane readings at the ends of every range" (seed: Int) {
     heading: 270.0,
   })
 
-  (step_seconds, steps_per_wind) = extreme_pace(edit rng)
-  var farm = Farm.new(models, sites, extreme_settings(edit rng, step_seconds))
-  for _ in 0..60 {
-    wind = Wind {
-      speed: extreme(edit rng, :wind_speed),
-      direction: if rng.below(10) == 0 { extreme(edit rng, :wind_direction) } else { 270.0 },
-      turbulence: extreme(edit rng, :turbulence),
-    }
-
-    sometimes_hold(edit farm, edit rng, sites.size)
-    if rng.below(10) == 0 { farm.steer(rng.below(8), extreme(edit rng, :offset)) }
-    for _ in 0..steps_per_wind {
-      farm.step(wind)
-      expect_sane_readings(farm, wind)
-    }
-  }
+  expect_sane_run(models, sites, edit rng, mostly_west)
 }
 
 // Here a marker's path can be far longer than its distance, and neighbors can be 1,000 km apart.
@@ -115,20 +136,5 @@ test "a scattered farm gives sane readings in a wind that swings every way" (see
     heading: extreme(edit rng, :heading),
   })
 
-  (step_seconds, steps_per_wind) = extreme_pace(edit rng)
-  var farm = Farm.new(models, sites, extreme_settings(edit rng, step_seconds))
-  for _ in 0..60 {
-    wind = Wind {
-      speed: extreme(edit rng, :wind_speed),
-      direction: [45.0 * F64(rng.below(8)), extreme(edit rng, :wind_direction)][rng.below(2)],
-      turbulence: extreme(edit rng, :turbulence),
-    }
-
-    sometimes_hold(edit farm, edit rng, sites.size)
-    if rng.below(10) == 0 { farm.steer(rng.below(9), extreme(edit rng, :offset)) }
-    for _ in 0..steps_per_wind {
-      farm.step(wind)
-      expect_sane_readings(farm, wind)
-    }
-  }
+  expect_sane_run(models, sites, edit rng, any_direction)
 }
