@@ -240,7 +240,7 @@ test "of two turbines that stand abreast, neither slows the other" {
   expect farm.readings().all(reading => reading.wind_speed == 9.0)
 }
 
-test "nor does either when the wind is a hundredth of a degree off square" {
+test "two turbines abreast have no wake loss in a wind a hundredth of a degree off square" {
   wind = Wind { ..westerly(9.0), direction: each(269.99, 270.01) }
   var farm = Farm.new([five_megawatts()], [site_at(0.0, 0.0), site_at(0.0, 150.0)], steps_of(60))
   for _ in 0..60 { farm.step(wind) }

@@ -140,7 +140,7 @@ test "a rotor feels the average over its disc, to 0.05% of the wind if it's larg
   }
 }
 
-test "and so it does all across the deepest and narrowest wake" {
+test "a rotor feels the average over its disc all across the deepest and narrowest wake" {
   (ratio, tolerance) =
     each((0.5, 0.0065), (1.0, 0.0065), (1.001, 0.0005), (2.0, 0.0005), (6.0, 0.0005))
   for meters in 0..500 by 4 {
