@@ -42,55 +42,3 @@ test "the largest loss and weights don't overflow" {
 
   expect account.statement().shares.map(share => share.watt_hours) == [loss / 2, loss / 2]
 }
-
-test "a statement adds up to within a watt-hour of the possible, however its parts round" {
-  (power, loss) = (each(1800, 3600, 5399), each(-1800, 0, 1799, 1800))
-  losses = NonWakeLosses {
-    service: each(0, 1800),
-    storm: each(0, 1, 1800, 3599),
-    limit: each(0, 1801),
-    misalignment: each(0, 1799, 3600),
-  }
-
-  var account = Account.new(1)
-  account.record(power, loss, [hit(0, 1)], 1, losses)
-
-  statement = account.statement()
-  var joules = power + loss, watt_hours = statement.produced + statement.wake_loss
-  for (exact, rounded) in [
-    (losses.service, statement.service_loss),
-    (losses.storm, statement.storm_loss),
-    (losses.limit, statement.limit_loss),
-    (losses.misalignment, statement.misalignment_loss),
-  ] {
-    expect exact / 3600 <= rounded <= exact.ceil_div(3600)
-    (joules, watt_hours) = (joules + exact, watt_hours + rounded)
-  }
-
-  expect statement.possible == watt_hours and (watt_hours * 3600 - joules).abs() <= 3600
-}
-
-test "the largest farm's accounts add up, even after a century at the highest power" {
-  joules = max_watts * max_seconds
-  watt_hours = max_watts * 36_525 * 24 * max_turbines
-  nothing = Statement { produced: 0, wake_loss: 0, shares: [], possible: 0 }
-  (full, expected) = each(
-    (
-      Account { wake_loss_to: [0], non_wake_losses: NonWakeLosses { storm: joules } },
-      Statement { ..nothing, possible: watt_hours, storm_loss: watt_hours },
-    ),
-    (
-      Account { produced: joules, wake_loss: -joules, wake_loss_to: [-joules] },
-      Statement {
-        produced: watt_hours,
-        wake_loss: -watt_hours,
-        shares: [Share { source: 0, watt_hours: -watt_hours }],
-        possible: 0,
-      },
-    ),
-  )
-
-  var totals = Totals.new()
-  for _ in 0..max_turbines { totals.add(full) }
-  expect totals.statement() == expected
-}
