@@ -66,6 +66,14 @@ pub spec fn Account.booked_by_cause(
     and now.misalignment == earlier.misalignment + watts.misalignment * seconds
 }
 
+// Booking each loss by its cause books their total.
+pub proof fn books_the_total(now: Account, before: Account, watts: NonWakeLosses, seconds: Int) {
+  require now.booked_by_cause(before, watts, seconds)
+
+  claim now.non_wake_losses.amounts().sum()
+    == before.non_wake_losses.amounts().sum() + watts.amounts().sum() * seconds
+}
+
 // Whether each wake's turbine was charged its part of the loss, by weight and to within a watt, and
 // no other turbine was charged anything.
 pub spec fn Account.split_fairly(

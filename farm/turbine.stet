@@ -145,6 +145,7 @@ pub fn Turbine.step(edit self, free: Wind, hits: [Hit]) -> Marker {
   }
 
   @account.record(output.power, output.wake_loss, hits, @watch.step_seconds, output.non_wake_losses)
+  proof account.books_the_total(@account, old @account, output.non_wake_losses, @watch.step_seconds)
   Marker.new(
     @model.rotor_diameter, output.thrust, misalignment, wind.turbulence, output.thrust_kept,
   )
