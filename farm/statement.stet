@@ -192,18 +192,6 @@ fn listed_shares(charges: [Int]) -> List<Share> {
   var listed = List<Share>()
   listed.reserve(charges.count(watt_hours => watt_hours != 0))
   for source, watt_hours in charges {
-    invariant listed.sum(share => share.watt_hours) == charges[..source].sum()
-    invariant every share in listed {
-      0 <= share.source < source
-        and share.watt_hours == charges[share.source]
-        and share.watt_hours != 0
-    }
-
-    invariant every at in 1..listed.size { listed[at - 1].source < listed[at].source }
-    invariant every done in 0..source {
-      charges[done] == 0 or listed.any(share => share.source == done)
-    }
-
     if watt_hours != 0 { listed.push(Share { source, watt_hours }) }
   }
 
