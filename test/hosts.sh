@@ -11,6 +11,12 @@ compile() {
 compile tests
 dist/tests
 
+# README.md shows the example whole, as its first block of C, and what it prints.
+compile example
+awk '/^```c$/ { shown = 1; next } shown && /^```$/ { exit } shown' README.md | diff - hosts/c/example.c
+printed=$(dist/example)
+test "$printed" = "$(grep "^The row makes" README.md)"
+
 compile demo
 dist/demo | grep "^Steering helps"
 dist/demo | grep "^Steering cost 101714 Wh"  # T0 makes 862,661 Wh, down from 964,375.
