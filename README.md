@@ -204,14 +204,12 @@ Storms and calms are judged by the wind at each turbine's own rotor, wakes inclu
 **Blade loads aren't modeled, so your control program has to limit its own offsets in strong winds.** There a rotor can turn aside and still make its full power, so steering looks free, and an optimizer will steer hard.
 
 ## What's proved
-These hold for the exported calls, on every input. The claims are in wakes.stet, proofs/ and farm/marker.stet.
-
-**The physics is only tested.** The proofs take as given what a turbine would make in each wind and at each heading, and how wide, deep and turbulent a wake is, and how far steering moves it. So it isn't proved that the curve is read correctly, that a wake slows the rotors that it touches by the right amount, or that steering, a limit or a stop changes a wake as it should.
+These hold for the exported calls, on every input, and they take the physics as given. The claims are in wakes.stet, proofs/ and farm/marker.stet. The proofs assume that C passes valid pointers and handles, and only a `wakes_Problem` that the library made.
 
 **Wakes**
 - A change at one turbine affects another only after its wake has traveled there. Take two farms with the same sites, rotors, settings and winds, but different commands. A turbine that's the same in both stays the same until a marker that differs reaches it.
 - A marker reaches a rotor only if it has drifted as far as the two sites are apart, and toward that rotor's side (farm/proofs/reach_rules.stet). So just after the wind reverses, a wake that blows back can reach a rotor that's now upwind.
-- A marker doesn't reach a rotor if no part of the disc is within four standard deviations of its center, whatever the two rotors' sizes. So it doesn't slow that rotor, and isn't blamed. That it adds no turbulence there is only tested.
+- A marker doesn't reach a rotor if no part of the disc is within four standard deviations of its center, whatever the two rotors' sizes. So it doesn't slow that rotor, and isn't blamed.
 - A rotor's wind is slowed by each marker that reaches it, and by nothing else. But only one marker of each other turbine counts: the newest that has drifted far enough. So after a turn of more than 90 degrees, an older stretch of the same wake can cross the rotor without being felt.
 - In a step, each turbine releases one marker, which depends only on its own model, limit and reading.
 - In a step, every marker moves downwind by the wind's speed times the drift ratio and the step's length, and is otherwise unchanged. It's dropped once it's older than `wake_seconds`, rounded up to whole steps, so a wake that needs longer never arrives.
@@ -220,7 +218,7 @@ These hold for the exported calls, on every input. The claims are in wakes.stet,
 - In every reading and statement, what was produced and the five losses add up exactly to the possible, and only the wake loss can be negative.
 - A reading's possible and losses are as the table above says.
 - A step's wake loss is charged only to the turbines whose wakes have reached that rotor. If none has, there's no wake loss.
-- That loss is split by the same weights that combine the wakes, to within a watt. That a weight is the square of the wake's deficit is only tested.
+- That loss is split by the same weights that combine the wakes, to within a watt.
 - A statement's figures are what its readings add up to: the energy produced and the wake loss to the nearest watt-hour, and the rest to within 1 Wh. For a group, each turbine counts once.
 - A statement's shares add up exactly to its wake loss. Each is within 1 Wh of what that turbine was charged, and no charge of 1 Wh or more is left out. They're in the order of the sites, and none is zero. That goes for a group too.
 - A group of one gives exactly that turbine's own statement. The same turbines give the same statement, in any order and however often each is named.
@@ -238,11 +236,42 @@ These hold for the exported calls, on every input. The claims are in wakes.stet,
 - An accepted command sets that turbine's offset, limit or service stop, and a reset empties the accounts. Neither changes anything else, in any turbine or in the air. A fork starts out identical to its original.
 - A farm is made exactly when its settings, models and sites are valid, and no two sites are closer than the sum of their rotors' radii.
 - A step or a command is refused only for a number that's out of range, an unknown turbine, or accounts that hold a century. A refused call changes nothing.
-- A group is refused exactly when its list has an unknown turbine, and the problem names the first. That other refusals give the right reason is only tested.
+- A group is refused exactly when its list has an unknown turbine, and the problem names the first.
 - No input can make a sum overflow or a call panic, apart from the one check below.
 
 ## What's checked at run time
-A step checks that each wake's deficit is a number, and no more than the whole wind (`Hit.of`). That this never fails is only tested, on packed and scattered farms at the ends of every range, because the prover can't follow `exp`, `sin`, `cos` or `hypot`. A failure there, or running out of memory in any call, aborts the process unless the call is inside `wakes_TRY`. The proofs assume that C passes valid pointers and handles, and only a `wakes_Problem` that the library made.
+A step checks that each wake's deficit is a number, and no more than the whole wind (`Hit.of`). A failure there, or running out of memory in any call, isn't a `wakes_Problem`. It aborts the process unless the call is inside `wakes_TRY`.
 
 ## What's only tested
-The wake formulas are tested against worked values and a momentum balance, and for never getting stronger with distance or having a jump anywhere around a turbine. tests/rotors.tests draws pairs of rotors from 1 to 1,000 m, with any hub heights and with steering. It checks the wind and the turbulence against the true average over the disc, and that a wake that misses does nothing. On random farms in changing weather, with random offsets, limits and service stops, the winds, turbulence, powers, losses and shares are compared with a plain version, as are the shares of every group, and the rules in NOTES.md are tried from outside. tests/reach.tests follows the air by itself, and checks that steering, a limit, a service stop, an early storm stop, another rotor or another heading is never felt or blamed upwind, off to one side or too soon. After sharp turns, it checks that a turbine is only blamed if the widest wake that it could make is within a step's drift of the rotor. The programs in hosts/c test the C interface, forks on several threads, and large farms.
+None of these is proved, and that includes all of the physics. The proofs take as given what a turbine would make in each wind and at each heading, how wide, deep and turbulent a wake is, and how far steering moves it.
+
+| What is only tested | How it's tested |
+|-|-|
+| The curve is read correctly, in each wind and at each heading. | It's compared with worked values and with the plain version. |
+| A wake has the right width, depth and turbulence. | It's compared with worked values and a momentum balance (farm/marker.tests). |
+| A wake never gets stronger with distance, and has no jump anywhere around a turbine. | Drawn wakes are followed downwind (farm/marker.tests) and all the way around (tests/reach.tests). |
+| Steering, a limit or a stop changes a wake as it should. | There are examples in wakes.tests, and it's compared with the plain version. |
+| A wake gives each rotor that it touches the right slowing and turbulence, to the 0.05% or 0.65% above. | Drawn pairs of rotors from 1 to 1,000 m, with any hub heights and with steering, are compared with the true average over the disc (tests/rotors.tests). |
+| A wake that misses a rotor adds no turbulence there. | It's tried on the same drawn pairs. |
+| The weight that combines wakes and splits their loss is the square of a wake's deficit. | Winds and shares are compared with the plain version. |
+| A refusal gives the right reason. That's proved only for a group. | There are examples in Stet and in C. |
+| The check in `Hit.of` never fails. The prover can't follow `exp`, `sin`, `cos` or `hypot`. | Packed and scattered farms are run at the ends of every range (tests/extremes.tests). |
+| After a sharp turn, a wake is misplaced by no more than about a step's drift. | A turbine may only be blamed if the widest wake that it could make is within that distance of the rotor (tests/reach.tests). |
+| The C interface works, including forks on several threads and large farms. | test/hosts.sh runs the programs in hosts/c. |
+
+Three sets of tests try the whole library on random farms in changing weather, with random offsets, limits and service stops:
+- tests/plain.tests is the plain version, which is slow and shares no code with the library. The winds, turbulence, powers, losses and shares are compared with it, as are the shares of every group.
+- tests/rules.tests tries the rules in NOTES.md from outside.
+- tests/reach.tests follows the air by itself. It checks that steering, a limit, a service stop, an early storm stop, another rotor or another heading is never felt or blamed upwind, off to one side or too soon.
+
+## Working on the library
+| Where | What's there |
+|-|-|
+| wakes.stet | The calls that C makes, with their claims |
+| groups.stet, farm/ | The rest of the code that runs |
+| proofs/, farm/proofs/ | Rules and lemmas that are only for proofs, and never run. The prover saves its long searches in proofs/found/ |
+| wakes.tests, farm/*.tests | Each module's own tests |
+| tests/ | Tests of the whole library, mostly on random farms |
+| hosts/c/ | The example, the demo, a load test and the C tests, whose helpers are all in testing.h |
+
+To check a change, run `stet prove --thorough` and then `stet test --thorough --scripts`. NOTES.md has the rules that must always hold, and the few others that aren't given here.
