@@ -45,8 +45,8 @@ These are the ones that neither SPEC.md nor README.md gives.
   clockwise, even from an offset of 90 to -90. Cable twist isn't modeled.
 - A turbine that's stopped by a storm, below its curve's first speed, or 90 degrees or more off the
   wind makes no power and no wake.
-- Short of that, turning aside weakens a wake, whatever it does to the power. So the wake is weaker even
-  at full power, and just above the curve's first speed there may be a wake and no power.
+- A misaligned rotor's wake gets weaker even where it still makes full power. Just above its curve's
+  first speed, it may make no power and still leave a wake.
 - Stopping and restarting are instant, and the calm period is rounded up to whole steps.
 - During a service stop, a turbine's reading still gives the wind at its rotor, and how far it faces
   from the wind.

@@ -3,7 +3,7 @@ Each turbine in a wind farm leaves a wake of slower air, which reaches its neigh
 
 You give it the layout, the power curves, the wind, and commands to steer a turbine, limit its power or stop it for service. In each step, every turbine releases a wake marker, which drifts with the wind, widens and fades. You get back each turbine's power and where the rest went, with its wake loss attributed to the turbines that caused it. Choosing the commands is up to you.
 
-The delays, the accounts and the turbines' rules are [proved](#whats-proved). The physics is [only tested](#whats-only-tested).
+The wakes' delays, the accounts, and the rules for turning, limits and stops are [proved](#whats-proved). The physics is [only tested](#whats-only-tested).
 
 ## Find what a command gains
 This program is hosts/c/example.c. It makes a row of three turbines, lets the wakes fill it, forks it, steers the first turbine in the fork, and compares what the two farms produce.
