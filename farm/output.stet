@@ -21,8 +21,10 @@ pub fn Output.in_storm_stop(possible: Watts) -> Output {
   Output { possible, non_wake_losses: NonWakeLosses { storm: possible } }
 }
 
-// `waked_speed` is the wind at the rotor, or none if no wake reaches it.
-pub inline fn Output.running(
+// `possible` is what the curve gives for `free_speed`. `waked_speed` is the wind at the rotor, or
+// none if no wake reaches it.
+pub fn Output.running(
+  possible: Watts,
   model: Model,
   limit: Watts,
   misalignment: F64,
@@ -40,7 +42,6 @@ pub inline fn Output.running(
     min(model.misaligned_power(free_speed, misalignment), limit)
   }
 
-  possible = model.power(free_speed)
   limit_loss = max(possible - limit, 0)
   Output {
     possible,

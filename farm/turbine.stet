@@ -119,13 +119,14 @@ pub fn Turbine.step(edit self, free: Wind, hits: [Hit]) -> Marker {
   wind = inflow.waked(free, hits)
   @watch.observe(wind.speed)
 
+  possible = @model.power(free.speed)
   output = if @is_stopped_for_service {
-    Output.in_service_stop(@model.power(free.speed))
+    Output.in_service_stop(possible)
   } else if @watch.is_stopped {
-    Output.in_storm_stop(@model.power(free.speed))
+    Output.in_storm_stop(possible)
   } else {
     waked_speed = if hits.is_empty() { none } else { wind.speed }
-    Output.running(@model, @power_limit, misalignment, free.speed, waked_speed)
+    Output.running(possible, @model, @power_limit, misalignment, free.speed, waked_speed)
   }
 
   @reading = Reading {
